@@ -1,0 +1,3 @@
+// A swap layer for a teaching kernel.
+
+pub module
