@@ -1,0 +1,72 @@
+// A page table entry is one 64-bit word, which says where its page is.
+//
+//     bits      51..44   43..12   11..2   1   0
+//     resident  0        frame    flags   0   1
+//     swapped   device   offset   flags   1   0
+//     empty     0        0        0       0   0
+
+const resident_bit: u64 = 1
+const swapped_bit: u64 = 2
+const flags_shift = 2
+const flags_mask: u64 = 0x3ff
+const address_shift = 12
+const device_shift = 44
+
+// The number of a page of physical memory.
+pub type Frame = u32
+
+// Ten bits for the kernel's own use, such as permissions. They stay with the entry while its page
+// is away.
+pub type Flags = u16 where it <= 0x3ff
+
+// The address of a place for one page on a swap device.
+pub data Slot { device: u8, offset: u32 }
+
+// An Entry can't be copied, and only this package can make one that names a slot. So a kernel has
+// no way to name a slot without being counted among its sharers.
+pub unique type Entry { pub readonly bits: u64 }
+
+pub fn Entry.empty() -> Entry {
+  claim result.frame() is none and result.slot() is none
+
+  Entry { bits: 0 }
+}
+
+pub fn Entry.resident(frame: Frame, flags: Flags = 0) -> Entry {
+  claim result.frame() == frame and result.slot() is none and result.flags() == flags
+
+  Entry { bits: (u64(frame) << address_shift) | (u64(flags) << flags_shift) | resident_bit }
+}
+
+internal fn Entry.swapped(slot: Slot, flags: Flags) -> Entry {
+  claim result.slot() == slot and result.frame() is none and result.flags() == flags
+
+  address = (u64(slot.device) << device_shift) | (u64(slot.offset) << address_shift)
+  Entry { bits: address | (u64(flags) << flags_shift) | swapped_bit }
+}
+
+pub fn Entry.is_resident(self) -> Bool { @bits & resident_bit != 0 }
+
+pub fn Entry.is_swapped(self) -> Bool { @bits & swapped_bit != 0 }
+
+// Returns the frame that holds the page, if it's in memory.
+pub fn Entry.frame(self) -> Frame? {
+  if @is_resident() { u32.wrap(@bits >> address_shift) } else { none }
+}
+
+// Returns the slot that the entry names, if its page is swapped out.
+pub fn Entry.slot(self) -> Slot? {
+  if not @is_swapped() { return none }
+  Slot { device: u8.wrap(@bits >> device_shift), offset: u32.wrap(@bits >> address_shift) }
+}
+
+pub fn Entry.flags(self) -> Flags { u16((@bits >> flags_shift) & flags_mask) }
+
+pub fn Entry.set_flags(edit self, flags: Flags) {
+  claim @flags() == flags and @frame() == (old self).frame() and @slot() == (old self).slot()
+
+  @bits = (@bits & ~(flags_mask << flags_shift)) | (u64(flags) << flags_shift)
+}
+
+// Returns a page table with nothing mapped.
+pub fn empty_table(pages: Size) -> List<Entry> { List.filled_by(pages, _ => Entry.empty()) }
