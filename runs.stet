@@ -53,7 +53,7 @@ inline fn Search.extended(self, starts_of_more: u64, more: u8) -> Search {
   if starts != 0 { Search { starts, size: @size + more } } else { self }
 }
 
-spec fn has_bit(word: u64, i: Int) -> Bool { 0 <= i < 64 and (word >> i) & 1 == 1 }
+pub spec fn has_bit(word: u64, i: Int) -> Bool { 0 <= i < 64 and (word >> i) & 1 == 1 }
 
 spec fn has_span(word: u64, start: Int, size: Int) -> Bool {
   start + size <= 64 and every i in 0..64 {
