@@ -69,4 +69,4 @@ pub fn Entry.set_flags(edit self, flags: Flags) {
 }
 
 // Returns a page table with nothing mapped.
-pub fn empty_table(pages: Size) -> List<Entry> { List.filled_by(pages, _ => Entry.empty()) }
+pub fn Entry.empty_table(pages: Size) -> List<Entry> { List.filled_by(pages, _ => Entry.empty()) }

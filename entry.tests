@@ -7,7 +7,7 @@ test "entries have the layout that's documented" {
 test "the first slot of the first device isn't mistaken for an empty entry" {
   entry = Entry.swapped(Slot { device: 0, offset: 0 }, 0)
   expect entry.is_swapped() and not entry.is_resident()
-  expect empty_table(3).all(other => not other.is_swapped() and not other.is_resident())
+  expect Entry.empty_table(3).all(other => not other.is_swapped() and not other.is_resident())
 }
 
 test "changing the flags leaves the address alone" (slot: Slot, before: Flags, after: Flags) {

@@ -1,10 +1,119 @@
-// A swap layer for a teaching kernel.
+// A swap layer for a teaching kernel. It finds slots on swap devices for evicted pages, and brings
+// the pages back.
+//
+// The kernel owns its memory and its page tables, and lends them to each call. Always pass a
+// SwapSpace the same Memory, and no swapped entries but its own.
 
 pub module
 
+import ./device { Device, choose }
+import ./disk
 import ./entry
+import ./free_space { max_slots }
+import ./memory
+import ./runs { Run, cluster_size }
 
 pub type Entry = entry.Entry
 pub type Flags = entry.Flags
 pub type Frame = entry.Frame
 pub type Slot = entry.Slot
+pub type Ram = memory.Ram
+pub type Traffic = disk.Traffic
+pub trait Memory = memory.Memory
+
+// An entry has 8 bits for a device's number, and 32 for a slot on it.
+pub const max_devices = 255
+pub type SlotCount = Int where 1 <= it <= max_slots
+
+pub unique type SwapSpace { pub readonly page_size: Size, devices: List<Device> }
+
+pub data DeviceInfo { speed: Int, slots: Size, used_slots: Size, traffic: Traffic }
+
+pub type SwapError = too_many_devices | no_such_device | swap_full | out_of_memory
+
+SwapError is Shown {
+  fn text(self) -> Text {
+    match self {
+      :too_many_devices => "there are already {max_devices} swap devices"
+      :no_such_device => "no swap device has that number"
+      :swap_full => "the swap devices have no room for the pages"
+      :out_of_memory => "no frame is free for the page"
+    }
+  }
+}
+
+pub fn SwapSpace.new(page_size: Size = 4096) -> SwapSpace {
+  require page_size > 0
+
+  SwapSpace { page_size, devices: [] }
+}
+
+// Adds a simulated device, and returns its number. Speeds are only compared, and higher is faster.
+pub fn SwapSpace.add_device(edit self, slots: SlotCount, speed: Int) -> u8 fails SwapError {
+  if @devices.size == max_devices { fail SwapError.too_many_devices }
+  @devices.push(Device.new(slots, speed, @page_size))
+  u8(@devices.size - 1)
+}
+
+pub fn SwapSpace.info(self, number: u8) -> DeviceInfo fails SwapError {
+  device = @devices.get(number) else fail SwapError.no_such_device
+  DeviceInfo {
+    speed: device.speed,
+    slots: device.slots(),
+    used_slots: device.used_slots(),
+    traffic: device.disk.traffic,
+  }
+}
+
+// Returns how many more pages can be evicted.
+pub fn SwapSpace.room(self) -> Size { @devices.sum(device => device.room()) }
+
+// Writes out the resident pages among some entries, releases their frames, and returns how many
+// there were. If they don't all fit, it fails and changes nothing.
+pub fn SwapSpace.evict(edit self, edit memory: any Memory, edit entries: [Entry]) -> ignorable Size
+    fails SwapError {
+  pages = entries.count(entry => entry.is_resident())
+  if pages > @room() { fail SwapError.swap_full }
+
+  var at = 0
+  while at < entries.size {
+    ahead = entries[at..].first_items(cluster_size)
+    neighbors = ahead.find_where(entry => not entry.is_resident()) else ahead.size
+    at += if neighbors == 0 { 1 } else { @write_out(edit memory, edit entries[at..at + neighbors]) }
+  }
+
+  pages
+}
+
+// Evicts as many of some resident neighbors as go in one request, and returns how many that was.
+fn SwapSpace.write_out(edit self, edit memory: any Memory, edit neighbors: [Entry]) -> Size {
+  (number, run) = @allocate(neighbors.size)
+  edit pages = @devices[number].disk.write(run)
+  for i in 0..run.size {
+    frame = neighbors[i].frame() else panic("the neighbors are resident")
+    pages.chunk(i, @page_size).copy_from(memory.page(frame))
+    memory.release(frame)
+    slot = Slot { device: number, offset: u32(run.first + i) }
+    neighbors[i] = Entry.swapped(slot, neighbors[i].flags())
+  }
+
+  run.size
+}
+
+// Every slot is handed out here. Returns a device's number, and up to `wanted` of its slots.
+fn SwapSpace.allocate(edit self, wanted: Size) -> (u8, Run) {
+  number = choose(@devices, wanted) else panic("the caller has made sure that there's room")
+  (u8(number), @devices[number].allocate(wanted))
+}
+
+// Brings back the page of `table[at]`, which has to be swapped out.
+pub fn SwapSpace.fault(edit self, edit memory: any Memory, edit table: [Entry], at: Size)
+    fails SwapError {
+  slot = table[at].slot() else panic("the page isn't swapped out")
+  if memory.free_frames() == 0 { fail SwapError.out_of_memory }
+  run = Run { first: slot.offset, size: 1 }
+  frame = memory.allocate()
+  memory.fill(frame, @devices[slot.device].disk.read(run))
+  table[at] = Entry.resident(frame, table[at].flags())
+  @devices[slot.device].release(run)
+}

@@ -1,0 +1,47 @@
+import swapspace { Entry, Memory, Ram, SwapSpace }
+
+// A small kernel. Each of its pages holds one number.
+pub data Machine { ram: Ram, space: SwapSpace }
+
+// Each device is given as its size and its speed.
+pub fn Machine.new(frames: u32, devices: [(Int, Int)]) -> Machine {
+  var space = SwapSpace.new(page_size: 4)
+  for (slots, speed) in devices { _ = space.add_device(slots, speed) }
+  Machine { ram: Ram.new(frames, page_size: 4), space }
+}
+
+pub fn Machine.new_page(edit self, value: Int) -> Entry {
+  frame = @ram.allocate()
+  @ram.fill(frame, u32(value).le_bytes())
+  Entry.resident(frame)
+}
+
+// Returns a table of resident pages that hold `first`, `first + 1` and so on.
+pub fn Machine.resident_table(edit self, pages: Size, first: Int = 0) -> List<Entry> {
+  List.filled_by(pages, i => @new_page(first + i))
+}
+
+pub fn Machine.evict(edit self, edit entries: [Entry]) { @space.evict(edit @ram, edit entries) }
+
+pub fn Machine.swapped_table(edit self, pages: Size, first: Int = 0) -> List<Entry> {
+  var entries = @resident_table(pages, first)
+  @evict(edit entries)
+  entries
+}
+
+// Reads a page as a program would, with a fault if it's away.
+pub fn Machine.load(edit self, edit entries: [Entry], at: Size) -> Int {
+  if entries[at].is_swapped() { @space.fault(edit @ram, edit entries, at) }
+  @ram.page(entries[at].frame() else panic("the page isn't mapped")).load_le32(0)
+}
+
+pub fn Machine.load_all(edit self, edit entries: [Entry]) -> List<Int> {
+  List.filled_by(entries.size, at => @load(edit entries, at))
+}
+
+pub fn numbers(first: Int, end: Int) -> List<Int> { List.filled_by(end - first, i => first + i) }
+
+// Returns the device that each entry names, or -1 if it names none.
+pub fn devices_of(entries: [Entry]) -> List<Int> {
+  entries.map(entry => if entry.slot() is some(slot) { Int(slot.device) } else { -1 })
+}
