@@ -22,6 +22,10 @@ pub type Flags = u16 where it <= 0x3ff
 // The address of a place for one page on a swap device.
 pub data Slot { device: u8, offset: u32 }
 
+internal fn Slot.plus(self, distance: Int) -> Slot {
+  Slot { device: @device, offset: u32(Int(@offset) + distance) }
+}
+
 // An Entry can't be copied, and only this package can make one that names a slot. So a kernel has
 // no way to name a slot without being counted among its sharers.
 pub unique type Entry { pub readonly bits: u64 }

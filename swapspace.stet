@@ -106,14 +106,47 @@ fn SwapSpace.allocate(edit self, wanted: Size) -> (u8, Run) {
   (u8(number), @devices[number].allocate(wanted))
 }
 
-// Brings back the page of `table[at]`, which has to be swapped out.
-pub fn SwapSpace.fault(edit self, edit memory: any Memory, edit table: [Entry], at: Size)
-    fails SwapError {
-  slot = table[at].slot() else panic("the page isn't swapped out")
+// Brings back the page of `entries[at]`, which has to be swapped out, and returns how many pages
+// came back. The same read brings its neighbors in the table that are also its neighbors on the
+// device, up to `limit` pages in all and as far as there are free frames. Later pages go first.
+pub fn SwapSpace.fault(
+  edit self,
+  edit memory: any Memory,
+  edit entries: [Entry],
+  at: Size,
+  limit: Size = 16,
+) -> ignorable Size fails SwapError {
+  require at < entries.size, entries[at].is_swapped(), limit > 0
+
+  slot = entries[at].slot() else panic("the entry is swapped")
   if memory.free_frames() == 0 { fail SwapError.out_of_memory }
-  run = Run { first: slot.offset, size: 1 }
-  frame = memory.allocate()
-  memory.fill(frame, @devices[slot.device].disk.read(run))
-  table[at] = Entry.resident(frame, table[at].flags())
-  @devices[slot.device].release(run)
+  run = @neighborhood(entries, at, slot, min(limit, memory.free_frames()))
+  start = at - (Int(slot.offset) - run.first)
+
+  edit device = @devices[slot.device]
+  edit pages = device.disk.read(run)
+  for i, edit entry in entries[start..start + run.size] {
+    frame = memory.allocate()
+    memory.fill(frame, pages.chunk(i, @page_size))
+    entry = Entry.resident(frame, entry.flags())
+  }
+
+  device.release(run)
+  run.size
+}
+
+// Returns the run around `slot` that the entries around `entries[at]` name, in the same order.
+fn SwapSpace.neighborhood(self, entries: [Entry], at: Size, slot: Slot, limit: Size) -> Run {
+  offset = Int(slot.offset)
+  cluster_start = offset - offset % cluster_size
+
+  var after = 0, before = 0
+  most_after = min(limit - 1, min(entries.size - 1 - at, cluster_start + cluster_size - 1 - offset))
+  while after < most_after and entries[at + after + 1].slot() == slot.plus(after + 1) { after += 1 }
+  most_before = min(limit - 1 - after, min(at, offset - cluster_start))
+  while before < most_before and entries[at - before - 1].slot() == slot.plus(-before - 1) {
+    before += 1
+  }
+
+  Run { first: offset - before, size: before + 1 + after }
 }

@@ -29,9 +29,13 @@ pub fn Machine.swapped_table(edit self, pages: Size, first: Int = 0) -> List<Ent
   entries
 }
 
-// Reads a page as a program would, with a fault if it's away.
+pub fn Machine.fault(edit self, edit entries: [Entry], at: Size, limit: Size) -> ignorable Size {
+  @space.fault(edit @ram, edit entries, at, limit)
+}
+
+// Reads a page as a program would, with a fault for just that page if it's away.
 pub fn Machine.load(edit self, edit entries: [Entry], at: Size) -> Int {
-  if entries[at].is_swapped() { @space.fault(edit @ram, edit entries, at) }
+  if entries[at].is_swapped() { @fault(edit entries, at, limit: 1) }
   @ram.page(entries[at].frame() else panic("the page isn't mapped")).load_le32(0)
 }
 

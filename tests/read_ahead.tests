@@ -1,0 +1,47 @@
+import ./helpers { Machine, devices_of, numbers }
+
+test "neighbors that left together come back in one read, from any of them" {
+  var machine = Machine.new(64, [(256, 0)])
+  _ = machine.swapped_table(5)
+  var pages = machine.swapped_table(64)
+  expect machine.fault(edit pages, each(0, 30, 63), limit: 64) == 64
+  expect machine.load_all(edit pages) == numbers(0, 64)
+  expect machine.space.info(0).traffic.reads == 1
+}
+
+test "so do neighbors that left one after another" {
+  var machine = Machine.new(16, [(256, 0)])
+  var pages = machine.resident_table(16)
+  for at in 0..16 { machine.evict(edit pages[at..at + 1]) }
+  expect machine.space.fault(edit machine.ram, edit pages, 0) == 16
+}
+
+test "the limit goes to later pages first" {
+  var machine = Machine.new(6, [(8, 0)])
+  var pages = machine.swapped_table(6)
+  expect machine.fault(edit pages, 3, limit: 4) == 4
+  expect devices_of(pages) == [0, 0, -1, -1, -1, -1]
+}
+
+test "the last free frames go to the page that's needed, and then to its neighbors" {
+  var machine = Machine.new(6, [(8, 0)])
+  var pages = machine.swapped_table(6)
+  _ = machine.resident_table(4)
+  expect machine.fault(edit pages, 2, limit: 64) == 2
+  expect devices_of(pages) == [0, 0, -1, -1, 0, 0]
+}
+
+test "a read stops at another device's slot, though its offset is the next one" {
+  var machine = Machine.new(4, [(1, 1), (4, 0)])
+  var pages = machine.swapped_table(3)
+  pages.swap(1, 2)
+  expect machine.fault(edit pages, 0, limit: 64) == 1
+  expect machine.load_all(edit pages) == [0, 2, 1]
+}
+
+test "a read stays in its cluster" {
+  var machine = Machine.new(192, [(192, 0)])
+  var pages = machine.swapped_table(192)
+  expect machine.fault(edit pages, 100, limit: 1000) == 64
+  expect machine.load_all(edit pages) == numbers(0, 192)
+}
