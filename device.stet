@@ -5,14 +5,14 @@ import ./free_space { FreeSpace }
 import ./runs { Run }
 import ./sharers { Sharers }
 
-pub type Device { pub readonly speed: Int, pub disk: Disk, space: FreeSpace, sharers: Sharers }
+pub type Device { pub readonly speed: Int, pub disk: Disk, space: FreeSpace, counts: Sharers }
 
 pub fn Device.new(slots: Size, speed: Int, page_size: Size) -> Device {
   Device {
     speed,
     disk: Disk.new(slots, page_size),
     space: FreeSpace.new(slots),
-    sharers: Sharers.new(slots),
+    counts: Sharers.new(slots),
   }
 }
 
@@ -51,12 +51,16 @@ fn Device.is_better(self, rival: Device, wanted: Size) -> Bool {
 // Takes up to `wanted` consecutive slots, with one sharer each.
 pub fn Device.allocate(edit self, wanted: Size) -> Run {
   run = @space.take_run(wanted)
-  @sharers.start(run)
+  @counts.start(run)
   run
 }
 
+pub fn Device.sharers(self, offset: Size) -> Size { @counts.count(offset) }
+
+pub fn Device.share(edit self, offset: Size) { @counts.add(offset) }
+
 // Takes a sharer from each slot of a run, and frees those that have none left.
 pub fn Device.release(edit self, run: Run) {
-  unused = @sharers.remove(run)
+  unused = @counts.remove(run)
   if unused != 0 { @space.give_back(run.cluster(), unused) }
 }

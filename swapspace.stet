@@ -118,7 +118,7 @@ pub fn SwapSpace.fault(
 ) -> ignorable Size fails SwapError {
   require at < entries.size, entries[at].is_swapped(), limit > 0
 
-  slot = entries[at].slot() else panic("the entry is swapped")
+  slot = swapped_slot(entries[at])
   if memory.free_frames() == 0 { fail SwapError.out_of_memory }
   run = @neighborhood(entries, at, slot, min(limit, memory.free_frames()))
   start = at - (Int(slot.offset) - run.first)
@@ -150,3 +150,41 @@ fn SwapSpace.neighborhood(self, entries: [Entry], at: Size, slot: Slot, limit: S
 
   Run { first: offset - before, size: before + 1 + after }
 }
+
+// Returns another entry for a page that's swapped out, as for a child process. It has the same
+// flags.
+pub fn SwapSpace.share(edit self, entry: Entry) -> Entry {
+  require entry.is_swapped()
+
+  slot = swapped_slot(entry)
+  @devices[slot.device].share(slot.offset)
+  Entry.swapped(slot, entry.flags())
+}
+
+// Returns how many entries share a page that's swapped out, including this one.
+pub fn SwapSpace.sharers(self, entry: Entry) -> Size {
+  require entry.is_swapped()
+
+  slot = swapped_slot(entry)
+  @devices[slot.device].sharers(slot.offset)
+}
+
+// Empties some entries, as when a process exits. It releases their frames, and frees the slots that
+// nobody else shares. A swapped entry that's dropped in any other way keeps its slot for good.
+pub fn SwapSpace.discard(edit self, edit memory: any Memory, edit entries: [Entry]) {
+  var at = 0
+  while at < entries.size {
+    if entries[at].slot() is some(slot) {
+      run = @neighborhood(entries[at..], 0, slot, cluster_size)
+      @devices[slot.device].release(run)
+      at += run.size
+    } else {
+      if entries[at].frame() is some(frame) { memory.release(frame) }
+      at += 1
+    }
+  }
+
+  for edit entry in entries { entry = Entry.empty() }
+}
+
+fn swapped_slot(entry: Entry) -> Slot { entry.slot() else panic("the entry is swapped") }

@@ -43,6 +43,13 @@ pub fn Machine.load_all(edit self, edit entries: [Entry]) -> List<Int> {
   List.filled_by(entries.size, at => @load(edit entries, at))
 }
 
+// Returns a child's copy of a table whose pages are all swapped out.
+pub fn Machine.fork(edit self, entries: [Entry]) -> List<Entry> {
+  entries.map(entry => @space.share(entry))
+}
+
+pub fn Machine.discard(edit self, edit entries: [Entry]) { @space.discard(edit @ram, edit entries) }
+
 pub fn numbers(first: Int, end: Int) -> List<Int> { List.filled_by(end - first, i => first + i) }
 
 // Returns the device that each entry names, or -1 if it names none.
