@@ -1,11 +1,22 @@
 // One swap device: its storage, and the records that are kept about its slots.
 
 import ./disk { Disk }
+import ./entry { Slot }
+import ./forwarding { Forwarding }
 import ./free_space { FreeSpace }
-import ./runs { Run }
+import ./runs { Run, cluster_size }
 import ./sharers { Sharers }
 
-pub type Device { pub readonly speed: Int, pub disk: Disk, space: FreeSpace, counts: Sharers }
+pub type Device {
+  pub readonly speed: Int,
+  pub readonly is_retiring: Bool = false,
+  // The pages that are on the disk. A slot whose page has been moved is in use, but has none.
+  pub readonly pages: Size = 0,
+  pub disk: Disk,
+  space: FreeSpace,
+  counts: Sharers,
+  forwarding: Forwarding,
+}
 
 pub fn Device.new(slots: Size, speed: Int, page_size: Size) -> Device {
   Device {
@@ -13,6 +24,7 @@ pub fn Device.new(slots: Size, speed: Int, page_size: Size) -> Device {
     disk: Disk.new(slots, page_size),
     space: FreeSpace.new(slots),
     counts: Sharers.new(slots),
+    forwarding: Forwarding.new(),
   }
 }
 
@@ -21,7 +33,9 @@ pub fn Device.slots(self) -> Size { @space.size }
 pub fn Device.used_slots(self) -> Size { @space.size - @space.free_slots }
 
 // Returns how many more pages the device will take.
-pub fn Device.room(self) -> Size { @space.free_slots }
+pub fn Device.room(self) -> Size {
+  if @is_retiring { 0 } else { @space.free_slots }
+}
 
 // Picks the device for a run of pages. Among the fastest that have room, it's the first that can
 // keep the most of them together.
@@ -52,15 +66,51 @@ fn Device.is_better(self, rival: Device, wanted: Size) -> Bool {
 pub fn Device.allocate(edit self, wanted: Size) -> Run {
   run = @space.take_run(wanted)
   @counts.start(run)
+  @pages += run.size
   run
 }
 
 pub fn Device.sharers(self, offset: Size) -> Size { @counts.count(offset) }
 
-pub fn Device.share(edit self, offset: Size) { @counts.add(offset) }
+pub fn Device.share(edit self, offset: Size, more: Size = 1) { @counts.add(offset, more) }
 
-// Takes a sharer from each slot of a run, and frees those that have none left.
+// Takes a sharer from each slot of a run, and frees those that have none left. Either all of the
+// run's pages have been moved, or none has.
 pub fn Device.release(edit self, run: Run) {
   unused = @counts.remove(run)
-  if unused != 0 { @space.give_back(run.cluster(), unused) }
+  if unused == 0 { return }
+  @space.give_back(run.cluster(), unused)
+  if run.first >= @passed() { @pages -= unused.count_ones() }
 }
+
+pub fn Device.start_retiring(edit self) {
+  @is_retiring = true
+  @forwarding.reserve(@slots())
+}
+
+// The slots before this one have no pages. It's 0 unless the device is retiring.
+pub fn Device.passed(self) -> Size { @forwarding.end() }
+
+// Returns the next run of pages in the cluster that retirement has reached.
+pub fn Device.next_to_move(self) -> Run? { @space.used_run_from(@passed()) }
+
+// Passes the rest of that cluster, which has no pages.
+pub fn Device.pass_cluster(edit self) {
+  @pass_to(min((@passed() + 1).round_up(cluster_size), @slots()))
+}
+
+// Passes a run whose pages have been copied. The caller then has to forward each of its slots.
+pub fn Device.mark_moved(edit self, run: Run) {
+  @pass_to(run.end())
+  @pages -= run.size
+}
+
+fn Device.pass_to(edit self, end: Size) {
+  @forwarding.pass_to(end)
+  if end % cluster_size == 0 { @disk.erase(end / cluster_size - 1) }
+}
+
+pub fn Device.forward(edit self, offset: Size, to: Slot) { @forwarding.set(offset, to) }
+
+// Returns where a slot's page went, or none if it's still there.
+pub fn Device.forwarded(self, offset: Size) -> Slot? { @forwarding.get(offset) }

@@ -30,6 +30,8 @@ pub fn Disk.write(edit self, run: Run) -> edit [u8] {
   @bytes(run)
 }
 
+pub fn Disk.erase(edit self, cluster: Size) { @clusters[cluster] = [] }
+
 fn Disk.bytes(self, run: Run) -> edit [u8] {
   start = run.first % cluster_size * @page_size
   @clusters[run.cluster()][start..start + run.size * @page_size]

@@ -78,6 +78,16 @@ pub fn FreeSpace.give_back(edit self, cluster: Size, slots: u64) {
   @free_slots += slots.count_ones()
 }
 
+// Returns the first run of slots in use that starts at or after `from`, in the same cluster.
+pub fn FreeSpace.used_run_from(self, from: Size) -> Run? {
+  position = from % cluster_size
+  slots_left = min(cluster_size - position, @size - from)
+  used = (~@clusters[from / cluster_size].free >> position) & bit_range(0, slots_left)
+  if used == 0 { return none }
+  skipped = used.trailing_zeros()
+  Run { first: from + skipped, size: (~(used >> skipped)).trailing_zeros() }
+}
+
 fn FreeSpace.run_at_cursor(self, wanted: Size) -> Run? {
   position = @cursor % cluster_size
   if position == 0 or position + wanted > cluster_size { return none }

@@ -39,14 +39,16 @@ pub fn Sharers.start(edit self, run: Run) {
   }
 }
 
-pub fn Sharers.add(edit self, offset: Size) {
+pub fn Sharers.add(edit self, offset: Size, more: Size = 1) {
   claim every other in 0..@counts.size {
-    @count(other) == (old self).count(other) + Int(other == offset)
+    @count(other) == (old self).count(other) + if other == offset { more } else { 0 }
   }
 
   edit count = @counts[offset]
   if count == 0 { panic("an entry names a slot that's free") }
-  if count < full_count { count += 1 } else { @add_excess(offset) }
+  total = Int(count) + more
+  count = u8(min(total, full_count))
+  if total > full_count { @add_excess(offset, total - full_count) }
 }
 
 // Takes a sharer from each slot of a run, and returns the bits of those that have none left.
@@ -82,12 +84,12 @@ pub fn Sharers.remove(edit self, run: Run) -> u64 {
   unused
 }
 
-fn Sharers.add_excess(edit self, offset: Size) {
+fn Sharers.add_excess(edit self, offset: Size, more: Size) {
   require offset < @counts.size, @counts[offset] == full_count
 
   edit excess = @excess.get_or_insert_by(offset / cluster_size, () => Box.of([0; cluster_size]))
   edit count = excess[offset % cluster_size]
-  count = count.checked_add(1) else panic("over 2^32 entries name one slot")
+  count = u32.of(Int(count) + more) else panic("over 2^32 entries name one slot")
 }
 
 // Returns false if the slot has no excess.

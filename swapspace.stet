@@ -6,6 +6,8 @@
 
 pub module
 
+part retirement
+
 import ./device { Device, choose }
 import ./disk
 import ./entry
@@ -27,9 +29,25 @@ pub type SlotCount = Int where 1 <= it <= max_slots
 
 pub unique type SwapSpace { pub readonly page_size: Size, devices: List<Device> }
 
-pub data DeviceInfo { speed: Int, slots: Size, used_slots: Size, traffic: Traffic }
+pub data DeviceInfo {
+  speed: Int,
+  is_retiring: Bool,
+  slots: Size,
+  // The slots that entries name or are forwarded through, and the pages that are on the device.
+  // These only differ on one that's retiring.
+  used_slots: Size,
+  pages: Size,
+  traffic: Traffic,
+}
 
-pub type SwapError = too_many_devices | no_such_device | swap_full | out_of_memory
+pub type SwapError =
+  | too_many_devices
+  | no_such_device
+  | swap_full
+  | out_of_memory
+  | pages_wont_fit
+  | already_retiring
+  | not_retiring
 
 SwapError is Shown {
   fn text(self) -> Text {
@@ -38,6 +56,9 @@ SwapError is Shown {
       :no_such_device => "no swap device has that number"
       :swap_full => "the swap devices have no room for the pages"
       :out_of_memory => "no frame is free for the page"
+      :pages_wont_fit => "there's no room elsewhere for the device's pages"
+      :already_retiring => "the device is already retiring"
+      :not_retiring => "the device isn't retiring"
     }
   }
 }
@@ -56,17 +77,25 @@ pub fn SwapSpace.add_device(edit self, slots: SlotCount, speed: Int) -> u8 fails
 }
 
 pub fn SwapSpace.info(self, number: u8) -> DeviceInfo fails SwapError {
-  device = @devices.get(number) else fail SwapError.no_such_device
+  device = @device(number)
   DeviceInfo {
     speed: device.speed,
+    is_retiring: device.is_retiring,
     slots: device.slots(),
     used_slots: device.used_slots(),
+    pages: device.pages,
     traffic: device.disk.traffic,
   }
 }
 
-// Returns how many more pages can be evicted.
-pub fn SwapSpace.room(self) -> Size { @devices.sum(device => device.room()) }
+fn SwapSpace.device(self, number: u8) -> read Device {
+  @devices.get(number) else fail SwapError.no_such_device
+}
+
+// Returns how many more pages can be evicted. It leaves out the slots that retirements will need.
+pub fn SwapSpace.room(self) -> Size { @free_slots() - @pages_to_move() }
+
+fn SwapSpace.free_slots(self) -> Size { @devices.sum(device => device.room()) }
 
 // Writes out the resident pages among some entries, releases their frames, and returns how many
 // there were. If they don't all fit, it fails and changes nothing.
@@ -118,6 +147,8 @@ pub fn SwapSpace.fault(
 ) -> ignorable Size fails SwapError {
   require at < entries.size, entries[at].is_swapped(), limit > 0
 
+  reach = min(limit, cluster_size) - 1
+  @follow_moves(edit entries[max(at - reach, 0)..min(at + reach + 1, entries.size)])
   slot = swapped_slot(entries[at])
   if memory.free_frames() == 0 { fail SwapError.out_of_memory }
   run = @neighborhood(entries, at, slot, min(limit, memory.free_frames()))
@@ -156,7 +187,7 @@ fn SwapSpace.neighborhood(self, entries: [Entry], at: Size, slot: Slot, limit: S
 pub fn SwapSpace.share(edit self, entry: Entry) -> Entry {
   require entry.is_swapped()
 
-  slot = swapped_slot(entry)
+  slot = @home(swapped_slot(entry))
   @devices[slot.device].share(slot.offset)
   Entry.swapped(slot, entry.flags())
 }
@@ -165,13 +196,14 @@ pub fn SwapSpace.share(edit self, entry: Entry) -> Entry {
 pub fn SwapSpace.sharers(self, entry: Entry) -> Size {
   require entry.is_swapped()
 
-  slot = swapped_slot(entry)
+  slot = @home(swapped_slot(entry))
   @devices[slot.device].sharers(slot.offset)
 }
 
 // Empties some entries, as when a process exits. It releases their frames, and frees the slots that
 // nobody else shares. A swapped entry that's dropped in any other way keeps its slot for good.
 pub fn SwapSpace.discard(edit self, edit memory: any Memory, edit entries: [Entry]) {
+  @follow_moves(edit entries)
   var at = 0
   while at < entries.size {
     if entries[at].slot() is some(slot) {

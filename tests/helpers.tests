@@ -50,6 +50,18 @@ pub fn Machine.fork(edit self, entries: [Entry]) -> List<Entry> {
 
 pub fn Machine.discard(edit self, edit entries: [Entry]) { @space.discard(edit @ram, edit entries) }
 
+pub fn Machine.retire(edit self, device: u8) { @space.retire(device) }
+
+pub fn Machine.step(edit self, device: u8, budget: Size = 64) -> ignorable Size {
+  @space.retire_step(device, budget)
+}
+
+// Retires a device, and takes steps until it's empty.
+pub fn Machine.empty(edit self, device: u8) {
+  @retire(device)
+  while @step(device) > 0 {}
+}
+
 pub fn numbers(first: Int, end: Int) -> List<Int> { List.filled_by(end - first, i => first + i) }
 
 // Returns the device that each entry names, or -1 if it names none.

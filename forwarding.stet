@@ -1,0 +1,34 @@
+// Records where the pages of a retiring device went, in five bytes for each slot.
+//
+// A device is emptied from its first slot to its last, so the table only covers the slots that have
+// been passed. What it says about a slot that's free means nothing.
+
+import ./entry { Slot }
+
+const record_size = 5
+
+// A record is a device's number, and then an offset.
+pub type Forwarding { records: List<u8> = [] }
+
+pub fn Forwarding.new() -> Forwarding { Forwarding {} }
+
+// Sets aside room for a whole device, so that no step has to copy the table.
+pub fn Forwarding.reserve(edit self, slots: Size) { @records.reserve_exact(slots * record_size) }
+
+// Returns the first slot that hasn't been passed.
+pub fn Forwarding.end(self) -> Size { @records.size / record_size }
+
+pub fn Forwarding.pass_to(edit self, end: Size) { @records.grow_to(end * record_size, 0) }
+
+// Returns none for a slot that hasn't been passed.
+pub fn Forwarding.get(self, offset: Size) -> Slot? {
+  at = offset * record_size
+  if at >= @records.size { return none }
+  Slot { device: @records[at], offset: @records.load_le32(at + 1) }
+}
+
+pub fn Forwarding.set(edit self, offset: Size, to: Slot) {
+  at = offset * record_size
+  @records[at] = to.device
+  @records.store_le32(at + 1, to.offset)
+}

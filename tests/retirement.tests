@@ -1,0 +1,86 @@
+import ./helpers { Machine, devices_of, numbers }
+
+test "a device is emptied within each step's budget, and its pages are still found" {
+  var machine = Machine.new(100, [(100, 9), (100, 1)])
+  var pages = machine.swapped_table(100)
+  machine.retire(0)
+  expect machine.step(0, budget: 30) == 70 and machine.step(0, budget: 30) == 40
+
+  // One of these has been moved, and the other hasn't.
+  expect machine.load(edit pages, 5) == 5 and machine.load(edit pages, 95) == 95
+  while machine.step(0, budget: 30) > 0 {}
+  reads = machine.space.info(0).traffic.reads
+  expect machine.load_all(edit pages) == numbers(0, 100)
+  expect machine.space.info(0).traffic.reads == reads and machine.space.info(0).used_slots == 0
+}
+
+test "a retiring device takes no pages, and its own go to the fastest of the rest" {
+  var machine = Machine.new(8, [(8, 9), (8, 1), (3, 5)])
+  _ = machine.swapped_table(4)
+  machine.retire(0)
+  expect devices_of(machine.swapped_table(1)) == [2]
+  expect machine.step(0) == 0
+  expect machine.space.info(2).pages == 3 and machine.space.info(1).pages == 2
+}
+
+test "retirement is refused when the pages are one too many, and then nothing changes" {
+  var machine = Machine.new(4, [(8, 9), (3, 1)])
+  var pages = machine.swapped_table(4)
+  _ = machine.resident_table(4)
+  expect machine.retire(0) fails :pages_wont_fit
+  expect not machine.space.info(0).is_retiring and machine.space.room() == 7
+  machine.discard(edit pages[..1])
+  expect machine.retire(0) succeeds
+}
+
+test "the room that a retirement needs goes to neither an eviction nor another retirement" {
+  var machine = Machine.new(4, [(3, 9), (2, 5), (2, 1)])
+  _ = machine.swapped_table(3)
+  var resident = machine.resident_table(4)
+  machine.retire(0)
+  expect machine.space.room() == 1
+  expect machine.evict(edit resident[..2]) fails :swap_full
+  expect machine.retire(2) fails :pages_wont_fit
+}
+
+test "a shared page is moved once, and keeps its sharers" {
+  var machine = Machine.new(1, [(1, 9), (1, 1)])
+  var parent = machine.swapped_table(1, first: 7)
+  var children = List.filled_by(300, _ => machine.fork(parent))
+  machine.empty(0)
+  children.push(machine.fork(parent))
+  expect devices_of(children[300]) == [1] and machine.space.sharers(parent[0]) == 302
+  expect machine.space.info(1).traffic.pages_written == 1
+  for edit child in children { machine.discard(edit child) }
+  expect machine.space.room() == 0 and machine.load(edit parent, 0) == 7
+  expect machine.space.room() == 1
+}
+
+test "neighbors that have been moved twice still come back in one read" {
+  var machine = Machine.new(40, [(128, 9), (128, 5), (128, 1)])
+  _ = machine.swapped_table(40)
+  var pages = machine.swapped_table(40)
+  machine.empty(0)
+  machine.empty(1)
+  expect machine.fault(edit pages, 20, limit: 64) == 40
+  expect machine.load_all(edit pages) == numbers(0, 40)
+  expect machine.space.info(2).traffic.reads == 1
+}
+
+test "a step does little work even where there are no pages" {
+  var machine = Machine.new(641, [(1000, 9), (1, 1)])
+  var pages = machine.swapped_table(641)
+  machine.discard(edit pages[..640])
+  machine.retire(0)
+  expect machine.step(0, budget: 10) == 1 and machine.step(0, budget: 10) == 0
+}
+
+test "retirement's calls are refused out of order" {
+  var machine = Machine.new(1, [(1, 0)])
+  expect machine.retire(1) fails :no_such_device
+  expect machine.step(1) fails :no_such_device
+  expect machine.step(0) fails :not_retiring
+  machine.empty(0)
+  expect machine.retire(0) fails :already_retiring
+  expect machine.step(0) == 0
+}
