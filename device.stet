@@ -1,8 +1,7 @@
 // One swap device: its storage, and the records that are kept about its slots.
 
 import ./disk { Disk }
-import ./entry { Slot }
-import ./forwarding { Forwarding }
+import ./forwarding { Destination, Forwarding }
 import ./free_space { FreeSpace }
 import ./runs { Run, cluster_size }
 import ./sharers { Sharers }
@@ -110,7 +109,7 @@ fn Device.pass_to(edit self, end: Size) {
   if end % cluster_size == 0 { @disk.erase(end / cluster_size - 1) }
 }
 
-pub fn Device.forward(edit self, offset: Size, to: Slot) { @forwarding.set(offset, to) }
+pub fn Device.forward(edit self, offset: Size, to: Destination) { @forwarding.set(offset, to) }
 
 // Returns where a slot's page went, or none if it's still there.
-pub fn Device.forwarded(self, offset: Size) -> Slot? { @forwarding.get(offset) }
+pub fn Device.forwarded(self, offset: Size) -> Destination? { @forwarding.get(offset) }

@@ -3,11 +3,16 @@
 // A device is emptied from its first slot to its last, so the table only covers the slots that have
 // been passed. What it says about a slot that's free means nothing.
 
-import ./entry { Slot }
+import ./entry { Frame, Slot }
 
 const record_size = 5
 
-// A record is a device's number, and then an offset.
+// No device has this number.
+const in_memory: u8 = 255
+
+pub type Destination = slot(Slot) | frame(Frame)
+
+// A record is a device's number and an offset, or else `in_memory` and a frame.
 pub type Forwarding { records: List<u8> = [] }
 
 pub fn Forwarding.new() -> Forwarding { Forwarding {} }
@@ -21,14 +26,20 @@ pub fn Forwarding.end(self) -> Size { @records.size / record_size }
 pub fn Forwarding.pass_to(edit self, end: Size) { @records.grow_to(end * record_size, 0) }
 
 // Returns none for a slot that hasn't been passed.
-pub fn Forwarding.get(self, offset: Size) -> Slot? {
+pub fn Forwarding.get(self, offset: Size) -> Destination? {
   at = offset * record_size
   if at >= @records.size { return none }
-  Slot { device: @records[at], offset: @records.load_le32(at + 1) }
+  device = @records[at]
+  number = @records.load_le32(at + 1)
+  if device == in_memory { :frame(number) } else { :slot(Slot { device, offset: number }) }
 }
 
-pub fn Forwarding.set(edit self, offset: Size, to: Slot) {
-  at = offset * record_size
-  @records[at] = to.device
-  @records.store_le32(at + 1, to.offset)
+pub fn Forwarding.set(edit self, offset: Size, to: Destination) {
+  (device, number) = match to {
+    :slot(slot) => (slot.device, slot.offset)
+    :frame(frame) => (in_memory, frame)
+  }
+
+  @records[offset * record_size] = device
+  @records.store_le32(offset * record_size + 1, number)
 }

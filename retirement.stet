@@ -3,24 +3,39 @@
 // The steps need no page tables. Each moves some pages, and leaves a forwarding address in the
 // slots that they came from. Until an entry is brought up to date, it counts as a sharer of every
 // slot on the way to its page, so none of those can be freed.
+//
+// A page that no device has room for is *parked* in a frame, which is then its forwarding address.
+// Those frames are reserved at the start, and every call keeps this true:
+//
+//     pages on retiring devices <= free slots on the others + reserved frames
 
 part of swapspace
 
-// Starts to retire a device, which takes no more pages from now on. It fails, and changes nothing,
-// unless there's room for the pages elsewhere. That room is then kept for them.
-pub fn SwapSpace.retire(edit self, number: u8) fails SwapError {
+// Starts to retire a device, which takes no more pages from now on. Room for its pages is kept on
+// the other devices, and frames are borrowed for any that don't fit there. If there aren't enough
+// of those either, it fails and changes nothing.
+pub fn SwapSpace.retire(edit self, edit memory: any Memory, number: u8) fails SwapError {
   device = @device(number)
   if device.is_retiring { fail SwapError.already_retiring }
-  if @pages_to_move() + device.pages > @free_slots() - device.room() {
-    fail SwapError.pages_wont_fit
-  }
+  frames = @shortfall() + device.pages + device.room() - @reserved.size
+  if frames > memory.free_frames() { fail SwapError.pages_wont_fit }
 
+  @reserved.reserve_exact(max(frames, 0))
+  for _ in 0..frames { @reserved.push(memory.allocate()) }
   @devices[number].start_retiring()
 }
 
+// Returns how many of the kernel's frames are reserved for retirements, or hold parked pages.
+pub fn SwapSpace.borrowed_frames(self) -> Size { @reserved.size + @parked }
+
 // Moves at most `budget` pages off a retiring device, and returns how many are left on it. Passing
 // over the free end of a cluster costs as much as one page. A budget under 64 may part neighbors.
-pub fn SwapSpace.retire_step(edit self, number: u8, budget: Size = 64) -> Size fails SwapError {
+pub fn SwapSpace.retire_step(
+  edit self,
+  edit memory: any Memory,
+  number: u8,
+  budget: Size = 64,
+) -> Size fails SwapError {
   require budget > 0
 
   if not @device(number).is_retiring { fail SwapError.not_retiring }
@@ -29,13 +44,19 @@ pub fn SwapSpace.retire_step(edit self, number: u8, budget: Size = 64) -> Size f
     if @devices[number].next_to_move() is some(run) {
       // A run that's too long waits for the next step, which may be able to move it whole.
       if run.size > left and left < budget { break }
-      left -= @move(number, Run { first: run.first, size: min(run.size, left) })
+      piece = Run { first: run.first, size: min(run.size, left) }
+      left -= if @free_slots() > 0 {
+        @move(number, piece)
+      } else {
+        @park(edit memory, number, piece)
+      }
     } else {
       @devices[number].pass_cluster()
       left -= 1
     }
   }
 
+  @return_spare_frames(edit memory)
   @devices[number].pages
 }
 
@@ -47,7 +68,11 @@ fn SwapSpace.move(edit self, number: u8, run: Run) -> Size {
     target.disk.write(to).copy_from(source.disk.read(from))
     source.mark_moved(from)
     for i in 0..to.size {
-      source.forward(from.first + i, Slot { device: target_number, offset: u32(to.first + i) })
+      source.forward(from.first + i, :slot(Slot {
+        device: target_number,
+        offset: u32(to.first + i),
+      }))
+
       target.share(to.first + i, more: source.sharers(from.first + i) - 1)
     }
   })
@@ -55,16 +80,80 @@ fn SwapSpace.move(edit self, number: u8, run: Run) -> Size {
   to.size
 }
 
-// Returns how many pages are still on retiring devices.
-fn SwapSpace.pages_to_move(self) -> Size {
-  @devices.sum(device => if device.is_retiring { device.pages } else { 0 })
+// Reads a run into reserved frames, and returns its size.
+fn SwapSpace.park(edit self, edit memory: any Memory, number: u8, run: Run) -> Size {
+  edit device = @devices[number]
+  frames = @reserved.split_off(@reserved.size - run.size)
+  edit pages = device.disk.read(run)
+  for i, frame in frames { memory.fill(frame, pages.chunk(i, @page_size)) }
+  device.mark_moved(run)
+  for i, frame in frames { device.forward(run.first + i, :frame(frame)) }
+  @parked += run.size
+  if @reserved.is_empty() { @reserved.shrink_to_fit() }
+  run.size
+}
+
+// Returns the frame that a slot's page is parked in, if it is.
+fn SwapSpace.parked_in(self, slot: Slot) -> Frame? {
+  if @devices[slot.device].forwarded(slot.offset) is some(:frame(frame)) { frame } else { none }
+}
+
+// Takes a sharer from a parked page. If that was the last, it returns true, and the frame is now
+// the caller's.
+fn SwapSpace.leave_parked(edit self, slot: Slot) -> Bool {
+  was_last = @devices[slot.device].sharers(slot.offset) == 1
+  @devices[slot.device].release(Run { first: slot.offset, size: 1 })
+  if was_last { @parked -= 1 }
+  was_last
+}
+
+// Makes a parked page resident. Its last sharer gets the frame itself, and the others get copies.
+fn SwapSpace.unpark(edit self, edit memory: any Memory, edit entry: Entry, parked: Frame)
+    fails SwapError {
+  var frame = parked
+  if @sharers(entry) > 1 {
+    if memory.free_frames() == 0 { fail SwapError.out_of_memory }
+    frame = memory.allocate()
+    memory.fill(frame, copy memory.page(parked))
+  }
+
+  _ = @leave_parked(swapped_slot(entry))
+  entry = Entry.resident(frame, entry.flags())
+}
+
+// Keeps a program running when a retirement has reserved the last frames. Bringing in a page that
+// isn't shared frees its slot, so the retirement then needs one frame less.
+fn SwapSpace.read_into_reserved(edit self, edit memory: any Memory, edit entry: Entry)
+    fails SwapError {
+  if @sharers(entry) > 1 { fail SwapError.out_of_memory }
+  frame = @reserved.pop() else fail SwapError.out_of_memory
+  slot = swapped_slot(entry)
+  run = Run { first: slot.offset, size: 1 }
+  memory.fill(frame, @devices[slot.device].disk.read(run))
+  @devices[slot.device].release(run)
+  entry = Entry.resident(frame, entry.flags())
+}
+
+// Returns how many more pages are on retiring devices than the others have free slots for. It's
+// negative if there are slots to spare.
+fn SwapSpace.shortfall(self) -> Int {
+  @devices.sum(device => if device.is_retiring { device.pages } else { -device.room() })
+}
+
+// Gives back the reserved frames that are no longer needed.
+fn SwapSpace.return_spare_frames(edit self, edit memory: any Memory) {
+  if @reserved.is_empty() { return }
+  needed = max(@shortfall(), 0)
+  for frame in @reserved[needed..] { memory.release(frame) }
+  @reserved.truncate(needed)
+  if needed == 0 { @reserved.shrink_to_fit() }
 }
 
 // Follows the forwarding addresses from a slot to the last one. They can't form a loop, since each
 // leads to a device that wasn't yet retiring when its own was.
 fn SwapSpace.home(self, slot: Slot) -> Slot {
   var home = slot
-  while @devices[home.device].forwarded(home.offset) is some(next) { home = next }
+  while @devices[home.device].forwarded(home.offset) is some(:slot(next)) { home = next }
   home
 }
 
@@ -73,7 +162,7 @@ fn SwapSpace.follow_moves(edit self, edit entries: [Entry]) {
   if @devices.all(device => device.passed() == 0) { return }
   for edit entry in entries {
     var slot = entry.slot() else continue
-    while @devices[slot.device].forwarded(slot.offset) is some(next) {
+    while @devices[slot.device].forwarded(slot.offset) is some(:slot(next)) {
       @devices[slot.device].release(Run { first: slot.offset, size: 1 })
       entry = Entry.swapped(next, entry.flags())
       slot = next

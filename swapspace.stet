@@ -27,7 +27,13 @@ pub trait Memory = memory.Memory
 pub const max_devices = 255
 pub type SlotCount = Int where 1 <= it <= max_slots
 
-pub unique type SwapSpace { pub readonly page_size: Size, devices: List<Device> }
+pub unique type SwapSpace {
+  pub readonly page_size: Size,
+  devices: List<Device> = [],
+  // Frames that retirements will need, and the number that they've already filled.
+  reserved: List<Frame> = [],
+  parked: Size = 0,
+}
 
 pub data DeviceInfo {
   speed: Int,
@@ -56,7 +62,7 @@ SwapError is Shown {
       :no_such_device => "no swap device has that number"
       :swap_full => "the swap devices have no room for the pages"
       :out_of_memory => "no frame is free for the page"
-      :pages_wont_fit => "there's no room elsewhere for the device's pages"
+      :pages_wont_fit => "memory and the other devices can't hold the device's pages"
       :already_retiring => "the device is already retiring"
       :not_retiring => "the device isn't retiring"
     }
@@ -66,7 +72,7 @@ SwapError is Shown {
 pub fn SwapSpace.new(page_size: Size = 4096) -> SwapSpace {
   require page_size > 0
 
-  SwapSpace { page_size, devices: [] }
+  SwapSpace { page_size }
 }
 
 // Adds a simulated device, and returns its number. Speeds are only compared, and higher is faster.
@@ -93,7 +99,7 @@ fn SwapSpace.device(self, number: u8) -> read Device {
 }
 
 // Returns how many more pages can be evicted. It leaves out the slots that retirements will need.
-pub fn SwapSpace.room(self) -> Size { @free_slots() - @pages_to_move() }
+pub fn SwapSpace.room(self) -> Size { max(-@shortfall(), 0) }
 
 fn SwapSpace.free_slots(self) -> Size { @devices.sum(device => device.room()) }
 
@@ -149,9 +155,32 @@ pub fn SwapSpace.fault(
 
   reach = min(limit, cluster_size) - 1
   @follow_moves(edit entries[max(at - reach, 0)..min(at + reach + 1, entries.size)])
+  @return_spare_frames(edit memory)
+  if @parked_in(swapped_slot(entries[at])) is some(frame) {
+    @unpark(edit memory, edit entries[at], frame)
+    return 1
+  }
+
+  if memory.free_frames() == 0 {
+    @read_into_reserved(edit memory, edit entries[at])
+    return 1
+  }
+
+  pages = @read_in(edit memory, edit entries, at, min(limit, memory.free_frames()))
+  @return_spare_frames(edit memory)
+  pages
+}
+
+// Reads a page and its neighbors into new frames, and returns how many there were.
+fn SwapSpace.read_in(
+  edit self,
+  edit memory: any Memory,
+  edit entries: [Entry],
+  at: Size,
+  limit: Size,
+) -> Size {
   slot = swapped_slot(entries[at])
-  if memory.free_frames() == 0 { fail SwapError.out_of_memory }
-  run = @neighborhood(entries, at, slot, min(limit, memory.free_frames()))
+  run = @neighborhood(entries, at, slot, limit)
   start = at - (Int(slot.offset) - run.first)
 
   edit device = @devices[slot.device]
@@ -171,10 +200,13 @@ fn SwapSpace.neighborhood(self, entries: [Entry], at: Size, slot: Slot, limit: S
   offset = Int(slot.offset)
   cluster_start = offset - offset % cluster_size
 
+  // An entry may name a slot that retirement has passed, but its page isn't there.
+  lowest = max(cluster_start, @devices[slot.device].passed())
+
   var after = 0, before = 0
   most_after = min(limit - 1, min(entries.size - 1 - at, cluster_start + cluster_size - 1 - offset))
   while after < most_after and entries[at + after + 1].slot() == slot.plus(after + 1) { after += 1 }
-  most_before = min(limit - 1 - after, min(at, offset - cluster_start))
+  most_before = min(limit - 1 - after, min(at, offset - lowest))
   while before < most_before and entries[at - before - 1].slot() == slot.plus(-before - 1) {
     before += 1
   }
@@ -205,18 +237,24 @@ pub fn SwapSpace.sharers(self, entry: Entry) -> Size {
 pub fn SwapSpace.discard(edit self, edit memory: any Memory, edit entries: [Entry]) {
   @follow_moves(edit entries)
   var at = 0
-  while at < entries.size {
-    if entries[at].slot() is some(slot) {
-      run = @neighborhood(entries[at..], 0, slot, cluster_size)
-      @devices[slot.device].release(run)
-      at += run.size
-    } else {
-      if entries[at].frame() is some(frame) { memory.release(frame) }
-      at += 1
-    }
+  while at < entries.size { at += @let_go(edit memory, entries[at..]) }
+  for edit entry in entries { entry = Entry.empty() }
+  @return_spare_frames(edit memory)
+}
+
+// Lets go of the first entry's page, and of those that follow it on its device. Returns how many
+// entries that covered.
+fn SwapSpace.let_go(edit self, edit memory: any Memory, entries: [Entry]) -> Size {
+  if entries[0].frame() is some(frame) { memory.release(frame) }
+  slot = entries[0].slot() else return 1
+  if @parked_in(slot) is some(frame) {
+    if @leave_parked(slot) { memory.release(frame) }
+    return 1
   }
 
-  for edit entry in entries { entry = Entry.empty() }
+  run = @neighborhood(entries, 0, slot, cluster_size)
+  @devices[slot.device].release(run)
+  run.size
 }
 
 fn swapped_slot(entry: Entry) -> Slot { entry.slot() else panic("the entry is swapped") }

@@ -50,10 +50,10 @@ pub fn Machine.fork(edit self, entries: [Entry]) -> List<Entry> {
 
 pub fn Machine.discard(edit self, edit entries: [Entry]) { @space.discard(edit @ram, edit entries) }
 
-pub fn Machine.retire(edit self, device: u8) { @space.retire(device) }
+pub fn Machine.retire(edit self, device: u8) { @space.retire(edit @ram, device) }
 
 pub fn Machine.step(edit self, device: u8, budget: Size = 64) -> ignorable Size {
-  @space.retire_step(device, budget)
+  @space.retire_step(edit @ram, device, budget)
 }
 
 // Retires a device, and takes steps until it's empty.

@@ -1,0 +1,66 @@
+import swapspace { Memory }
+import ./helpers { Machine, devices_of, numbers }
+
+test "memory takes just the pages that the other devices can't" {
+  var machine = Machine.new(10, [(10, 9), (6, 1)])
+  var pages = machine.swapped_table(10)
+  machine.retire(0)
+  expect machine.space.borrowed_frames() == 4 and machine.ram.free_frames() == 6
+  expect machine.step(0) == 0 and machine.space.info(1).pages == 6
+  expect machine.load_all(edit pages) == numbers(0, 10)
+  expect machine.space.borrowed_frames() == 0
+}
+
+test "retirement is accepted when the pages fit exactly, and refused with one frame less" {
+  var machine = Machine.new(10, [(10, 9), (6, 1)])
+  _ = machine.swapped_table(10)
+  var resident = machine.resident_table(7)
+  expect machine.retire(0) fails :pages_wont_fit
+  expect machine.ram.free_frames() == 3 and not machine.space.info(0).is_retiring
+  machine.discard(edit resident[..1])
+  machine.empty(0)
+  expect machine.ram.free_frames() == 0
+}
+
+test "a program keeps running when a retirement has borrowed every free frame" {
+  var machine = Machine.new(4, [(4, 0)])
+  var pages = machine.swapped_table(4)
+  machine.retire(0)
+  expect machine.ram.free_frames() == 0 and machine.step(0, budget: 2) == 2
+  expect machine.load_all(edit pages) == numbers(0, 4)
+  expect machine.step(0) == 0 and machine.space.borrowed_frames() == 0
+}
+
+test "a copy of a shared page never takes a frame that a retirement needs" {
+  var machine = Machine.new(1, [(1, 0)])
+  var parent = machine.swapped_table(1, first: 7)
+  var child = machine.fork(parent)
+  machine.retire(0)
+  expect machine.load(edit child, 0) fails :out_of_memory
+  expect machine.step(0) == 0
+  expect machine.load(edit child, 0) fails :out_of_memory
+  machine.discard(edit parent)
+  expect machine.load(edit child, 0) == 7
+}
+
+test "frames are given back when pages are discarded or a device is added" {
+  var machine = Machine.new(10, [(10, 0)])
+  var pages = machine.swapped_table(10)
+  machine.retire(0)
+  machine.step(0, budget: 2)
+  machine.discard(edit pages[1..3])
+  expect machine.ram.free_frames() == 2
+  _ = machine.space.add_device(5, speed: 0)
+  machine.step(0, budget: 1)
+  expect machine.ram.free_frames() == 7
+}
+
+test "a read doesn't reach back to a neighbor that has been parked" {
+  var machine = Machine.new(16, [(8, 0)])
+  var pages = machine.swapped_table(8)
+  machine.retire(0)
+  machine.step(0, budget: 3)
+  expect machine.fault(edit pages, 5, limit: 64) == 5
+  expect devices_of(pages[..4]) == [0, 0, 0, -1]
+  expect machine.load_all(edit pages) == numbers(0, 8) and machine.ram.free_frames() == 8
+}
