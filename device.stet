@@ -6,9 +6,12 @@ import ./free_space { FreeSpace }
 import ./runs { Run, cluster_size }
 import ./sharers { Sharers }
 
+// A device that has been removed has no disk, but keeps its records while any entry names it.
+pub type State = active | retiring | removed
+
 pub type Device {
   pub readonly speed: Int,
-  pub readonly is_retiring: Bool = false,
+  pub readonly state: State = :active,
   // The pages that are on the disk. A slot whose page has been moved is in use, but has none.
   pub readonly pages: Size = 0,
   pub disk: Disk,
@@ -33,7 +36,7 @@ pub fn Device.used_slots(self) -> Size { @space.size - @space.free_slots }
 
 // Returns how many more pages the device will take.
 pub fn Device.room(self) -> Size {
-  if @is_retiring { 0 } else { @space.free_slots }
+  if @state is :active { @space.free_slots } else { 0 }
 }
 
 // Picks the device for a run of pages. Among the fastest that have room, it's the first that can
@@ -80,14 +83,15 @@ pub fn Device.release(edit self, run: Run) {
   if unused == 0 { return }
   @space.give_back(run.cluster(), unused)
   if run.first >= @passed() { @pages -= unused.count_ones() }
+  if @is_forgotten() { @drop_records() }
 }
 
 pub fn Device.start_retiring(edit self) {
-  @is_retiring = true
+  @state = :retiring
   @forwarding.reserve(@slots())
 }
 
-// The slots before this one have no pages. It's 0 unless the device is retiring.
+// The slots before this one have no pages. It's 0 while the device is active.
 pub fn Device.passed(self) -> Size { @forwarding.end() }
 
 // Returns the next run of pages in the cluster that retirement has reached.
@@ -113,3 +117,20 @@ pub fn Device.forward(edit self, offset: Size, to: Destination) { @forwarding.se
 
 // Returns where a slot's page went, or none if it's still there.
 pub fn Device.forwarded(self, offset: Size) -> Destination? { @forwarding.get(offset) }
+
+pub fn Device.remove(edit self) {
+  require @pages == 0
+
+  @state = :removed
+  @disk = Disk.new(slots: 0, page_size: 0)
+  if @is_forgotten() { @drop_records() }
+}
+
+// Whether the device is gone and nothing names it, so that another can have its number.
+pub fn Device.is_forgotten(self) -> Bool { @state is :removed and @used_slots() == 0 }
+
+fn Device.drop_records(edit self) {
+  @space = FreeSpace.new(0)
+  @counts = Sharers.new(0)
+  @forwarding = Forwarding.new()
+}

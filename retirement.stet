@@ -16,7 +16,7 @@ part of swapspace
 // of those either, it fails and changes nothing.
 pub fn SwapSpace.retire(edit self, edit memory: any Memory, number: u8) fails SwapError {
   device = @device(number)
-  if device.is_retiring { fail SwapError.already_retiring }
+  if device.state is :retiring { fail SwapError.already_retiring }
   frames = @shortfall() + device.pages + device.room() - @reserved.size
   if frames > memory.free_frames() { fail SwapError.pages_wont_fit }
 
@@ -38,7 +38,7 @@ pub fn SwapSpace.retire_step(
 ) -> Size fails SwapError {
   require budget > 0
 
-  if not @device(number).is_retiring { fail SwapError.not_retiring }
+  if @device(number).state is not :retiring { fail SwapError.not_retiring }
   var left = budget
   while left > 0 and @devices[number].pages > 0 {
     if @devices[number].next_to_move() is some(run) {
@@ -58,6 +58,15 @@ pub fn SwapSpace.retire_step(
 
   @return_spare_frames(edit memory)
   @devices[number].pages
+}
+
+// Unplugs a retiring device that has no pages left. Entries that name it still lead to their pages,
+// and its number isn't given to another device until there are none.
+pub fn SwapSpace.remove_device(edit self, number: u8) fails SwapError {
+  device = @device(number)
+  if device.state is not :retiring { fail SwapError.not_retiring }
+  if device.pages > 0 { fail SwapError.not_empty }
+  @devices[number].remove()
 }
 
 // Moves as much of a run as goes in one request, and returns how much that was.
@@ -137,7 +146,7 @@ fn SwapSpace.read_into_reserved(edit self, edit memory: any Memory, edit entry: 
 // Returns how many more pages are on retiring devices than the others have free slots for. It's
 // negative if there are slots to spare.
 fn SwapSpace.shortfall(self) -> Int {
-  @devices.sum(device => if device.is_retiring { device.pages } else { -device.room() })
+  @devices.sum(device => if device.state is :retiring { device.pages } else { -device.room() })
 }
 
 // Gives back the reserved frames that are no longer needed.

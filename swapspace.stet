@@ -54,17 +54,19 @@ pub type SwapError =
   | pages_wont_fit
   | already_retiring
   | not_retiring
+  | not_empty
 
 SwapError is Shown {
   fn text(self) -> Text {
     match self {
-      :too_many_devices => "there are already {max_devices} swap devices"
+      :too_many_devices => "all {max_devices} device numbers are in use"
       :no_such_device => "no swap device has that number"
       :swap_full => "the swap devices have no room for the pages"
       :out_of_memory => "no frame is free for the page"
       :pages_wont_fit => "memory and the other devices can't hold the device's pages"
       :already_retiring => "the device is already retiring"
       :not_retiring => "the device isn't retiring"
+      :not_empty => "the device still has pages"
     }
   }
 }
@@ -77,16 +79,18 @@ pub fn SwapSpace.new(page_size: Size = 4096) -> SwapSpace {
 
 // Adds a simulated device, and returns its number. Speeds are only compared, and higher is faster.
 pub fn SwapSpace.add_device(edit self, slots: SlotCount, speed: Int) -> u8 fails SwapError {
-  if @devices.size == max_devices { fail SwapError.too_many_devices }
-  @devices.push(Device.new(slots, speed, @page_size))
-  u8(@devices.size - 1)
+  number = @devices.find_where(device => device.is_forgotten()) else @devices.size
+  if number == max_devices { fail SwapError.too_many_devices }
+  device = Device.new(slots, speed, @page_size)
+  if number < @devices.size { @devices[number] = device } else { @devices.push(device) }
+  u8(number)
 }
 
 pub fn SwapSpace.info(self, number: u8) -> DeviceInfo fails SwapError {
   device = @device(number)
   DeviceInfo {
     speed: device.speed,
-    is_retiring: device.is_retiring,
+    is_retiring: device.state is :retiring,
     slots: device.slots(),
     used_slots: device.used_slots(),
     pages: device.pages,
@@ -95,7 +99,9 @@ pub fn SwapSpace.info(self, number: u8) -> DeviceInfo fails SwapError {
 }
 
 fn SwapSpace.device(self, number: u8) -> read Device {
-  @devices.get(number) else fail SwapError.no_such_device
+  device = @devices.get(number) else fail SwapError.no_such_device
+  if device.state is :removed { fail SwapError.no_such_device }
+  device
 }
 
 // Returns how many more pages can be evicted. It leaves out the slots that retirements will need.

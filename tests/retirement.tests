@@ -84,3 +84,26 @@ test "retirement's calls are refused out of order" {
   expect machine.retire(0) fails :already_retiring
   expect machine.step(0) == 0
 }
+
+test "a device can be removed once it's empty, and not before" {
+  var machine = Machine.new(4, [(4, 9), (2, 1)])
+  var pages = machine.swapped_table(4)
+  expect machine.space.remove_device(0) fails :not_retiring
+  machine.retire(0)
+  machine.step(0, budget: 1)
+  expect machine.space.remove_device(0) fails :not_empty
+  expect machine.step(0) == 0
+  machine.space.remove_device(0)
+  expect machine.space.info(0) fails :no_such_device
+  expect machine.load_all(edit pages) == numbers(0, 4)
+}
+
+test "a removed device's number isn't reused while an entry names it" {
+  var machine = Machine.new(1, [(1, 9), (1, 1)])
+  var pages = machine.swapped_table(1, first: 7)
+  machine.empty(0)
+  machine.space.remove_device(0)
+  expect machine.space.add_device(1, speed: 9) == 2
+  expect machine.load(edit pages, 0) == 7
+  expect machine.space.add_device(1, speed: 9) == 0
+}
