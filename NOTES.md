@@ -2,7 +2,8 @@
 
 ## Open questions
 - **Who owns the page tables and the memory?** SPEC.md doesn't say. Here the kernel does, and lends
-  them to each call. So the kernel has to pass its tables through `relink` to finish a retirement.
+  them to each call. A device is emptied and removed without them, but the records of where its
+  pages went are kept until the entries fault, are discarded or are passed to `relink`.
 - **Does a shared page stay shared when it comes back?** Here it doesn't. Each sharer that faults
   gets a private copy, as suits `fork`. Memory that several processes write needs one entry, in a
   table that they all use.

@@ -69,6 +69,53 @@ pub fn SwapSpace.remove_device(edit self, number: u8) fails SwapError {
   @devices[number].remove()
 }
 
+// Brings some entries up to date after a retirement, so that its records and frames can be let go.
+// Pass it a table, or a piece of one, at any time. It returns how many pages it made resident.
+//
+// A parked page becomes resident, in the frame that it already has, unless it's shared. A shared
+// one goes back to a device if there's room by now, and otherwise stays parked.
+pub fn SwapSpace.relink(
+  edit self,
+  edit memory: any Memory,
+  edit entries: [Entry],
+) -> ignorable Size {
+  @follow_moves(edit entries)
+  if @parked == 0 { return 0 }
+
+  var resident = 0
+  for at in 0..entries.size {
+    slot = entries[at].slot() else continue
+    frame = @parked_in(slot) else continue
+    if @sharers(entries[at]) == 1 {
+      _ = @leave_parked(slot)
+      entries[at] = Entry.resident(frame, entries[at].flags())
+      resident += 1
+    } else if @room() > 0 {
+      @write_parked(edit memory, slot, frame)
+    }
+  }
+
+  @follow_moves(edit entries)
+  resident
+}
+
+// Returns how many slots are in use though their pages have been moved. While there are any,
+// `relink` may have work to do.
+pub fn SwapSpace.forwarded_slots(self) -> Size {
+  @devices.sum(device => device.used_slots() - device.pages)
+}
+
+// Moves a parked page to a device, and releases its frame.
+fn SwapSpace.write_parked(edit self, edit memory: any Memory, slot: Slot, frame: Frame) {
+  sharers = @devices[slot.device].sharers(slot.offset)
+  (number, run) = @allocate(1)
+  @devices[number].disk.write(run).copy_from(memory.page(frame))
+  @devices[number].share(run.first, more: sharers - 1)
+  @devices[slot.device].forward(slot.offset, :slot(Slot { device: number, offset: u32(run.first) }))
+  memory.release(frame)
+  @parked -= 1
+}
+
 // Moves as much of a run as goes in one request, and returns how much that was.
 fn SwapSpace.move(edit self, number: u8, run: Run) -> Size {
   (target_number, to) = @allocate(run.size)

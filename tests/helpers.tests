@@ -62,6 +62,10 @@ pub fn Machine.empty(edit self, device: u8) {
   while @step(device) > 0 {}
 }
 
+pub fn Machine.relink(edit self, edit entries: [Entry]) -> ignorable Size {
+  @space.relink(edit @ram, edit entries)
+}
+
 pub fn numbers(first: Int, end: Int) -> List<Int> { List.filled_by(end - first, i => first + i) }
 
 // Returns the device that each entry names, or -1 if it names none.

@@ -1,0 +1,38 @@
+import swapspace { Memory }
+import ./helpers { Machine, devices_of, numbers }
+
+test "relinking points entries at their pages, with no reads, and keeps their flags" {
+  var machine = Machine.new(4, [(4, 9), (2, 1)])
+  var pages = machine.swapped_table(4)
+  for edit page in pages { page.set_flags(5) }
+  machine.empty(0)
+  expect machine.space.forwarded_slots() == 4
+  expect machine.relink(edit pages) == 2 and devices_of(pages) == [1, 1, -1, -1]
+  expect machine.space.forwarded_slots() == 0 and machine.space.borrowed_frames() == 0
+  expect machine.space.info(1).traffic.reads == 0
+  expect pages.all(page => page.flags() == 5) and machine.load_all(edit pages) == numbers(0, 4)
+}
+
+test "a fork in the middle of a sweep doesn't leave an entry behind" {
+  var machine = Machine.new(4, [(4, 9), (4, 1)])
+  var parent = machine.swapped_table(4)
+  machine.empty(0)
+  machine.relink(edit parent[..2])
+  child = machine.fork(parent)
+  machine.relink(edit parent[2..])
+  expect machine.space.forwarded_slots() == 0 and devices_of(child) == [1, 1, 1, 1]
+}
+
+test "a shared page stays parked until a device has room for it" {
+  var machine = Machine.new(2, [(1, 0)])
+  var parent = machine.swapped_table(1, first: 7)
+  var child = machine.fork(parent)
+  machine.empty(0)
+  expect machine.relink(edit parent) == 0 and machine.space.borrowed_frames() == 1
+
+  _ = machine.space.add_device(1, speed: 0)
+  machine.relink(edit parent)
+  expect devices_of(parent) == [1] and machine.ram.free_frames() == 2
+  expect machine.load(edit parent, 0) == 7 and machine.load(edit child, 0) == 7
+  expect machine.space.forwarded_slots() == 0 and machine.space.room() == 1
+}
