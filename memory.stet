@@ -3,6 +3,9 @@
 import ./entry { Frame }
 
 pub trait Memory {
+  // This has to be the SwapSpace's page size.
+  page_size(self) -> Size
+
   // Says how many times `allocate` can be called.
   free_frames(self) -> Size
   allocate(edit self) -> Frame
@@ -13,14 +16,15 @@ pub trait Memory {
   // These return and replace a frame's bytes, which are one page long.
   page(self, frame: Frame) -> [u8]
   fill(edit self, frame: Frame, page: [u8])
+    require page.size == @page_size()
 }
 
 // A simple Memory, for a kernel that has no frame allocator yet. Each frame has one user.
-pub unique type Ram { page_size: Size, bytes: List<u8>, free: List<Frame>, is_used: List<Bool> }
+pub unique type Ram { frame_size: Size, bytes: List<u8>, free: List<Frame>, is_used: List<Bool> }
 
 pub fn Ram.new(frames: u32, page_size: Size = 4096) -> Ram {
   Ram {
-    page_size,
+    frame_size: page_size,
     bytes: List.filled(Int(frames) * page_size, 0),
     free: List.filled_by(frames, i => u32(Int(frames) - 1 - i)),
     is_used: List.filled(frames, false),
@@ -28,6 +32,8 @@ pub fn Ram.new(frames: u32, page_size: Size = 4096) -> Ram {
 }
 
 pub Ram is Memory {
+  fn page_size(self) -> Size { @frame_size }
+
   fn free_frames(self) -> Size { @free.size }
 
   fn allocate(edit self) -> Frame {
@@ -42,7 +48,7 @@ pub Ram is Memory {
     @free.push(frame)
   }
 
-  fn page(self, frame: Frame) -> [u8] { @bytes.chunk(frame, @page_size) }
+  fn page(self, frame: Frame) -> [u8] { @bytes.chunk(frame, @frame_size) }
 
-  fn fill(edit self, frame: Frame, page: [u8]) { @bytes.chunk(frame, @page_size).copy_from(page) }
+  fn fill(edit self, frame: Frame, page: [u8]) { @bytes.chunk(frame, @frame_size).copy_from(page) }
 }

@@ -1,7 +1,7 @@
 // Runs random work on a SwapSpace, and compares it with a plain account of which page each entry
 // should lead to. It uses only what the package offers its users.
 import random
-import swapspace { Entry, Memory, Slot }
+import swapspace { DeviceInfo, Entry, Memory, Slot }
 import ./helpers { Machine }
 
 const processes = 4
@@ -14,6 +14,7 @@ data World {
   machine: Machine,
   frames: Int,
   devices: List<u8>,
+  retiring: Set<u8>,
   entries: List<Entry>,
   pages: List<Page>,
   // What each identity's page holds.
@@ -28,6 +29,7 @@ fn World.new(seed: u32) -> World {
     machine: Machine.new(u32(frames), []),
     frames,
     devices: [],
+    retiring: Set(),
     entries: Entry.empty_table(processes * table_size),
     pages: List.filled(processes * table_size, Page.unmapped),
     values: [],
@@ -39,18 +41,24 @@ fn World.new(seed: u32) -> World {
 }
 
 fn World.add_device(edit self) {
-  @devices.push(@machine.space.add_device(1 + @rng.below(140), speed: @rng.below(3)))
+  device = @machine.space.add_device(1 + @rng.below(140), speed: @rng.below(3))
+  expect not @devices.has(device) and @entries.all(entry => entry.slot()?.device != device)
+  @devices.push(device)
 }
 
 fn World.act(edit self) {
   start = @rng.below(@entries.size)
   end = min(start + 1 + @rng.below(if @rng.below(2) == 0 { 6 } else { 90 }), @entries.size)
-  match @rng.below(11) {
+  match @rng.below(16) {
     0..=2 => @map(start, end)
     3..=5 => @evict(start, end)
     6..=7 => @fault(start)
     8..=9 => @share(start, end)
-    else => @discard(start, end)
+    10 => @discard(start, end)
+    11 => if @devices.size - @retiring.size < 3 { @add_device() }
+    12 => if @rng.choice(@devices) is some(device) { @retire(device) }
+    13..=14 => if @rng.choice(@retiring.keys()) is some(device) { @advance(device, end - start) }
+    else => expect @machine.relink(edit @entries[start..end]) == @note_arrivals()
   }
 }
 
@@ -81,13 +89,14 @@ fn World.evict(edit self, start: Int, end: Int) {
 fn World.fault(edit self, from: Int) {
   at = from + (@pages[from..].find_where(page => page is :away(_)) else return)
   limit = 1 + @rng.below(20)
-  if @machine.ram.free_frames() == 0 {
-    expect @machine.fault(edit @entries, at, limit) fails :out_of_memory
+  reads = @reads()
+  reported = @machine.fault(edit @entries, at, limit) catch error {
+    // A page that isn't shared can always have a frame that's reserved.
+    expect error == :out_of_memory and @machine.ram.free_frames() == 0
+    expect @pages.count(page => page == @pages[at]) > 1 or @reserved() == 0
     return
   }
 
-  reads = @reads()
-  reported = @machine.fault(edit @entries, at, limit)
   expect @entries[at].is_resident() and @reads() <= reads + 1
   expect reported == @note_arrivals() and reported <= limit
 }
@@ -121,8 +130,45 @@ fn World.discard(edit self, start: Int, end: Int) {
   @pages[start..end].fill(:unmapped)
 }
 
-fn World.reads(self) -> Int {
-  @devices.sum(device => @machine.space.info(device).traffic.reads)
+fn World.retire(edit self, device: u8) {
+  if @retiring.has(device) { return }
+  remaining = @frames + @active_slots() - @machine.space.info(device).slots
+  if @resident() + @sharers().size > remaining {
+    expect @machine.retire(device) fails :pages_wont_fit
+  } else {
+    @machine.retire(device)
+    @retiring.add(device)
+  }
+}
+
+// Takes a step of a retirement, and removes the device if that empties it.
+fn World.advance(edit self, device: u8, budget: Int) {
+  before = @machine.space.info(device).pages
+  left = @machine.step(device, budget)
+  expect before - budget <= left <= before
+  expect @reserved() == max(@on_devices() - @active_slots(), 0)
+  if left == 0 {
+    @machine.space.remove_device(device)
+    @retiring.swap_remove(device)
+    @devices.retain(other => other != device)
+  }
+}
+
+fn World.infos(self) -> List<DeviceInfo> { @devices.map(device => @machine.space.info(device)) }
+
+fn World.reads(self) -> Int { @infos().sum(info => info.traffic.reads) }
+
+fn World.on_devices(self) -> Int { @infos().sum(info => info.pages) }
+
+fn World.active_slots(self) -> Int {
+  @devices.sum(device => if @retiring.has(device) { 0 } else { @machine.space.info(device).slots })
+}
+
+fn World.resident(self) -> Int { @pages.count(page => page is :resident(_)) }
+
+// A page that's away and on no device has to be in a borrowed frame. The other frames are reserved.
+fn World.reserved(self) -> Int {
+  @machine.space.borrowed_frames() - (@sharers().size - @on_devices())
 }
 
 // Returns how many entries each page that's away has.
@@ -135,9 +181,7 @@ fn World.sharers(self) -> Map<Int, Int> {
   sharers
 }
 
-fn World.room(self) -> Int {
-  @devices.sum(device => @machine.space.info(device).slots) - @sharers().size
-}
+fn World.room(self) -> Int { max(@active_slots() - @on_devices(), 0) }
 
 fn World.check_entries(self) {
   sharers = @sharers()
@@ -158,44 +202,68 @@ fn World.check_entries(self) {
 }
 
 fn World.check_totals(self) {
-  resident = @pages.count(page => page is :resident(_))
-  expect @machine.ram.free_frames() == @frames - resident
+  expect @machine.ram.free_frames() == @frames - @resident() - @machine.space.borrowed_frames()
   expect @machine.space.room() == @room()
+
+  // Every page has somewhere to be once the retiring devices are gone.
+  expect @reserved() >= 0 and @on_devices() <= @active_slots() + @reserved()
 }
 
-// Takes a step, after which a device may only have been written if every faster one is full.
+// Takes a step, after which a device may only have been written if it isn't retiring, and every
+// faster one is full or retiring.
 fn World.step(edit self) {
-  before = Map.of(@devices, device => (device, @machine.space.info(device)))
+  writes = Map.of(@devices, device => (device, @machine.space.info(device).traffic.writes))
   @act()
-  after = Map.of(@devices, device => (device, @machine.space.info(device)))
-  for device, info in after {
-    if info.traffic.writes == (before.get(device)?.traffic.writes else 0) { continue }
-    expect after.all((_, other) => other.speed <= info.speed or other.used_slots == other.slots)
+  for device in @devices {
+    info = @machine.space.info(device)
+    expect info.is_retiring == @retiring.has(device)
+    if info.traffic.writes == (writes.get(device) else 0) { continue }
+    expect not info.is_retiring
+    for other in @infos() {
+      expect other.speed <= info.speed or other.is_retiring or other.used_slots == other.slots
+    }
   }
 
   @check_entries()
   @check_totals()
 }
 
-// Reads back every page that's away, and then nothing should be left in use.
+// Finishes the retirements and reads back every page. Then nothing should be left in use.
 fn World.finish(edit self) {
+  // No device has over 140 slots, which are in three clusters.
+  for device in @retiring.keys() {
+    for _ in 0..143 { @machine.step(device, budget: 1) }
+    expect @machine.space.info(device).pages == 0
+  }
+
   for at in 0..@pages.size {
     if @pages[at] is :resident(_) { @discard(at, at + 1) }
   }
 
   for at in 0..@pages.size {
     :away(identity) = @pages[at] else continue
+
+    // If parked pages fill the memory, there's no frame for a copy, so only the last sharer reads.
+    if @machine.ram.free_frames() == 0 { @discard_others(at) }
     expect @machine.load(edit @entries, at) == @values[identity]
     @discard(at, at + 1)
   }
 
   @check_totals()
-  expect @devices.all(device => @machine.space.info(device).used_slots == 0)
+  expect @infos().all(info => info.used_slots == 0) and @machine.space.forwarded_slots() == 0
+  expect @machine.ram.free_frames() == @frames
+}
+
+// Discards the entries that share a page with this one.
+fn World.discard_others(edit self, at: Int) {
+  for other in at + 1..@pages.size {
+    if @pages[other] == @pages[at] { @discard(other, other + 1) }
+  }
 }
 
 test "random work agrees with a plain account of the pages" (seed: u32) {
   set_time_limit(120s)
   var world = World.new(seed)
-  for _ in 0..150 { world.step() }
+  for _ in 0..250 { world.step() }
   world.finish()
 }
