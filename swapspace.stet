@@ -113,6 +113,8 @@ fn SwapSpace.free_slots(self) -> Size { @devices.sum(device => device.room()) }
 // there were. If they don't all fit, it fails and changes nothing.
 pub fn SwapSpace.evict(edit self, edit memory: any Memory, edit entries: [Entry]) -> ignorable Size
     fails SwapError {
+  require memory.page_size() == @page_size
+
   pages = entries.count(entry => entry.is_resident())
   if pages > @room() { fail SwapError.swap_full }
 
@@ -155,7 +157,7 @@ pub fn SwapSpace.fault(
   edit memory: any Memory,
   edit entries: [Entry],
   at: Size,
-  limit: Size = 16,
+  limit: Size = cluster_size,
 ) -> ignorable Size fails SwapError {
   require at < entries.size, entries[at].is_swapped(), limit > 0
 

@@ -4,7 +4,7 @@ test "neighbors that left together come back in one read, from any of them" {
   var machine = Machine.new(64, [(256, 0)])
   _ = machine.swapped_table(5)
   var pages = machine.swapped_table(64)
-  expect machine.fault(edit pages, each(0, 30, 63), limit: 64) == 64
+  expect machine.space.fault(edit machine.ram, edit pages, each(0, 30, 63)) == 64
   expect machine.load_all(edit pages) == numbers(0, 64)
   expect machine.space.info(0).traffic.reads == 1
 }
