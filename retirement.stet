@@ -15,6 +15,18 @@ part of swapspace
 // the other devices, and frames are borrowed for any that don't fit there. If there aren't enough
 // of those either, it fails and changes nothing.
 pub fn SwapSpace.retire(edit self, edit memory: any Memory, number: u8) fails SwapError {
+  claim if succeeds {
+    @devices[number].state is :retiring and @shortfall() <= @reserved.size
+  }
+
+  claim if fails { identical(self, old self) }
+
+  // A device whose pages would fit on the others is never refused.
+  claim if number < old @devices.size and (old @devices)[number].state is :active {
+    leaving = (old @devices)[number]
+    if (old self).shortfall() + leaving.room() + leaving.pages <= 0 { succeeds }
+  }
+
   device = @device(number)
   if device.state is :retiring { fail SwapError.already_retiring }
   frames = @shortfall() + device.pages + device.room() - @reserved.size
@@ -123,12 +135,9 @@ fn SwapSpace.move(edit self, number: u8, run: Run) -> Size {
   @devices.edit_two(number, target_number, (edit source, edit target) => {
     target.disk.write(to).copy_from(source.disk.read(from))
     source.mark_moved(from)
+    first_slot = Slot { device: target_number, offset: u32(to.first) }
     for i in 0..to.size {
-      source.forward(from.first + i, :slot(Slot {
-        device: target_number,
-        offset: u32(to.first + i),
-      }))
-
+      source.forward(from.first + i, :slot(first_slot.plus(i)))
       target.share(to.first + i, more: source.sharers(from.first + i) - 1)
     }
   })
