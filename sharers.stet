@@ -29,8 +29,9 @@ pub fn Sharers.count(self, offset: Size) -> Size {
 
 // Gives each slot of a run its first sharer.
 pub fn Sharers.start(edit self, run: Run) {
-  claim every offset in run.first..run.end() {
-    (old self).count(offset) == 0 and @count(offset) == 1
+  claim every offset in run.first..run.end() { (old self).count(offset) == 0 }
+  claim every other in 0..@counts.size {
+    @count(other) == (old self).count(other) + Int(run.first <= other < run.end())
   }
 
   for edit count in @counts[run.first..run.end()] {
