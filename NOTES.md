@@ -18,3 +18,17 @@
    accepted can always finish, in small steps, whatever the programs do meanwhile.
 5. Neighbors that leave together come back in one read, if their device had a gap for them.
 6. Bookkeeping stays near a few bytes for each slot.
+
+## Other rules
+- Neighbors are consecutive entries of one table. A gap for them lies within one cluster of 64 slots.
+- Speed comes before keeping neighbors together, so a faster device's last free slot splits a batch.
+- Among devices of one speed, pages go to the lowest-numbered that keeps the most of them together.
+- An eviction that doesn't all fit evicts nothing. It can't have the slots that a retirement needs.
+- A retirement moves pages to other devices first, and to memory only when those are full. It takes
+  the frames at the start, and gives back any that it stops needing at the next step, fault or
+  discard. It can't be canceled. Several can run at once.
+- A page that was moved to memory keeps a swapped entry until it faults or is relinked. If it's
+  shared, `relink` puts it back on a device when there's room, and otherwise leaves it.
+- A fault with no free frame may use a frame that a retirement holds, unless the page is shared.
+- A removed device's number goes to a new device only once no entry leads through it.
+- Simulated devices never fail.
