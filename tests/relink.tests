@@ -36,3 +36,34 @@ test "a shared page stays parked until a device has room for it" {
   expect machine.load(edit parent, 0) == 7 and machine.load(edit child, 0) == 7
   expect machine.space.forwarded_slots() == 0 and machine.space.room() == 1
 }
+
+test "a parked page doesn't take a slot that another retirement needs" {
+  var machine = Machine.new(2, [(1, 0)])
+  var parent = machine.swapped_table(1, first: 7)
+  var child = machine.fork(parent)
+  machine.empty(0)
+
+  second = machine.space.add_device(1, speed: 9)
+  spare = machine.space.add_device(1, speed: 0)
+  var other = machine.swapped_table(1, first: 8)
+  machine.retire(second)
+  machine.relink(edit parent)
+  expect devices_of(parent) == [0] and machine.space.info(spare).pages == 0
+  expect machine.step(second) == 0 and machine.load(edit other, 0) == 8
+  machine.discard(edit other)
+  expect machine.load(edit parent, 0) == 7 and machine.load(edit child, 0) == 7
+}
+
+test "a parked page keeps all of its sharers when it goes back to a device" {
+  sharers = each(255, 256, 257, 600)
+  var machine = Machine.new(2, [(1, 0)])
+  var parent = machine.swapped_table(1, first: 7)
+  var children = List.filled_by(sharers - 1, _ => machine.space.share(parent[0]))
+  machine.empty(0)
+  _ = machine.space.add_device(1, speed: 0)
+  machine.relink(edit parent)
+  expect devices_of(parent) == [1] and machine.space.sharers(parent[0]) == sharers
+  machine.discard(edit children)
+  expect machine.space.room() == 0 and machine.load(edit parent, 0) == 7
+  expect machine.space.room() == 1
+}

@@ -1,3 +1,4 @@
+import swapspace { max_devices }
 import ./helpers { Machine, devices_of, numbers }
 
 test "a device is emptied within each step's budget, and its pages are still found" {
@@ -106,4 +107,14 @@ test "a removed device's number isn't reused while an entry names it" {
   expect machine.space.add_device(1, speed: 9) == 2
   expect machine.load(edit pages, 0) == 7
   expect machine.space.add_device(1, speed: 9) == 0
+}
+
+test "a page that's moved to the last device isn't mistaken for a parked one" {
+  var machine = Machine.new(2, List.filled_by(max_devices, number => (1, number)))
+  var first = machine.swapped_table(1, first: 6), second = machine.swapped_table(1, first: 7)
+  expect devices_of(first) == [254] and devices_of(second) == [253]
+  machine.discard(edit first)
+  machine.empty(253)
+  machine.relink(edit second)
+  expect devices_of(second) == [254] and machine.load(edit second, 0) == 7
 }
