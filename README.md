@@ -59,7 +59,7 @@ There can be 255 devices of 2^32 slots each. It panics past about 2^32 sharers o
 |-|-|
 | 1.4 | Always. The simulated disk's own index adds 0.4. |
 | 5 more | From when retirement passes the slot until the device is removed and nothing names it |
-| About 4.5 more | In a cluster of 64 slots where one has over 255 sharers |
+| 5.2 more | In a cluster of 64 slots where one has over 255 sharers |
 
 A frame that's reserved for a retirement takes 4 bytes until it's filled.
 

@@ -1,7 +1,7 @@
 // Takes 16 million pages through eviction, sharing and a retirement, and checks their bytes and the
 // memory that the bookkeeping really takes. With 4 KiB pages, that would be 64 GiB of swap.
-import io
 import swapspace { Entry, Memory, Ram, SwapSpace }
+import ./measure { check_bookkeeping, resident_bytes, skip_if_unmeasurable }
 
 const pages = 1 << 24
 const page_size = 4
@@ -10,23 +10,8 @@ const batch = 64
 // The simulated disk keeps each cluster's pages in one allocation.
 const disk_bytes = pages * page_size
 
-fn resident_bytes() -> Int {
-  status = io.read("/proc/self/status").utf8_lossy()
-  line = status.lines().first_where(line => line.starts_with("VmRSS:")) else panic("no VmRSS")
-  1024 * (line.words().get(1)?.to_int() else panic("VmRSS isn't a number"))
-}
-
-fn check_bookkeeping(stage: Str, bytes: Int, most: F64) {
-  each_slot = F64(bytes) / F64(pages)
-  Console.print("{stage}: {each_slot.to_fixed(2)} bytes a slot")
-  if each_slot > most { panic("the bookkeeping is too large") }
-}
-
 fn main() {
-  if not io.exists("/proc/self/status") {
-    io.save("{Env.get("SKIP_FILE") else panic("no SKIP_FILE")}", "it measures memory through /proc")
-    return
-  }
+  if skip_if_unmeasurable() { return }
 
   // The kernel's own memory is all touched before anything is measured.
   var ram = Ram.new(batch, page_size), space = SwapSpace.new(page_size)
@@ -43,7 +28,7 @@ fn main() {
   }
 
   for at, entry in parent { child[at] = space.share(entry) }
-  check_bookkeeping("full and shared", resident_bytes() - start - disk_bytes, most: 3.0)
+  check_bookkeeping("full and shared", resident_bytes() - start - disk_bytes, pages, most: 3.0)
 
   slow = space.add_device(pages, speed: 1)
   space.retire(edit ram, fast)
@@ -52,7 +37,7 @@ fn main() {
   if steps != pages / batch { panic("each step should move one cluster") }
 
   // This counts both devices' records, but only one device's slots.
-  check_bookkeeping("retired", resident_bytes() - start - disk_bytes, most: 10.0)
+  check_bookkeeping("retired", resident_bytes() - start - disk_bytes, pages, most: 10.0)
   space.remove_device(fast)
 
   space.discard(edit ram, edit child)
@@ -63,6 +48,18 @@ fn main() {
     space.discard(edit ram, edit parent[at..at + 1])
   }
 
+  // Nothing names the first device now, so its records should be gone. The allocator may keep what
+  // they took, so another device is made to use that up, and there should be records for just two.
+  var other = SwapSpace.new(page_size)
+  _ = other.add_device(pages, speed: 0)
+  check_bookkeeping("replaced", resident_bytes() - start - disk_bytes, pages, most: 4.2)
+
+  // This keeps them all alive until they've been measured, or freeing them would hide a leak.
+  if parent.any(entry => entry.bits != 0) or child.any(entry => entry.bits != 0) {
+    panic("an entry wasn't emptied")
+  }
+
+  if other.room() != pages { panic("a new device isn't empty") }
   if space.info(slow).traffic.reads != pages / batch { panic("neighbors were parted") }
   if space.room() != pages or space.forwarded_slots() != 0 { panic("a slot was never freed") }
 }
