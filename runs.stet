@@ -1,6 +1,8 @@
 // A device is divided into clusters of 64 slots, so that one word has a bit for each slot of a
 // cluster. A run is some consecutive slots of one cluster, and is what one request reads or writes.
 
+part proofs/runs
+
 pub const cluster_size = 64
 
 // The slots from `first` up to `first + size`, counted from the start of their device.
@@ -25,8 +27,8 @@ pub data Span { start: u8, size: u8 }
 
 // Finds the longest span of set bits, and the lowest one if there's a tie.
 pub fn longest_span(word: u64) -> Span {
-  tested claim has_span(word, result.start, result.size)
-  tested claim every start in 0..64 { not has_span(word, start, result.size + 1) }
+  claim has_span(word, result.start, result.size)
+  claim every start in 0..64 { not has_span(word, start, result.size + 1) }
 
   if word == u64.max_value() { return Span { start: 0, size: cluster_size } }
 
@@ -37,10 +39,28 @@ pub fn longest_span(word: u64) -> Span {
   sixteens = eights & (eights >> 8)
   thirty_twos = sixteens & (sixteens >> 16)
 
+  prove marks_spans(word, word, 1)
+  proof spans_join(word, word, 1, word, 1)
+  proof spans_join(word, twos, 2, twos, 2)
+  proof spans_join(word, fours, 4, fours, 4)
+  proof spans_join(word, eights, 8, eights, 8)
+  proof spans_join(word, sixteens, 16, sixteens, 16)
+
   // This is a binary search for the size.
   var search = Search { starts: u64.max_value(), size: 0 }
-  search = search.extended(thirty_twos, 32).extended(sixteens, 16).extended(eights, 8)
-  search = search.extended(fours, 4).extended(twos, 2).extended(word, 1)
+  prove search.is_within(word, 64)
+  proof search_narrows(search, word, thirty_twos, 32)
+  search = search.extended(thirty_twos, 32)
+  proof search_narrows(search, word, sixteens, 16)
+  search = search.extended(sixteens, 16)
+  proof search_narrows(search, word, eights, 8)
+  search = search.extended(eights, 8)
+  proof search_narrows(search, word, fours, 4)
+  search = search.extended(fours, 4)
+  proof search_narrows(search, word, twos, 2)
+  search = search.extended(twos, 2)
+  proof search_narrows(search, word, word, 1)
+  search = search.extended(word, 1)
   Span { start: u8(search.starts.trailing_zeros()), size: search.size }
 }
 
@@ -53,9 +73,7 @@ inline fn Search.extended(self, starts_of_more: u64, more: u8) -> Search {
   if starts != 0 { Search { starts, size: @size + more } } else { self }
 }
 
-pub spec fn has_bit(word: u64, i: Int) -> Bool { 0 <= i < 64 and (word >> i) & 1 == 1 }
-
-spec fn has_span(word: u64, start: Int, size: Int) -> Bool {
+pub spec fn has_span(word: u64, start: Int, size: Int) -> Bool {
   start + size <= 64 and every i in 0..64 {
     if start <= i < start + size { has_bit(word, i) }
   }

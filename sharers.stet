@@ -3,7 +3,7 @@
 // A count stops at 255, and the rest of it goes in a table for its cluster. That table only exists
 // while one of the cluster's slots needs it.
 
-import ./runs { Run, cluster_size, has_bit }
+import ./runs { Run, cluster_size }
 
 const full_count: u8 = 255
 
