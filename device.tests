@@ -15,6 +15,6 @@ test "a removed device keeps no records once nothing names it" {
     device.remove()
   }
 
-  expect device.is_forgotten() and device.space == FreeSpace.new(0)
+  expect device.is_forgotten() and device.slots() == 0
   expect device.counts == Sharers.new(0) and device.forwarding == Forwarding.new()
 }

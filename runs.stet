@@ -10,6 +10,8 @@ pub data Run { first: Size, size: Size }
 
 pub fn Run.end(self) -> Size { @first + @size }
 
+pub spec fn Run.has(self, offset: Int) -> Bool { @first <= offset < @first + @size }
+
 pub fn Run.cluster(self) -> Size { @first / cluster_size }
 
 // Returns the run's bits in its cluster's word.
@@ -18,6 +20,7 @@ pub fn Run.bits(self) -> u64 { bit_range(@first % cluster_size, @size) }
 pub fn bit_range(start: Size, size: Size) -> u64 {
   require start + size <= cluster_size
   claim every i in 0..64 { has_bit(result, i) == (start <= i < start + size) }
+  claim result.count_ones() == size
 
   if size == 0 { 0 } else { (u64.max_value() >> (cluster_size - size)) <<% start }
 }

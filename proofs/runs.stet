@@ -29,3 +29,10 @@ proof fn search_narrows(search: Search, word: u64, starts_of_more: u64, more: u8
 
   spans_join(word, search.starts, search.size, starts_of_more, more)
 }
+
+pub proof fn width_is_last_bit(word: u64) {
+  claim word == 0 or has_bit(word, word.bit_width() - 1)
+  claim every i in 0..64 {
+    if has_bit(word, i) { i < word.bit_width() }
+  }
+}
