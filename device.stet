@@ -1,7 +1,7 @@
 // One swap device: its storage, and the records that are kept about its slots.
 
 import ./disk { Disk }
-import ./forwarding { Destination, Forwarding }
+import ./forwarding { Destination, Forwarding, fits }
 import ./free_space { FreeSpace }
 import ./runs { Run, cluster_size }
 import ./sharers { Sharers }
@@ -113,7 +113,11 @@ fn Device.pass_to(edit self, end: Size) {
   if end % cluster_size == 0 { @disk.erase(end / cluster_size - 1) }
 }
 
-pub fn Device.forward(edit self, offset: Size, to: Destination) { @forwarding.set(offset, to) }
+pub fn Device.forward(edit self, offset: Size, to: Destination) {
+  proved require fits(to)
+
+  @forwarding.set(offset, to)
+}
 
 // Returns where a slot's page went, or none if it's still there.
 pub fn Device.forwarded(self, offset: Size) -> Destination? { @forwarding.get(offset) }

@@ -12,6 +12,9 @@ const flags_mask: u64 = 0x3ff
 const address_shift = 12
 const device_shift = 44
 
+// An entry has 8 bits for a device's number, and one of their values is kept for memory.
+pub const max_devices = 255
+
 // The number of a page of physical memory.
 pub type Frame = u32
 

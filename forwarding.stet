@@ -3,7 +3,7 @@
 // A device is emptied from its first slot to its last, so the table only covers the slots that have
 // been passed. What it says about a slot that's free means nothing.
 
-import ./entry { Frame, Slot }
+import ./entry { Frame, Slot, max_devices }
 
 const record_size = 5
 
@@ -14,6 +14,12 @@ pub type Destination = slot(Slot) | frame(Frame)
 
 // A record is a device's number and an offset, or else `in_memory` and a frame.
 pub type Forwarding { records: List<u8> = [] }
+  claim @records.size % record_size == 0
+
+// Whether a record can hold a destination.
+pub spec fn fits(to: Destination) -> Bool {
+  if to is :slot(slot) { slot.device < max_devices }
+}
 
 pub fn Forwarding.new() -> Forwarding { Forwarding {} }
 
@@ -23,10 +29,20 @@ pub fn Forwarding.reserve(edit self, slots: Size) { @records.reserve_exact(slots
 // Returns the first slot that hasn't been passed.
 pub fn Forwarding.end(self) -> Size { @records.size / record_size }
 
-pub fn Forwarding.pass_to(edit self, end: Size) { @records.grow_to(end * record_size, 0) }
+// Until they're set, the new records lead to no slot.
+pub fn Forwarding.pass_to(edit self, end: Size) {
+  claim @end() == max(end, (old self).end())
+  claim every offset in 0..(old self).end() { @get(offset) == (old self).get(offset) }
+  claim every offset in (old self).end()..end { @get(offset) is some(:frame(_)) }
+
+  @records.grow_to(end * record_size, in_memory)
+}
 
 // Returns none for a slot that hasn't been passed.
 pub fn Forwarding.get(self, offset: Size) -> Destination? {
+  claim (result is none) == (offset >= @end())
+  claim never panics
+
   at = offset * record_size
   if at >= @records.size { return none }
   device = @records[at]
@@ -35,6 +51,12 @@ pub fn Forwarding.get(self, offset: Size) -> Destination? {
 }
 
 pub fn Forwarding.set(edit self, offset: Size, to: Destination) {
+  require offset < @end()
+  proved require fits(to)
+  claim @end() == (old self).end() and @get(offset) == to
+  claim every other in 0..@end() { other == offset or @get(other) == (old self).get(other) }
+  claim never panics
+
   (device, number) = match to {
     :slot(slot) => (slot.device, slot.offset)
     :frame(frame) => (in_memory, frame)

@@ -24,7 +24,7 @@ pub type Traffic = disk.Traffic
 pub trait Memory = memory.Memory
 
 // An entry has 8 bits for a device's number, and 32 for a slot on it.
-pub const max_devices = 255
+pub const max_devices = entry.max_devices
 pub type SlotCount = Int where 1 <= it <= max_slots
 
 pub unique type SwapSpace {
@@ -34,6 +34,7 @@ pub unique type SwapSpace {
   reserved: List<Frame> = [],
   parked: Size = 0,
 }
+  claim @devices.size <= max_devices
 
 pub data DeviceInfo {
   speed: Int,
