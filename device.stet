@@ -1,9 +1,11 @@
 // One swap device: its storage, and the records that are kept about its slots.
 
+part proofs/device
+
 import ./disk { Disk }
 import ./forwarding { Destination, Forwarding, fits }
-import ./free_space { FreeSpace }
-import ./runs { Run, cluster_size }
+import ./free_space { FreeSpace, all_are_free, free_from_skips }
+import ./runs { Run, cluster_size, width_is_last_bit }
 import ./sharers { Sharers }
 
 // A device that has been removed has no disk, but keeps its records while any entry names it.
@@ -19,8 +21,58 @@ pub type Device {
   counts: Sharers,
   forwarding: Forwarding,
 }
+  claim @counts.size() == @space.size and @forwarding.end() <= @space.size
+  // The free slots are just those with no sharers.
+  claim every offset in 0..@space.size { @space.is_free(offset) == (@counts.of(offset) == 0) }
+  claim @pages == @space.size - @forwarding.end() - @space.free_from(@forwarding.end())
+  claim if @state is :active { @forwarding.end() == 0 }
+  claim if @state is :removed { @pages == 0 }
+  // A forgotten device keeps no records.
+  claim if @state is :removed and @space.free_slots == @space.size { @space.size == 0 }
+  claim every method { @speed == old @speed }
+
+// The number of sharers of any slot, which is 0 past the end of the device.
+pub spec fn Device.sharers_of(self, offset: Int) -> Int { @counts.of(offset) }
+
+// Whether a slot is in use, and its page is still on this device.
+pub spec fn Device.has_page(self, offset: Int) -> Bool {
+  offset >= @passed() and @sharers_of(offset) > 0
+}
+
+// Whether a run is the next one that a retirement should move, or the start of it.
+pub spec fn Device.is_next(self, run: Run) -> Bool {
+  @state is :retiring
+    and run.size > 0
+    and @passed() <= run.first
+    and run.first + run.size <= min((@passed() / cluster_size + 1) * cluster_size, @slots())
+    and every offset in @passed()..run.first + run.size { @has_page(offset) == run.has(offset) }
+}
+
+// Whether the rest of the cluster that a retirement has reached has no pages.
+pub spec fn Device.is_at_free_end(self) -> Bool {
+  every offset in @passed()..(@passed() / cluster_size + 1) * cluster_size { not @has_page(offset) }
+}
+
+// A device's tallies are what you'd get by looking at each of its slots.
+pub proof fn tallies_are_right(device: Device) {
+  spec offsets = range_list(0, device.slots())
+  claim device.pages == offsets.count(offset => device.has_page(offset))
+  claim device.used_slots() == offsets.count(offset => device.sharers_of(offset) > 0)
+  claim device.room()
+    == if device.state is :active {
+      offsets.count(offset => device.sharers_of(offset) == 0)
+    } else {
+      0
+    }
+
+  used_or_free(device, 0)
+  used_or_free(device, device.passed())
+  range_list_join(0, device.passed(), device.slots())
+}
 
 pub fn Device.new(slots: Size, speed: Int, page_size: Size) -> Device {
+  claim result.state is :active and result.speed == speed and result.room() == slots
+
   Device {
     speed,
     disk: Disk.new(slots, page_size),
@@ -66,6 +118,22 @@ fn Device.is_better(self, rival: Device, wanted: Size) -> Bool {
 
 // Takes up to `wanted` consecutive slots, with one sharer each.
 pub fn Device.allocate(edit self, wanted: Size) -> Run {
+  proved require 1 <= wanted <= cluster_size, @room() > 0
+  claim 1 <= result.size <= wanted and result.first % cluster_size + result.size <= cluster_size
+  claim result.first + result.size <= @slots()
+
+  // No slot that has a sharer is handed out.
+  claim every offset in result.first..result.first + result.size {
+    (old self).sharers_of(offset) == 0
+  }
+
+  claim every offset: Size {
+    @sharers_of(offset) == (old self).sharers_of(offset) + Int(result.has(offset))
+  }
+
+  claim @state is :active and @slots() == (old self).slots()
+  claim @room() == (old self).room() - result.size and @pages == old @pages + result.size
+
   run = @space.take_run(wanted)
   @counts.start(run)
   @pages += run.size
@@ -74,19 +142,50 @@ pub fn Device.allocate(edit self, wanted: Size) -> Run {
 
 pub fn Device.sharers(self, offset: Size) -> Size { @counts.count(offset) }
 
-pub fn Device.share(edit self, offset: Size, more: Size = 1) { @counts.add(offset, more) }
+pub fn Device.share(edit self, offset: Size, more: Size = 1) {
+  claim every other: Size {
+    @sharers_of(other) == (old self).sharers_of(other) + if other == offset { more } else { 0 }
+  }
+
+  claim identical(self, Device { ..old self, counts: @counts })
+
+  @counts.add(offset, more)
+}
 
 // Takes a sharer from each slot of a run, and frees those that have none left. Either all of the
 // run's pages have been moved, or none has.
 pub fn Device.release(edit self, run: Run) {
+  proved require run.size > 0, run.first >= @passed() or run.first + run.size <= @passed()
+  claim every offset: Size {
+    @sharers_of(offset) == (old self).sharers_of(offset) - Int(run.has(offset))
+  }
+
+  claim @state == old @state and @pages <= old @pages and @room() >= (old self).room()
+  claim @slots() == 0
+    or (identical(@forwarding, old @forwarding) and @slots() == (old self).slots())
+  claim if (old self).has_page(run.first) and @sharers_of(run.first) == 0 {
+    @pages < old @pages and (@state is :retiring or @room() > (old self).room())
+  }
+
   unused = @counts.remove(run)
+  proof width_is_last_bit(unused)
+  prove every offset in 0..@space.size {
+    has_bit(unused, offset - run.cluster() * cluster_size)
+      == (run.has(offset) and @counts.of(offset) == 0)
+  }
+
   if unused == 0 { return }
   @space.give_back(run.cluster(), unused)
-  if run.first >= @passed() { @pages -= unused.count_ones() }
-  if @is_forgotten() { @drop_records() }
+  if run.first >= @forwarding.end() { @pages -= unused.count_ones() }
+  if @state is :removed and @space.free_slots == @space.size {
+    proof all_are_free(@space)
+    self = Device.forgotten(@speed)
+  }
 }
 
 pub fn Device.start_retiring(edit self) {
+  proved require @state is :active
+
   @state = :retiring
   @forwarding.reserve(@slots())
 }
@@ -95,21 +194,41 @@ pub fn Device.start_retiring(edit self) {
 pub fn Device.passed(self) -> Size { @forwarding.end() }
 
 // Returns the next run of pages in the cluster that retirement has reached.
-pub fn Device.next_to_move(self) -> Run? { @space.used_run_from(@passed()) }
+pub fn Device.next_to_move(self) -> Run? {
+  proved require @state is :retiring, @pages > 0
+  claim if result is some(run) { @is_next(run) } else { @is_at_free_end() }
+  claim never panics
+
+  @space.used_run_from(@passed())
+}
 
 // Passes the rest of that cluster, which has no pages.
 pub fn Device.pass_cluster(edit self) {
-  @pass_to(min((@passed() + 1).round_up(cluster_size), @slots()))
+  proved require @state is :retiring, @pages > 0, @is_at_free_end()
+  claim @passed() == ((old self).passed() / cluster_size + 1) * cluster_size
+  claim @pages == old @pages and @state is :retiring
+
+  @pass_to(min((@passed() + 1).round_up(cluster_size), @slots()), moved: 0)
 }
 
 // Passes a run whose pages have been copied. The caller then has to forward each of its slots.
 pub fn Device.mark_moved(edit self, run: Run) {
-  @pass_to(run.end())
-  @pages -= run.size
+  proved require @is_next(run)
+  claim @passed() == run.first + run.size
+  claim @pages == old @pages - run.size and @state is :retiring
+
+  @pass_to(run.end(), moved: run.size)
 }
 
-fn Device.pass_to(edit self, end: Size) {
+// Passes the slots before `end`. The last few of them had pages that were moved, and the rest none.
+fn Device.pass_to(edit self, end: Size, moved: Size) {
+  proved require @state is :retiring, @passed() < end <= @slots(), moved <= end - @passed()
+  proved require every offset in @passed()..end { @has_page(offset) == (offset >= end - moved) }
+  claim @passed() == end and @pages == old @pages - moved and @state is :retiring
+
+  proof free_from_skips(@space, @passed(), end - moved, end)
   @forwarding.pass_to(end)
+  @pages -= moved
   if end % cluster_size == 0 { @disk.erase(end / cluster_size - 1) }
 }
 
@@ -125,16 +244,19 @@ pub fn Device.forwarded(self, offset: Size) -> Destination? { @forwarding.get(of
 pub fn Device.remove(edit self) {
   require @pages == 0
 
-  @state = :removed
-  @disk = Disk.new(slots: 0, page_size: 0)
-  if @is_forgotten() { @drop_records() }
+  if @used_slots() == 0 {
+    self = Device.forgotten(@speed)
+  } else {
+    @state = :removed
+    @disk = Disk.new(slots: 0, page_size: 0)
+  }
 }
 
 // Whether the device is gone and nothing names it, so that another can have its number.
 pub fn Device.is_forgotten(self) -> Bool { @state is :removed and @used_slots() == 0 }
 
-fn Device.drop_records(edit self) {
-  @space = FreeSpace.new(0)
-  @counts = Sharers.new(0)
-  @forwarding = Forwarding.new()
+fn Device.forgotten(speed: Int) -> Device {
+  claim result.state is :removed and result.speed == speed and result.slots() == 0
+
+  Device { ..Device.new(slots: 0, speed, page_size: 0), state: :removed }
 }

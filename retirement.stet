@@ -53,6 +53,8 @@ pub fn SwapSpace.retire_step(
   if @device(number).state is not :retiring { fail SwapError.not_retiring }
   var left = budget
   while left > 0 and @devices[number].pages > 0 {
+    invariant number < @devices.size and @devices[number].state is :retiring
+
     if @devices[number].next_to_move() is some(run) {
       // A run that's too long waits for the next step, which may be able to move it whole.
       if run.size > left and left < budget { break }
@@ -130,6 +132,8 @@ fn SwapSpace.write_parked(edit self, edit memory: any Memory, slot: Slot, frame:
 
 // Moves as much of a run as goes in one request, and returns how much that was.
 fn SwapSpace.move(edit self, number: u8, run: Run) -> Size {
+  proved require number < @devices.size, @devices[number].is_next(run)
+
   (target_number, to) = @allocate(run.size)
   from = Run { first: run.first, size: to.size }
   @devices.edit_two(number, target_number, (edit source, edit target) => {
@@ -147,6 +151,8 @@ fn SwapSpace.move(edit self, number: u8, run: Run) -> Size {
 
 // Reads a run into reserved frames, and returns its size.
 fn SwapSpace.park(edit self, edit memory: any Memory, number: u8, run: Run) -> Size {
+  proved require number < @devices.size, @devices[number].is_next(run)
+
   edit device = @devices[number]
   frames = @reserved.split_off(@reserved.size - run.size)
   edit pages = device.disk.read(run)
@@ -224,13 +230,55 @@ fn SwapSpace.home(self, slot: Slot) -> Slot {
 
 // Makes each entry name the slot where its page is now, and lets go of those on the way there.
 fn SwapSpace.follow_moves(edit self, edit entries: [Entry]) {
+  claim @are_up_to_date(entries)
+  claim every at, entry in entries { entry.is_swapped() == (old entries)[at].is_swapped() }
+
   if @devices.all(device => device.passed() == 0) { return }
-  for edit entry in entries {
-    var slot = entry.slot() else continue
-    while @devices[slot.device].forwarded(slot.offset) is some(:slot(next)) {
-      @devices[slot.device].release(Run { first: slot.offset, size: 1 })
-      entry = Entry.swapped(next, entry.flags())
-      slot = next
-    }
+  for at, edit entry in entries {
+    invariant @are_up_to_date(entries[..at])
+
+    @follow(edit entry)
   }
+}
+
+inline fn SwapSpace.follow(edit self, edit entry: Entry) {
+  claim entry.is_swapped() == (old entry).is_swapped()
+  claim if entry.slot() is some(slot) { @next_of(slot) is none }
+  claim every slot: Slot {
+    if (old self).next_of(slot) is none { @next_of(slot) is none }
+  }
+
+  var slot = entry.slot() else return
+  while @devices[slot.device].forwarded(slot.offset) is some(:slot(next)) {
+    invariant entry.slot() == slot
+    invariant every other: Slot {
+      if (old self).next_of(other) is none { @next_of(other) is none }
+    }
+
+    @devices[slot.device].release(Run { first: slot.offset, size: 1 })
+    entry = Entry.swapped(next, entry.flags())
+    slot = next
+  }
+}
+
+// The slot that a slot's page was moved to, if it was.
+spec fn SwapSpace.next_of(self, slot: Slot) -> Slot? {
+  if slot.device < @devices.size
+      and @devices[slot.device].forwarded(slot.offset) is some(:slot(next)) {
+    next
+  } else {
+    none
+  }
+}
+
+// Whether none of some entries names a slot whose page was moved to another.
+spec fn SwapSpace.are_up_to_date(self, entries: [Entry]) -> Bool {
+  every entry in entries {
+    if entry.slot() is some(slot) { @next_of(slot) is none }
+  }
+}
+
+// Whether no retirement has passed a slot.
+spec fn SwapSpace.is_on_disk(self, slot: Slot) -> Bool {
+  slot.device < @devices.size and slot.offset >= @devices[slot.device].passed()
 }

@@ -15,12 +15,27 @@ pub type Sharers { counts: List<u8>, excess: Map<Size, Excess> }
       excess[offset % cluster_size] == 0
     }
   }
+  claim every method { @counts.size == old @counts.size }
+
+pub spec fn Sharers.size(self) -> Int { @counts.size }
+
+// The count for any offset, even one that's past the end of the device.
+pub spec fn Sharers.of(self, offset: Int) -> Int {
+  claim result >= 0
+
+  if 0 <= offset < @counts.size { @count(offset) } else { 0 }
+}
 
 pub fn Sharers.new(slots: Size) -> Sharers {
+  claim result.size() == slots and every offset in 0..slots { result.count(offset) == 0 }
+
   Sharers { counts: List.filled(slots, 0), excess: Map() }
 }
 
 pub fn Sharers.count(self, offset: Size) -> Size {
+  require offset < @counts.size
+  claim never panics
+
   count = @counts[offset]
   if count < full_count { return count }
   excess = @excess.get(offset / cluster_size) else return full_count
@@ -41,6 +56,7 @@ pub fn Sharers.start(edit self, run: Run) {
 }
 
 pub fn Sharers.add(edit self, offset: Size, more: Size = 1) {
+  claim (old self).of(offset) > 0
   claim every other in 0..@counts.size {
     @count(other) == (old self).count(other) + if other == offset { more } else { 0 }
   }
@@ -55,6 +71,7 @@ pub fn Sharers.add(edit self, offset: Size, more: Size = 1) {
 // Takes a sharer from each slot of a run, and returns the bits of those that have none left.
 pub fn Sharers.remove(edit self, run: Run) -> u64 {
   require run.first % cluster_size + run.size <= cluster_size
+  claim run.size == 0 or run.first + run.size <= @counts.size
   claim every other in 0..@counts.size {
     @count(other) == (old self).count(other) - Int(run.first <= other < run.end())
   }

@@ -131,6 +131,8 @@ pub fn SwapSpace.evict(edit self, edit memory: any Memory, edit entries: [Entry]
 
 // Evicts as many of some resident neighbors as go in one request, and returns how many that was.
 fn SwapSpace.write_out(edit self, edit memory: any Memory, edit neighbors: [Entry]) -> Size {
+  proved require 1 <= neighbors.size <= cluster_size
+
   (number, run) = @allocate(neighbors.size)
   edit pages = @devices[number].disk.write(run)
   for i in 0..run.size {
@@ -146,6 +148,8 @@ fn SwapSpace.write_out(edit self, edit memory: any Memory, edit neighbors: [Entr
 
 // Every slot is handed out here. Returns a device's number, and up to `wanted` of its slots.
 fn SwapSpace.allocate(edit self, wanted: Size) -> (u8, Run) {
+  proved require 1 <= wanted <= cluster_size
+
   number = choose(@devices, wanted) else panic("the caller has made sure that there's room")
   (u8(number), @devices[number].allocate(wanted))
 }
@@ -188,6 +192,8 @@ fn SwapSpace.read_in(
   at: Size,
   limit: Size,
 ) -> Size {
+  proved require at < entries.size, entries[at].slot() is some(named) and @is_on_disk(named)
+
   slot = swapped_slot(entries[at])
   run = @neighborhood(entries, at, slot, limit)
   start = at - (Int(slot.offset) - run.first)
@@ -206,6 +212,16 @@ fn SwapSpace.read_in(
 
 // Returns the run around `slot` that the entries around `entries[at]` name, in the same order.
 fn SwapSpace.neighborhood(self, entries: [Entry], at: Size, slot: Slot, limit: Size) -> Run {
+  proved require at < entries.size, entries[at].slot() == slot, @is_on_disk(slot)
+  spec start = at - (slot.offset - result.first)
+  claim result.has(slot.offset) and result.first >= @devices[slot.device].passed()
+  claim start >= 0 and start + result.size <= entries.size
+  claim every i in 0..result.size {
+    entries[start + i].slot() is some(named)
+      and named.device == slot.device
+      and named.offset == result.first + i
+  }
+
   offset = Int(slot.offset)
   cluster_start = offset - offset % cluster_size
 
@@ -246,7 +262,12 @@ pub fn SwapSpace.sharers(self, entry: Entry) -> Size {
 pub fn SwapSpace.discard(edit self, edit memory: any Memory, edit entries: [Entry]) {
   @follow_moves(edit entries)
   var at = 0
-  while at < entries.size { at += @let_go(edit memory, entries[at..]) }
+  while at < entries.size {
+    invariant @are_up_to_date(entries[at..])
+
+    at += @let_go(edit memory, entries[at..])
+  }
+
   for edit entry in entries { entry = Entry.empty() }
   @return_spare_frames(edit memory)
 }
@@ -254,6 +275,9 @@ pub fn SwapSpace.discard(edit self, edit memory: any Memory, edit entries: [Entr
 // Lets go of the first entry's page, and of those that follow it on its device. Returns how many
 // entries that covered.
 fn SwapSpace.let_go(edit self, edit memory: any Memory, entries: [Entry]) -> Size {
+  proved require @are_up_to_date(entries)
+  claim 1 <= result <= entries.size and @are_up_to_date(entries)
+
   if entries[0].frame() is some(frame) { memory.release(frame) }
   slot = entries[0].slot() else return 1
   if @parked_in(slot) is some(frame) {

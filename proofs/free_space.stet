@@ -101,3 +101,22 @@ proof fn first_span(word: u64) {
   claim size > 0 and has_span(word, start, size) and has_bit(word, start + size - 1)
   claim every i in 0..start { not has_bit(word, i) }
 }
+
+// Passing some free slots, and then some that are in use, takes only the first from the count.
+pub proof fn free_from_skips(space: FreeSpace, from: Int, first_used: Int, end: Int) {
+  require 0 <= from <= first_used <= end <= space.size
+  require every offset in from..end { space.is_free(offset) == (offset < first_used) }
+  claim space.free_from(from) == space.free_from(end) + first_used - from
+
+  range_list_join(from, first_used, space.size)
+  range_list_join(first_used, end, space.size)
+}
+
+pub proof fn all_are_free(space: FreeSpace) {
+  require space.free_slots == space.size
+  claim every offset in 0..space.size { space.is_free(offset) }
+
+  prove every offset in 0..space.size {
+    range_list(0, space.size)[offset] == offset and space.is_free(offset)
+  }
+}
