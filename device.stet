@@ -3,6 +3,7 @@
 part proofs/device
 
 import ./disk { Disk }
+import ./entry { max_devices }
 import ./forwarding { Destination, Forwarding, fits }
 import ./free_space { FreeSpace, all_are_free, free_from_skips }
 import ./runs { Run, cluster_size, width_is_last_bit }
@@ -33,6 +34,8 @@ pub type Device {
 
 // The number of sharers of any slot, which is 0 past the end of the device.
 pub spec fn Device.sharers_of(self, offset: Int) -> Int { @counts.of(offset) }
+
+pub spec fn Device.with_disk(self, disk: Disk) -> Device { Device { ..self, disk } }
 
 // Whether a slot is in use, and its page is still on this device.
 pub spec fn Device.has_page(self, offset: Int) -> Bool {
@@ -93,7 +96,7 @@ pub fn Device.room(self) -> Size {
 
 // Picks the device for a run of pages. Among the fastest that have room, it's the first that can
 // keep the most of them together.
-pub fn choose(devices: [Device], wanted: Size) -> Size? {
+fn choose(devices: [Device], wanted: Size) -> Size? {
   claim (result is none) == devices.all(device => device.room() == 0)
   claim if result is some(chosen) {
     chosen < devices.size and devices[chosen].room() > 0 and every device in devices {
@@ -111,28 +114,62 @@ pub fn choose(devices: [Device], wanted: Size) -> Size? {
   best
 }
 
+// Every slot is handed out here. Returns a device's number, and up to `wanted` of its slots.
+pub fn allocate(edit devices: [Device], wanted: Size) -> (u8, Run) {
+  proved require devices.size <= max_devices, 1 <= wanted <= cluster_size, total_room(devices) > 0
+  spec number = result.0
+  spec run = result.1
+  claim number < devices.size and devices[number].was_allocated((old devices)[number], run)
+  claim 1 <= run.size <= wanted
+  claim identical(devices, (old devices).with_item_at(number, devices[number]))
+
+  // A slower device is chosen only when every faster one is full or retiring.
+  claim every device in old devices {
+    if device.speed > devices[number].speed { device.room() == 0 }
+  }
+
+  claim total_room(devices) == total_room(old devices) - run.size
+  claim pages_to_move(devices) == pages_to_move(old devices)
+
+  chosen = choose(devices, wanted) else panic("the caller has made sure that there's room")
+  (u8(chosen), devices[chosen].allocate(wanted))
+}
+
+// The free slots that can be given pages.
+pub spec fn total_room(devices: [Device]) -> Int { devices.sum(device => device.room()) }
+
+// The pages that are still on retiring devices.
+pub spec fn pages_to_move(devices: [Device]) -> Int {
+  devices.sum(device => if device.state is :retiring { device.pages } else { 0 })
+}
+
 fn Device.is_better(self, rival: Device, wanted: Size) -> Bool {
   if @speed != rival.speed { return @speed > rival.speed }
   min(@space.longest_gap(), wanted) > rival.space.longest_gap()
 }
 
+// Whether a run had no sharers and now has one each, and no other slot has changed.
+pub spec fn Device.was_allocated(self, before: Device, run: Run) -> Bool {
+  before.state is :active
+    and @state is :active
+    and @slots() == before.slots()
+    and @room() == before.room() - run.size
+    and @pages == before.pages + run.size
+    and run.first % cluster_size + run.size <= cluster_size
+    and run.first + run.size <= @slots()
+    and every offset: Size {
+      if run.has(offset) {
+        before.sharers_of(offset) == 0 and @sharers_of(offset) == 1
+      } else {
+        @sharers_of(offset) == before.sharers_of(offset)
+      }
+    }
+}
+
 // Takes up to `wanted` consecutive slots, with one sharer each.
-pub fn Device.allocate(edit self, wanted: Size) -> Run {
+fn Device.allocate(edit self, wanted: Size) -> Run {
   proved require 1 <= wanted <= cluster_size, @room() > 0
-  claim 1 <= result.size <= wanted and result.first % cluster_size + result.size <= cluster_size
-  claim result.first + result.size <= @slots()
-
-  // No slot that has a sharer is handed out.
-  claim every offset in result.first..result.first + result.size {
-    (old self).sharers_of(offset) == 0
-  }
-
-  claim every offset: Size {
-    @sharers_of(offset) == (old self).sharers_of(offset) + Int(result.has(offset))
-  }
-
-  claim @state is :active and @slots() == (old self).slots()
-  claim @room() == (old self).room() - result.size and @pages == old @pages + result.size
+  claim @was_allocated(old self, result) and 1 <= result.size <= wanted
 
   run = @space.take_run(wanted)
   @counts.start(run)

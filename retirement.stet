@@ -5,7 +5,7 @@
 // slot on the way to its page, so none of those can be freed.
 //
 // A page that no device has room for is *parked* in a frame, which is then its forwarding address.
-// Those frames are reserved at the start, and every call keeps this true:
+// Those frames are reserved at the start, and a claim on SwapSpace keeps this true:
 //
 //     pages on retiring devices <= free slots on the others + reserved frames
 
@@ -25,6 +25,15 @@ pub fn SwapSpace.retire(edit self, edit memory: any Memory, number: u8) fails Sw
   claim if number < old @devices.size and (old @devices)[number].state is :active {
     leaving = (old @devices)[number]
     if (old self).shortfall() + leaving.room() + leaving.pages <= 0 { succeeds }
+  }
+
+  // It's refused just when the memory and the devices that remain can't hold the pages.
+  claim if number < old @devices.size and (old @devices)[number].state is :active {
+    leaving = (old @devices)[number]
+    pages = pages_to_move(old @devices) + leaving.pages
+    slots = total_room(old @devices) - leaving.room()
+    frames = old @reserved.size + (old memory).free_frames()
+    if pages > slots + frames { fails :pages_wont_fit } else { succeeds }
   }
 
   device = @device(number)
@@ -121,8 +130,10 @@ pub fn SwapSpace.forwarded_slots(self) -> Size {
 
 // Moves a parked page to a device, and releases its frame.
 fn SwapSpace.write_parked(edit self, edit memory: any Memory, slot: Slot, frame: Frame) {
+  proved require @spare_slots() > 0
+
   sharers = @devices[slot.device].sharers(slot.offset)
-  (number, run) = @allocate(1)
+  (number, run) = allocate(edit @devices, 1)
   @devices[number].disk.write(run).copy_from(memory.page(frame))
   @devices[number].share(run.first, more: sharers - 1)
   @devices[slot.device].forward(slot.offset, :slot(Slot { device: number, offset: u32(run.first) }))
@@ -132,9 +143,9 @@ fn SwapSpace.write_parked(edit self, edit memory: any Memory, slot: Slot, frame:
 
 // Moves as much of a run as goes in one request, and returns how much that was.
 fn SwapSpace.move(edit self, number: u8, run: Run) -> Size {
-  proved require number < @devices.size, @devices[number].is_next(run)
+  proved require number < @devices.size, @devices[number].is_next(run), total_room(@devices) > 0
 
-  (target_number, to) = @allocate(run.size)
+  (target_number, to) = allocate(edit @devices, run.size)
   from = Run { first: run.first, size: to.size }
   @devices.edit_two(number, target_number, (edit source, edit target) => {
     target.disk.write(to).copy_from(source.disk.read(from))
@@ -196,11 +207,16 @@ fn SwapSpace.unpark(edit self, edit memory: any Memory, edit entry: Entry, parke
 // isn't shared frees its slot, so the retirement then needs one frame less.
 fn SwapSpace.read_into_reserved(edit self, edit memory: any Memory, edit entry: Entry)
     fails SwapError {
+  proved require entry.slot() is some(named) and @is_on_disk(named)
+
   if @sharers(entry) > 1 { fail SwapError.out_of_memory }
   frame = @reserved.pop() else fail SwapError.out_of_memory
   slot = swapped_slot(entry)
   run = Run { first: slot.offset, size: 1 }
   memory.fill(frame, @devices[slot.device].disk.read(run))
+  prove @devices[slot.device].sharers_of(slot.offset) <= 1
+  prove pages_to_move(@devices) - total_room(@devices)
+    == pages_to_move(old @devices) - total_room(old @devices)
   @devices[slot.device].release(run)
   entry = Entry.resident(frame, entry.flags())
 }
@@ -208,6 +224,9 @@ fn SwapSpace.read_into_reserved(edit self, edit memory: any Memory, edit entry: 
 // Returns how many more pages are on retiring devices than the others have free slots for. It's
 // negative if there are slots to spare.
 fn SwapSpace.shortfall(self) -> Int {
+  claim result == -@spare_slots()
+  claim never panics
+
   @devices.sum(device => if device.state is :retiring { device.pages } else { -device.room() })
 }
 

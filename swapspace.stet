@@ -6,12 +6,12 @@
 
 pub module
 
-part retirement
+part retirement, proofs/swapspace
 
-import ./device { Device, choose }
+import ./device { Device, allocate, pages_to_move, total_room }
 import ./disk
 import ./entry
-import ./free_space { max_slots }
+import ./free_space { FreeSpace, max_slots }
 import ./memory
 import ./runs { Run, cluster_size }
 
@@ -35,6 +35,11 @@ pub unique type SwapSpace {
   parked: Size = 0,
 }
   claim @devices.size <= max_devices
+  // Whatever is called, every page on a retiring device has somewhere to go.
+  claim pages_to_move(@devices) <= total_room(@devices) + @reserved.size
+
+// There's no way around the rules that are proved of `allocate`.
+claim never uses FreeSpace.take_run except [allocate]
 
 pub data DeviceInfo {
   speed: Int,
@@ -106,24 +111,55 @@ fn SwapSpace.device(self, number: u8) -> read Device {
 }
 
 // Returns how many more pages can be evicted. It leaves out the slots that retirements will need.
-pub fn SwapSpace.room(self) -> Size { max(-@shortfall(), 0) }
+pub fn SwapSpace.room(self) -> Size {
+  claim result == max(@spare_slots(), 0)
+  claim never panics
 
-fn SwapSpace.free_slots(self) -> Size { @devices.sum(device => device.room()) }
+  prove total_room(@devices) <= max_devices * max_slots and pages_to_move(@devices) >= 0
+  max(-@shortfall(), 0)
+}
+
+// The free slots that no retirement needs. It's negative if they need frames as well.
+spec fn SwapSpace.spare_slots(self) -> Int { total_room(@devices) - pages_to_move(@devices) }
+
+fn SwapSpace.free_slots(self) -> Size {
+  claim result == total_room(@devices)
+  claim never panics
+
+  @devices.sum(device => device.room())
+}
 
 // Writes out the resident pages among some entries, releases their frames, and returns how many
 // there were. If they don't all fit, it fails and changes nothing.
 pub fn SwapSpace.evict(edit self, edit memory: any Memory, edit entries: [Entry]) -> ignorable Size
     fails SwapError {
   require memory.page_size() == @page_size
+  spec resident = (old entries).count(entry => entry.is_resident())
+  claim fails == (resident > (old self).room())
+  claim if succeeds {
+    result == resident
+      and @room() == (old self).room() - resident
+      and entries.all(entry => not entry.is_resident())
+  } else {
+    identical(self, old self) and identical(entries, old entries)
+  }
 
   pages = entries.count(entry => entry.is_resident())
   if pages > @room() { fail SwapError.swap_full }
 
   var at = 0
   while at < entries.size {
+    invariant at <= entries.size and every entry in entries[..at] { not entry.is_resident() }
+    invariant identical(entries[at..], (old entries)[at..])
+    invariant @spare_slots()
+      == (old self).spare_slots() - (old entries)[..at].count(entry => entry.is_resident())
+
     ahead = entries[at..].first_items(cluster_size)
     neighbors = ahead.find_where(entry => not entry.is_resident()) else ahead.size
+    proof resident_between(old entries, at, at + neighbors)
+    spec start = at
     at += if neighbors == 0 { 1 } else { @write_out(edit memory, edit entries[at..at + neighbors]) }
+    proof if neighbors > 0 { resident_between(old entries, start, at) }
   }
 
   pages
@@ -131,11 +167,20 @@ pub fn SwapSpace.evict(edit self, edit memory: any Memory, edit entries: [Entry]
 
 // Evicts as many of some resident neighbors as go in one request, and returns how many that was.
 fn SwapSpace.write_out(edit self, edit memory: any Memory, edit neighbors: [Entry]) -> Size {
-  proved require 1 <= neighbors.size <= cluster_size
+  proved require 1 <= neighbors.size <= cluster_size, neighbors.size <= @spare_slots()
+  claim 1 <= result <= neighbors.size and @spare_slots() == (old self).spare_slots() - result
+  claim every entry in neighbors[..result] { not entry.is_resident() }
+  claim identical(neighbors[result..], (old neighbors)[result..])
 
-  (number, run) = @allocate(neighbors.size)
+  (number, run) = allocate(edit @devices, neighbors.size)
+  spec allocated = @devices
   edit pages = @devices[number].disk.write(run)
   for i in 0..run.size {
+    invariant identical(
+      @devices,
+      allocated.with_item_at(number, allocated[number].with_disk(@devices[number].disk)),
+    )
+
     frame = neighbors[i].frame() else panic("the neighbors are resident")
     pages.chunk(i, @page_size).copy_from(memory.page(frame))
     memory.release(frame)
@@ -144,14 +189,6 @@ fn SwapSpace.write_out(edit self, edit memory: any Memory, edit neighbors: [Entr
   }
 
   run.size
-}
-
-// Every slot is handed out here. Returns a device's number, and up to `wanted` of its slots.
-fn SwapSpace.allocate(edit self, wanted: Size) -> (u8, Run) {
-  proved require 1 <= wanted <= cluster_size
-
-  number = choose(@devices, wanted) else panic("the caller has made sure that there's room")
-  (u8(number), @devices[number].allocate(wanted))
 }
 
 // Brings back the page of `entries[at]`, which has to be swapped out, and returns how many pages
