@@ -56,6 +56,14 @@ pub spec fn Device.is_at_free_end(self) -> Bool {
   every offset in @passed()..(@passed() / cluster_size + 1) * cluster_size { not @has_page(offset) }
 }
 
+// What a retirement still has to do: move each page, and pass each cluster on the way.
+pub spec fn Device.work_left(self) -> Int {
+  claim result >= 0 and (result == 0) == (@state is not :retiring or @pages == 0)
+
+  if @state is not :retiring or @pages == 0 { return 0 }
+  @pages + @slots().ceil_div(cluster_size) - @passed() / cluster_size
+}
+
 // A device's tallies are what you'd get by looking at each of its slots.
 pub proof fn tallies_are_right(device: Device) {
   spec offsets = range_list(0, device.slots())
@@ -197,6 +205,7 @@ pub fn Device.release(edit self, run: Run) {
     @sharers_of(offset) == (old self).sharers_of(offset) - Int(run.has(offset))
   }
 
+  claim @work_left() <= (old self).work_left()
   claim @state == old @state and @pages <= old @pages and @room() >= (old self).room()
   claim @slots() == 0
     or (identical(@forwarding, old @forwarding) and @slots() == (old self).slots())

@@ -58,11 +58,35 @@ pub fn SwapSpace.retire_step(
   budget: Size = 64,
 ) -> Size fails SwapError {
   require budget > 0
+  spec before = (old @devices).get(number)
+  claim succeeds == (before?.state == :retiring)
+  claim if succeeds and before is some(device) {
+    result == @devices[number].pages
+      and device.pages - budget <= result <= device.pages
+      and @devices[number].passed() - device.passed() <= budget * cluster_size
+  }
+
+  // Every step gets closer to the end, until no pages are left.
+  claim if succeeds and before is some(device) and device.pages > 0 {
+    @devices[number].work_left() < device.work_left()
+  }
+
+  // No more frames stay reserved than are needed.
+  claim if succeeds { @reserved.size == max(-@spare_slots(), 0) }
+  claim terminates
 
   if @device(number).state is not :retiring { fail SwapError.not_retiring }
   var left = budget
   while left > 0 and @devices[number].pages > 0 {
     invariant number < @devices.size and @devices[number].state is :retiring
+
+    spec start = (old @devices)[number]
+
+    invariant 0 <= left <= budget and @devices[number].pages >= start.pages - (budget - left)
+    invariant @devices[number].passed() - start.passed() <= (budget - left) * cluster_size
+    invariant left == budget or @devices[number].work_left() < start.work_left()
+    invariant has_kept_progress(@devices, old @devices)
+    decreases left
 
     if @devices[number].next_to_move() is some(run) {
       // A run that's too long waits for the next step, which may be able to move it whole.
@@ -144,6 +168,7 @@ fn SwapSpace.write_parked(edit self, edit memory: any Memory, slot: Slot, frame:
 // Moves as much of a run as goes in one request, and returns how much that was.
 fn SwapSpace.move(edit self, number: u8, run: Run) -> Size {
   proved require number < @devices.size, @devices[number].is_next(run), total_room(@devices) > 0
+  claim 1 <= result <= run.size and @has_moved(old self, number, run.first, result)
 
   (target_number, to) = allocate(edit @devices, run.size)
   from = Run { first: run.first, size: to.size }
@@ -163,6 +188,7 @@ fn SwapSpace.move(edit self, number: u8, run: Run) -> Size {
 // Reads a run into reserved frames, and returns its size.
 fn SwapSpace.park(edit self, edit memory: any Memory, number: u8, run: Run) -> Size {
   proved require number < @devices.size, @devices[number].is_next(run)
+  claim result == run.size and @has_moved(old self, number, run.first, result)
 
   edit device = @devices[number]
   frames = @reserved.split_off(@reserved.size - run.size)
@@ -173,6 +199,25 @@ fn SwapSpace.park(edit self, edit memory: any Memory, number: u8, run: Run) -> S
   @parked += run.size
   if @reserved.is_empty() { @reserved.shrink_to_fit() }
   run.size
+}
+
+// Whether a retirement has gone on as far as some pages, and has moved them.
+spec fn SwapSpace.has_moved(self, before: SwapSpace, number: u8, first: Int, pages: Int) -> Bool {
+  number < @devices.size
+    and @devices.size == before.devices.size
+    and @devices[number].state is :retiring
+    and @devices[number].passed() == first + pages
+    and @devices[number].pages == before.devices[number].pages - pages
+    and @devices[number].slots() == before.devices[number].slots()
+}
+
+// Whether no retirement has been called off, or has more to do than it had.
+spec fn has_kept_progress(devices: [Device], before: [Device]) -> Bool {
+  devices.size == before.size and every number, device in before {
+    if device.state is not :active {
+      devices[number].state is not :active and devices[number].work_left() <= device.work_left()
+    }
+  }
 }
 
 // Returns the frame that a slot's page is parked in, if it is.
@@ -232,6 +277,8 @@ fn SwapSpace.shortfall(self) -> Int {
 
 // Gives back the reserved frames that are no longer needed.
 fn SwapSpace.return_spare_frames(edit self, edit memory: any Memory) {
+  claim @reserved.size == max(-@spare_slots(), 0) and identical(@devices, old @devices)
+
   if @reserved.is_empty() { return }
   needed = max(@shortfall(), 0)
   for frame in @reserved[needed..] { memory.release(frame) }

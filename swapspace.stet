@@ -37,6 +37,8 @@ pub unique type SwapSpace {
   claim @devices.size <= max_devices
   // Whatever is called, every page on a retiring device has somewhere to go.
   claim pages_to_move(@devices) <= total_room(@devices) + @reserved.size
+  // No call sets a retirement back, and each of its steps takes it forward.
+  claim every method except [add_device] { has_kept_progress(@devices, old @devices) }
 
 // There's no way around the rules that are proved of `allocate`.
 claim never uses FreeSpace.take_run except [allocate]
@@ -85,6 +87,11 @@ pub fn SwapSpace.new(page_size: Size = 4096) -> SwapSpace {
 
 // Adds a simulated device, and returns its number. Speeds are only compared, and higher is faster.
 pub fn SwapSpace.add_device(edit self, slots: SlotCount, speed: Int) -> u8 fails SwapError {
+  // Only a device that's gone, and has no slot in use, is ever replaced.
+  claim every number, device in old @devices {
+    number < @devices.size and (identical(@devices[number], device) or device.is_forgotten())
+  }
+
   number = @devices.find_where(device => device.is_forgotten()) else @devices.size
   if number == max_devices { fail SwapError.too_many_devices }
   device = Device.new(slots, speed, @page_size)
