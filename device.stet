@@ -37,6 +37,11 @@ pub spec fn Device.sharers_of(self, offset: Int) -> Int { @counts.of(offset) }
 
 pub spec fn Device.with_disk(self, disk: Disk) -> Device { Device { ..self, disk } }
 
+// Whether some consecutive slots are all free, and in one cluster.
+pub spec fn Device.has_gap(self, first: Int, size: Int) -> Bool {
+  first < @slots() and @space.has_gap(first, size)
+}
+
 // Whether a slot is in use, and its page is still on this device.
 pub spec fn Device.has_page(self, offset: Int) -> Bool {
   offset >= @passed() and @sharers_of(offset) > 0
@@ -131,6 +136,10 @@ pub fn allocate(edit devices: [Device], wanted: Size) -> (u8, Run) {
   claim 1 <= run.size <= wanted
   claim identical(devices, (old devices).with_item_at(number, devices[number]))
 
+  // Neighbors are only parted if the device has no gap for them.
+  claim run.size == wanted
+    or every first: Size { not (old devices)[number].has_gap(first, run.size + 1) }
+
   // A slower device is chosen only when every faster one is full or retiring.
   claim every device in old devices {
     if device.speed > devices[number].speed { device.room() == 0 }
@@ -138,6 +147,7 @@ pub fn allocate(edit devices: [Device], wanted: Size) -> (u8, Run) {
 
   claim total_room(devices) == total_room(old devices) - run.size
   claim pages_to_move(devices) == pages_to_move(old devices)
+  claim never panics
 
   chosen = choose(devices, wanted) else panic("the caller has made sure that there's room")
   (u8(chosen), devices[chosen].allocate(wanted))
@@ -178,6 +188,9 @@ pub spec fn Device.was_allocated(self, before: Device, run: Run) -> Bool {
 fn Device.allocate(edit self, wanted: Size) -> Run {
   proved require 1 <= wanted <= cluster_size, @room() > 0
   claim @was_allocated(old self, result) and 1 <= result.size <= wanted
+  claim result.size == wanted
+    or every first: Size { not (old self).has_gap(first, result.size + 1) }
+  claim never panics
 
   run = @space.take_run(wanted)
   @counts.start(run)
@@ -271,6 +284,7 @@ fn Device.pass_to(edit self, end: Size, moved: Size) {
   proved require @state is :retiring, @passed() < end <= @slots(), moved <= end - @passed()
   proved require every offset in @passed()..end { @has_page(offset) == (offset >= end - moved) }
   claim @passed() == end and @pages == old @pages - moved and @state is :retiring
+  claim never panics except [Disk.erase]
 
   proof free_from_skips(@space, @passed(), end - moved, end)
   @forwarding.pass_to(end)

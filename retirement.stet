@@ -92,6 +92,7 @@ pub fn SwapSpace.retire_step(
       // A run that's too long waits for the next step, which may be able to move it whole.
       if run.size > left and left < budget { break }
       piece = Run { first: run.first, size: min(run.size, left) }
+      proof pages_are_counted(@devices, number, piece)
       left -= if @free_slots() > 0 {
         @move(number, piece)
       } else {
@@ -188,6 +189,7 @@ fn SwapSpace.move(edit self, number: u8, run: Run) -> Size {
 // Reads a run into reserved frames, and returns its size.
 fn SwapSpace.park(edit self, edit memory: any Memory, number: u8, run: Run) -> Size {
   proved require number < @devices.size, @devices[number].is_next(run)
+  proved require run.size <= @reserved.size
   claim result == run.size and @has_moved(old self, number, run.first, result)
 
   edit device = @devices[number]

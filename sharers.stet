@@ -44,7 +44,9 @@ pub fn Sharers.count(self, offset: Size) -> Size {
 
 // Gives each slot of a run its first sharer.
 pub fn Sharers.start(edit self, run: Run) {
-  claim every offset in run.first..run.end() { (old self).count(offset) == 0 }
+  proved require run.first + run.size <= @counts.size
+  proved require every offset in run.first..run.first + run.size { @of(offset) == 0 }
+  claim never panics
   claim every other in 0..@counts.size {
     @count(other) == (old self).count(other) + Int(run.first <= other < run.end())
   }

@@ -8,7 +8,7 @@ pub module
 
 part retirement, proofs/swapspace
 
-import ./device { Device, allocate, pages_to_move, total_room }
+import ./device { Device, allocate, pages_are_counted, pages_to_move, total_room }
 import ./disk
 import ./entry
 import ./free_space { FreeSpace, max_slots }
