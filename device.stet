@@ -3,7 +3,7 @@
 part proofs/device
 
 import ./disk { Disk }
-import ./entry { max_devices }
+import ./entry { Slot, max_devices }
 import ./forwarding { Destination, Forwarding, fits }
 import ./free_space { FreeSpace, all_are_free, free_from_skips }
 import ./runs { Run, cluster_size, width_is_last_bit }
@@ -34,6 +34,37 @@ pub type Device {
 
 // The number of sharers of any slot, which is 0 past the end of the device.
 pub spec fn Device.sharers_of(self, offset: Int) -> Int { @counts.of(offset) }
+
+// The sharers that reach a slot through this device's forwarding addresses.
+pub spec fn Device.forwarded_to(self, slot: Slot) -> Int {
+  claim result >= 0
+  claim if @passed() == 0 { result == 0 }
+
+  forwarded_sharers(@counts, @forwarding, slot)
+}
+
+spec fn forwarded_sharers(counts: Sharers, forwarding: Forwarding, slot: Slot) -> Int {
+  opaque
+
+  claim result >= 0
+  claim if forwarding.end() == 0 { result == 0 }
+
+  range_list(0, counts.size()).sum(offset => flow(counts, forwarding, offset, slot))
+}
+
+spec fn flow(counts: Sharers, forwarding: Forwarding, offset: Int, slot: Slot) -> Int {
+  if forwarding.leads_to(offset, slot) { counts.of(offset) } else { 0 }
+}
+
+pub spec fn Device.leads_to(self, offset: Int, slot: Slot) -> Bool {
+  @forwarding.leads_to(offset, slot)
+}
+
+// Whether each slot has the same sharers, and the same number are forwarded to each.
+pub spec fn Device.has_same_sharers(self, before: Device) -> Bool {
+  (every offset: Size { @sharers_of(offset) == before.sharers_of(offset) })
+    and every slot: Slot { @forwarded_to(slot) == before.forwarded_to(slot) }
+}
 
 pub spec fn Device.with_disk(self, disk: Disk) -> Device { Device { ..self, disk } }
 
@@ -88,6 +119,7 @@ pub proof fn tallies_are_right(device: Device) {
 
 pub fn Device.new(slots: Size, speed: Int, page_size: Size) -> Device {
   claim result.state is :active and result.speed == speed and result.room() == slots
+  claim every offset: Size { result.sharers_of(offset) == 0 }
 
   Device {
     speed,
@@ -206,16 +238,25 @@ pub fn Device.share(edit self, offset: Size, more: Size = 1) {
   }
 
   claim identical(self, Device { ..old self, counts: @counts })
+  claim every slot: Slot {
+    @forwarded_to(slot)
+      == (old self).forwarded_to(slot) + if @leads_to(offset, slot) { more } else { 0 }
+  }
 
   @counts.add(offset, more)
+  proof one_flow_changes(old @counts, @forwarding, @counts, @forwarding, offset)
 }
 
-// Takes a sharer from each slot of a run, and frees those that have none left. Either all of the
-// run's pages have been moved, or none has.
+// Takes a sharer from each slot of a run, and frees those that have none left. Slots whose pages
+// have been moved are released one at a time.
 pub fn Device.release(edit self, run: Run) {
-  proved require run.size > 0, run.first >= @passed() or run.first + run.size <= @passed()
+  proved require run.size > 0, run.first >= @passed() or run.size == 1
   claim every offset: Size {
     @sharers_of(offset) == (old self).sharers_of(offset) - Int(run.has(offset))
+  }
+
+  claim every slot: Slot {
+    @forwarded_to(slot) == (old self).forwarded_to(slot) - Int((old self).leads_to(run.first, slot))
   }
 
   claim @work_left() <= (old self).work_left()
@@ -227,6 +268,7 @@ pub fn Device.release(edit self, run: Run) {
   }
 
   unused = @counts.remove(run)
+  proof one_flow_changes(old @counts, @forwarding, @counts, @forwarding, run.first)
   proof width_is_last_bit(unused)
   prove every offset in 0..@space.size {
     has_bit(unused, offset - run.cluster() * cluster_size)
@@ -238,6 +280,7 @@ pub fn Device.release(edit self, run: Run) {
   if run.first >= @forwarding.end() { @pages -= unused.count_ones() }
   if @state is :removed and @space.free_slots == @space.size {
     proof all_are_free(@space)
+    proof no_sharers_no_flow(@counts, @forwarding)
     self = Device.forgotten(@speed)
   }
 }
@@ -265,7 +308,7 @@ pub fn Device.next_to_move(self) -> Run? {
 pub fn Device.pass_cluster(edit self) {
   proved require @state is :retiring, @pages > 0, @is_at_free_end()
   claim @passed() == ((old self).passed() / cluster_size + 1) * cluster_size
-  claim @pages == old @pages and @state is :retiring
+  claim @pages == old @pages and @state is :retiring and @has_same_sharers(old self)
 
   @pass_to(min((@passed() + 1).round_up(cluster_size), @slots()), moved: 0)
 }
@@ -274,7 +317,8 @@ pub fn Device.pass_cluster(edit self) {
 pub fn Device.mark_moved(edit self, run: Run) {
   proved require @is_next(run)
   claim @passed() == run.first + run.size
-  claim @pages == old @pages - run.size and @state is :retiring
+  claim @pages == old @pages - run.size and @state is :retiring and @has_same_sharers(old self)
+  claim every offset in run.first..run.first + run.size { @forwarded(offset) is some(:frame(_)) }
 
   @pass_to(run.end(), moved: run.size)
 }
@@ -284,18 +328,32 @@ fn Device.pass_to(edit self, end: Size, moved: Size) {
   proved require @state is :retiring, @passed() < end <= @slots(), moved <= end - @passed()
   proved require every offset in @passed()..end { @has_page(offset) == (offset >= end - moved) }
   claim @passed() == end and @pages == old @pages - moved and @state is :retiring
+  claim @has_same_sharers(old self)
+  claim every offset in end - moved..end { @forwarded(offset) is some(:frame(_)) }
   claim never panics except [Disk.erase]
 
   proof free_from_skips(@space, @passed(), end - moved, end)
   @forwarding.pass_to(end)
+  proof one_flow_changes(@counts, old @forwarding, @counts, @forwarding, end)
   @pages -= moved
   if end % cluster_size == 0 { @disk.erase(end / cluster_size - 1) }
 }
 
 pub fn Device.forward(edit self, offset: Size, to: Destination) {
-  proved require fits(to)
+  proved require fits(to), @forwarded(offset) is some(:frame(_))
+  claim identical(self, Device { ..old self, forwarding: @forwarding })
+  claim @passed() == (old self).passed() and @forwarded(offset) == to
+  claim every other in 0..@passed() {
+    other == offset or @forwarded(other) == (old self).forwarded(other)
+  }
+
+  claim every slot: Slot {
+    @forwarded_to(slot)
+      == (old self).forwarded_to(slot) + if to == :slot(slot) { @sharers_of(offset) } else { 0 }
+  }
 
   @forwarding.set(offset, to)
+  proof one_flow_changes(@counts, old @forwarding, @counts, @forwarding, offset)
 }
 
 // Returns where a slot's page went, or none if it's still there.
@@ -303,8 +361,11 @@ pub fn Device.forwarded(self, offset: Size) -> Destination? { @forwarding.get(of
 
 pub fn Device.remove(edit self) {
   require @pages == 0
+  claim @state is :removed and @has_same_sharers(old self)
 
   if @used_slots() == 0 {
+    proof all_are_free(@space)
+    proof no_sharers_no_flow(@counts, @forwarding)
     self = Device.forgotten(@speed)
   } else {
     @state = :removed

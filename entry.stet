@@ -32,6 +32,8 @@ internal fn Slot.plus(self, distance: Int) -> Slot {
 // An Entry can't be copied, and only this package can make one that names a slot. So a kernel has
 // no way to name a slot without being counted among its sharers.
 pub unique type Entry { pub readonly bits: u64 }
+  // No entry is both resident and swapped.
+  claim @bits & (resident_bit | swapped_bit) != resident_bit | swapped_bit
 
 pub fn Entry.empty() -> Entry {
   claim result.frame() is none and result.slot() is none

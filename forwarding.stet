@@ -21,6 +21,10 @@ pub spec fn fits(to: Destination) -> Bool {
   if to is :slot(slot) { slot.device < max_devices }
 }
 
+pub spec fn Forwarding.leads_to(self, offset: Int, slot: Slot) -> Bool {
+  0 <= offset < @end() and @get(offset) is some(:slot(next)) and next == slot
+}
+
 pub fn Forwarding.new() -> Forwarding { Forwarding {} }
 
 // Sets aside room for a whole device, so that no step has to copy the table.

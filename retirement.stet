@@ -86,6 +86,7 @@ pub fn SwapSpace.retire_step(
     invariant @devices[number].passed() - start.passed() <= (budget - left) * cluster_size
     invariant left == budget or @devices[number].work_left() < start.work_left()
     invariant has_kept_progress(@devices, old @devices)
+    invariant every named: Slot { @names(named) == (old self).names(named) }
     decreases left
 
     if @devices[number].next_to_move() is some(run) {
@@ -127,11 +128,19 @@ pub fn SwapSpace.relink(
   edit memory: any Memory,
   edit entries: [Entry],
 ) -> ignorable Size {
+  claim every named: Slot {
+    @names_besides(entries, named) == (old self).names_besides(old entries, named)
+  }
+
   @follow_moves(edit entries)
   if @parked == 0 { return 0 }
 
   var resident = 0
   for at in 0..entries.size {
+    invariant every named: Slot {
+      @names_besides(entries, named) == (old self).names_besides(old entries, named)
+    }
+
     slot = entries[at].slot() else continue
     frame = @parked_in(slot) else continue
     if @sharers(entries[at]) == 1 {
@@ -155,13 +164,30 @@ pub fn SwapSpace.forwarded_slots(self) -> Size {
 
 // Moves a parked page to a device, and releases its frame.
 fn SwapSpace.write_parked(edit self, edit memory: any Memory, slot: Slot, frame: Frame) {
-  proved require @spare_slots() > 0
+  proved require @spare_slots() > 0, slot.device < @devices.size, @parked_in(slot) == frame
+  claim every named: Slot { @names(named) == (old self).names(named) }
 
   sharers = @devices[slot.device].sharers(slot.offset)
   (number, run) = allocate(edit @devices, 1)
   @devices[number].disk.write(run).copy_from(memory.page(frame))
   @devices[number].share(run.first, more: sharers - 1)
   @devices[slot.device].forward(slot.offset, :slot(Slot { device: number, offset: u32(run.first) }))
+  proof {
+    prove every named: Slot {
+      share_of(@devices[number], number, named)
+        == share_of((old @devices)[number], number, named)
+          + if named.device == number and named.offset == run.first { sharers } else { 0 }
+    }
+
+    prove every named: Slot {
+      share_of(@devices[slot.device], slot.device, named)
+        == share_of((old @devices)[slot.device], slot.device, named)
+          - if named.device == number and named.offset == run.first { sharers } else { 0 }
+    }
+
+    two_devices_change(old @devices, @devices, number, slot.device)
+  }
+
   memory.release(frame)
   @parked -= 1
 }
@@ -170,20 +196,70 @@ fn SwapSpace.write_parked(edit self, edit memory: any Memory, slot: Slot, frame:
 fn SwapSpace.move(edit self, number: u8, run: Run) -> Size {
   proved require number < @devices.size, @devices[number].is_next(run), total_room(@devices) > 0
   claim 1 <= result <= run.size and @has_moved(old self, number, run.first, result)
+  claim every named: Slot { @names(named) == (old self).names(named) }
 
   (target_number, to) = allocate(edit @devices, run.size)
   from = Run { first: run.first, size: to.size }
+  first_slot = Slot { device: target_number, offset: u32(to.first) }
   @devices.edit_two(number, target_number, (edit source, edit target) => {
     target.disk.write(to).copy_from(source.disk.read(from))
-    source.mark_moved(from)
-    first_slot = Slot { device: target_number, offset: u32(to.first) }
-    for i in 0..to.size {
-      source.forward(from.first + i, :slot(first_slot.plus(i)))
-      target.share(to.first + i, more: source.sharers(from.first + i) - 1)
-    }
+    hand_over(edit source, from, edit target, first_slot)
   })
 
+  proof two_devices_change(old @devices, @devices, number, target_number)
   to.size
+}
+
+// Forwards a run to the slots that its pages were copied to, which each have one sharer so far.
+fn hand_over(edit source: Device, from: Run, edit target: Device, first_slot: Slot) {
+  proved require source.is_next(from), target.state is :active, first_slot.device < max_devices
+  claim source.state is :retiring and source.slots() == (old source).slots()
+  claim source.passed() == from.first + from.size and source.pages == old source.pages - from.size
+  claim target.state is :active and target.room() == (old target).room()
+  claim has_handed_over(source, old source, from.first, target, old target, first_slot, from.size)
+
+  source.mark_moved(from)
+  for i in 0..from.size {
+    invariant source.state is :retiring and source.slots() == (old source).slots()
+    invariant source.passed() == from.first + from.size
+      and source.pages == old source.pages - from.size
+    invariant target.state is :active and target.room() == (old target).room()
+    invariant has_handed_over(source, old source, from.first, target, old target, first_slot, i)
+    invariant every offset in from.first + i..from.first + from.size {
+      source.forwarded(offset) is some(:frame(_))
+    }
+
+    source.forward(from.first + i, :slot(first_slot.plus(i)))
+    target.share(Int(first_slot.offset) + i, more: source.sharers(from.first + i) - 1)
+  }
+}
+
+spec fn has_handed_over(
+  source: Device,
+  old_source: Device,
+  first: Int,
+  target: Device,
+  old_target: Device,
+  to: Slot,
+  pages: Int,
+) -> Bool {
+  (every offset: Size { source.sharers_of(offset) == old_source.sharers_of(offset) })
+    and (every offset: Size {
+      i = offset - to.offset
+      target.sharers_of(offset)
+        == old_target.sharers_of(offset)
+          + if 0 <= i < pages { source.sharers_of(first + i) - 1 } else { 0 }
+    })
+    and every slot: Slot {
+      i = Int(slot.offset) - to.offset
+      source.forwarded_to(slot)
+        == old_source.forwarded_to(slot)
+          + if slot.device == to.device and 0 <= i < pages {
+            source.sharers_of(first + i)
+          } else {
+            0
+          }
+    }
 }
 
 // Reads a run into reserved frames, and returns its size.
@@ -191,13 +267,22 @@ fn SwapSpace.park(edit self, edit memory: any Memory, number: u8, run: Run) -> S
   proved require number < @devices.size, @devices[number].is_next(run)
   proved require run.size <= @reserved.size
   claim result == run.size and @has_moved(old self, number, run.first, result)
+  claim every named: Slot { @names(named) == (old self).names(named) }
 
   edit device = @devices[number]
   frames = @reserved.split_off(@reserved.size - run.size)
   edit pages = device.disk.read(run)
   for i, frame in frames { memory.fill(frame, pages.chunk(i, @page_size)) }
   device.mark_moved(run)
-  for i, frame in frames { device.forward(run.first + i, :frame(frame)) }
+  for i, frame in frames {
+    invariant device.has_same_sharers((old @devices)[number])
+    invariant every offset in run.first..run.first + run.size {
+      device.forwarded(offset) is some(:frame(_))
+    }
+
+    device.forward(run.first + i, :frame(frame))
+  }
+
   @parked += run.size
   if @reserved.is_empty() { @reserved.shrink_to_fit() }
   run.size
@@ -230,6 +315,11 @@ fn SwapSpace.parked_in(self, slot: Slot) -> Frame? {
 // Takes a sharer from a parked page. If that was the last, it returns true, and the frame is now
 // the caller's.
 fn SwapSpace.leave_parked(edit self, slot: Slot) -> Bool {
+  proved require @next_of(slot) is none
+  claim every named: Slot {
+    @names(named) == (old self).names(named) - Int(named == slot)
+  }
+
   was_last = @devices[slot.device].sharers(slot.offset) == 1
   @devices[slot.device].release(Run { first: slot.offset, size: 1 })
   if was_last { @parked -= 1 }
@@ -239,6 +329,12 @@ fn SwapSpace.leave_parked(edit self, slot: Slot) -> Bool {
 // Makes a parked page resident. Its last sharer gets the frame itself, and the others get copies.
 fn SwapSpace.unpark(edit self, edit memory: any Memory, edit entry: Entry, parked: Frame)
     fails SwapError {
+  proved require entry.slot() is some(slot) and @next_of(slot) is none
+  claim every named: Slot {
+    @names(named) - Int(entry.slot() == named)
+      == (old self).names(named) - Int((old entry).slot() == named)
+  }
+
   var frame = parked
   if @sharers(entry) > 1 {
     if memory.free_frames() == 0 { fail SwapError.out_of_memory }
@@ -255,6 +351,10 @@ fn SwapSpace.unpark(edit self, edit memory: any Memory, edit entry: Entry, parke
 fn SwapSpace.read_into_reserved(edit self, edit memory: any Memory, edit entry: Entry)
     fails SwapError {
   proved require entry.slot() is some(named) and @is_on_disk(named)
+  claim every named: Slot {
+    @names(named) - Int(entry.slot() == named)
+      == (old self).names(named) - Int((old entry).slot() == named)
+  }
 
   if @sharers(entry) > 1 { fail SwapError.out_of_memory }
   frame = @reserved.pop() else fail SwapError.out_of_memory
@@ -291,6 +391,8 @@ fn SwapSpace.return_spare_frames(edit self, edit memory: any Memory) {
 // Follows the forwarding addresses from a slot to the last one. They can't form a loop, since each
 // leads to a device that wasn't yet retiring when its own was.
 fn SwapSpace.home(self, slot: Slot) -> Slot {
+  claim @next_of(result) is none
+
   var home = slot
   while @devices[home.device].forwarded(home.offset) is some(:slot(next)) { home = next }
   home
@@ -300,10 +402,16 @@ fn SwapSpace.home(self, slot: Slot) -> Slot {
 fn SwapSpace.follow_moves(edit self, edit entries: [Entry]) {
   claim @are_up_to_date(entries)
   claim every at, entry in entries { entry.is_swapped() == (old entries)[at].is_swapped() }
+  claim every named: Slot {
+    @names_besides(entries, named) == (old self).names_besides(old entries, named)
+  }
 
   if @devices.all(device => device.passed() == 0) { return }
   for at, edit entry in entries {
     invariant @are_up_to_date(entries[..at])
+    invariant every named: Slot {
+      @names_besides(entries, named) == (old self).names_besides(old entries, named)
+    }
 
     @follow(edit entry)
   }
@@ -311,6 +419,11 @@ fn SwapSpace.follow_moves(edit self, edit entries: [Entry]) {
 
 inline fn SwapSpace.follow(edit self, edit entry: Entry) {
   claim entry.is_swapped() == (old entry).is_swapped()
+  claim every named: Slot {
+    @names(named) - Int(entry.slot() == named)
+      == (old self).names(named) - Int((old entry).slot() == named)
+  }
+
   claim if entry.slot() is some(slot) { @next_of(slot) is none }
   claim every slot: Slot {
     if (old self).next_of(slot) is none { @next_of(slot) is none }
@@ -319,6 +432,11 @@ inline fn SwapSpace.follow(edit self, edit entry: Entry) {
   var slot = entry.slot() else return
   while @devices[slot.device].forwarded(slot.offset) is some(:slot(next)) {
     invariant entry.slot() == slot
+    invariant every named: Slot {
+      @names(named) - Int(entry.slot() == named)
+        == (old self).names(named) - Int((old entry).slot() == named)
+    }
+
     invariant every other: Slot {
       if (old self).next_of(other) is none { @next_of(other) is none }
     }

@@ -6,7 +6,7 @@
 
 pub module
 
-part retirement, proofs/swapspace
+part naming, retirement, proofs/swapspace
 
 import ./device { Device, allocate, pages_are_counted, pages_to_move, total_room }
 import ./disk
@@ -39,6 +39,11 @@ pub unique type SwapSpace {
   claim pages_to_move(@devices) <= total_room(@devices) + @reserved.size
   // No call sets a retirement back, and each of its steps takes it forward.
   claim every method except [add_device] { has_kept_progress(@devices, old @devices) }
+  // The records keep an exact account of the entries that name each slot. The calls that are left
+  // out here take entries, and each has its own claim.
+  claim every pub method except [evict, fault, share, discard, relink] {
+    every named: Slot { @names(named) == (old self).names(named) }
+  }
 
 // There's no way around the rules that are proved of `allocate`.
 claim never uses FreeSpace.take_run except [allocate]
@@ -142,6 +147,10 @@ pub fn SwapSpace.evict(edit self, edit memory: any Memory, edit entries: [Entry]
     fails SwapError {
   require memory.page_size() == @page_size
   spec resident = (old entries).count(entry => entry.is_resident())
+  claim every named: Slot {
+    @names_besides(entries, named) == (old self).names_besides(old entries, named)
+  }
+
   claim fails == (resident > (old self).room())
   claim if succeeds {
     result == resident
@@ -157,6 +166,10 @@ pub fn SwapSpace.evict(edit self, edit memory: any Memory, edit entries: [Entry]
   var at = 0
   while at < entries.size {
     invariant at <= entries.size and every entry in entries[..at] { not entry.is_resident() }
+    invariant every named: Slot {
+      @names_besides(entries, named) == (old self).names_besides(old entries, named)
+    }
+
     invariant identical(entries[at..], (old entries)[at..])
     invariant @spare_slots()
       == (old self).spare_slots() - (old entries)[..at].count(entry => entry.is_resident())
@@ -165,7 +178,9 @@ pub fn SwapSpace.evict(edit self, edit memory: any Memory, edit entries: [Entry]
     neighbors = ahead.find_where(entry => not entry.is_resident()) else ahead.size
     proof resident_between(old entries, at, at + neighbors)
     spec start = at
+    spec before = entries
     at += if neighbors == 0 { 1 } else { @write_out(edit memory, edit entries[at..at + neighbors]) }
+    proof piece_changes(before, entries, start, start + neighbors)
     proof if neighbors > 0 { resident_between(old entries, start, at) }
   }
 
@@ -175,8 +190,13 @@ pub fn SwapSpace.evict(edit self, edit memory: any Memory, edit entries: [Entry]
 // Evicts as many of some resident neighbors as go in one request, and returns how many that was.
 fn SwapSpace.write_out(edit self, edit memory: any Memory, edit neighbors: [Entry]) -> Size {
   proved require 1 <= neighbors.size <= cluster_size, neighbors.size <= @spare_slots()
+  proved require every entry in neighbors { entry.slot() is none }
   claim 1 <= result <= neighbors.size and @spare_slots() == (old self).spare_slots() - result
   claim every entry in neighbors[..result] { not entry.is_resident() }
+  claim every named: Slot {
+    @names_besides(neighbors, named) == (old self).names_besides(old neighbors, named)
+  }
+
   claim identical(neighbors[result..], (old neighbors)[result..])
 
   (number, run) = allocate(edit @devices, neighbors.size)
@@ -187,12 +207,26 @@ fn SwapSpace.write_out(edit self, edit memory: any Memory, edit neighbors: [Entr
       @devices,
       allocated.with_item_at(number, allocated[number].with_disk(@devices[number].disk)),
     )
+    invariant name_run(neighbors[..i], number, Run { first: run.first, size: i })
 
     frame = neighbors[i].frame() else panic("the neighbors are resident")
     pages.chunk(i, @page_size).copy_from(memory.page(frame))
     memory.release(frame)
     slot = Slot { device: number, offset: u32(run.first + i) }
     neighbors[i] = Entry.swapped(slot, neighbors[i].flags())
+  }
+
+  proof {
+    prove every slot: Slot {
+      share_of(@devices[number], number, slot)
+        == share_of((old @devices)[number], number, slot)
+          + Int(slot.device == number and run.has(slot.offset))
+    }
+
+    device_changes(old @devices, @devices, number)
+    none_are_named((old neighbors)[..run.size])
+    run_is_named_once(neighbors[..run.size], number, run)
+    piece_changes(old neighbors, neighbors, 0, run.size)
   }
 
   run.size
@@ -209,9 +243,15 @@ pub fn SwapSpace.fault(
   limit: Size = cluster_size,
 ) -> ignorable Size fails SwapError {
   require at < entries.size, entries[at].is_swapped(), limit > 0
+  claim every named: Slot {
+    @names_besides(entries, named) == (old self).names_besides(old entries, named)
+  }
 
   reach = min(limit, cluster_size) - 1
-  @follow_moves(edit entries[max(at - reach, 0)..min(at + reach + 1, entries.size)])
+  start = max(at - reach, 0)
+  end = min(at + reach + 1, entries.size)
+  @follow_moves(edit entries[start..end])
+  proof piece_changes(old entries, entries, start, end)
   @return_spare_frames(edit memory)
   if @parked_in(swapped_slot(entries[at])) is some(frame) {
     @unpark(edit memory, edit entries[at], frame)
@@ -237,6 +277,9 @@ fn SwapSpace.read_in(
   limit: Size,
 ) -> Size {
   proved require at < entries.size, entries[at].slot() is some(named) and @is_on_disk(named)
+  claim every named: Slot {
+    @names_besides(entries, named) == (old self).names_besides(old entries, named)
+  }
 
   slot = swapped_slot(entries[at])
   run = @neighborhood(entries, at, slot, limit)
@@ -245,12 +288,24 @@ fn SwapSpace.read_in(
   edit device = @devices[slot.device]
   edit pages = device.disk.read(run)
   for i, edit entry in entries[start..start + run.size] {
+    invariant every done in start..start + i { entries[done].slot() is none }
+    invariant every other in 0..entries.size {
+      start <= other < start + i or identical(entries[other], (old entries)[other])
+    }
+
     frame = memory.allocate()
     memory.fill(frame, pages.chunk(i, @page_size))
     entry = Entry.resident(frame, entry.flags())
   }
 
   device.release(run)
+  proof {
+    device_changes(old @devices, @devices, slot.device)
+    run_is_named_once((old entries)[start..start + run.size], slot.device, run)
+    none_are_named(entries[start..start + run.size])
+    piece_changes(old entries, entries, start, start + run.size)
+  }
+
   run.size
 }
 
@@ -287,6 +342,9 @@ fn SwapSpace.neighborhood(self, entries: [Entry], at: Size, slot: Slot, limit: S
 // flags.
 pub fn SwapSpace.share(edit self, entry: Entry) -> Entry {
   require entry.is_swapped()
+  claim every named: Slot {
+    @names(named) == (old self).names(named) + Int(result.slot() == named)
+  }
 
   slot = @home(swapped_slot(entry))
   @devices[slot.device].share(slot.offset)
@@ -304,10 +362,17 @@ pub fn SwapSpace.sharers(self, entry: Entry) -> Size {
 // Empties some entries, as when a process exits. It releases their frames, and frees the slots that
 // nobody else shares. A swapped entry that's dropped in any other way keeps its slot for good.
 pub fn SwapSpace.discard(edit self, edit memory: any Memory, edit entries: [Entry]) {
+  claim every named: Slot {
+    @names_besides(entries, named) == (old self).names_besides(old entries, named)
+  }
+
   @follow_moves(edit entries)
   var at = 0
   while at < entries.size {
     invariant @are_up_to_date(entries[at..])
+    invariant every named: Slot {
+      @names_besides(entries[at..], named) == (old self).names_besides(old entries, named)
+    }
 
     at += @let_go(edit memory, entries[at..])
   }
@@ -321,6 +386,9 @@ pub fn SwapSpace.discard(edit self, edit memory: any Memory, edit entries: [Entr
 fn SwapSpace.let_go(edit self, edit memory: any Memory, entries: [Entry]) -> Size {
   proved require @are_up_to_date(entries)
   claim 1 <= result <= entries.size and @are_up_to_date(entries)
+  claim every named: Slot {
+    @names(named) == (old self).names(named) - naming(entries[..result], named)
+  }
 
   if entries[0].frame() is some(frame) { memory.release(frame) }
   slot = entries[0].slot() else return 1
@@ -331,6 +399,8 @@ fn SwapSpace.let_go(edit self, edit memory: any Memory, entries: [Entry]) -> Siz
 
   run = @neighborhood(entries, 0, slot, cluster_size)
   @devices[slot.device].release(run)
+  proof device_changes(old @devices, @devices, slot.device)
+  proof run_is_named_once(entries[..run.size], slot.device, run)
   run.size
 }
 

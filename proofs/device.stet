@@ -18,3 +18,47 @@ pub proof fn pages_are_counted(devices: [Device], number: Int, run: Run) {
   prove run.size <= device.pages
   sum_without(devices, number, each => if each.state is :retiring { each.pages } else { 0 })
 }
+
+proof fn one_flow_changes(
+  counts: Sharers,
+  table: Forwarding,
+  new_counts: Sharers,
+  new_table: Forwarding,
+  offset: Int,
+) {
+  require counts.size() == new_counts.size()
+  require every slot: Slot {
+    every other in 0..counts.size() {
+      other == offset
+        or flow(new_counts, new_table, other, slot) == flow(counts, table, other, slot)
+    }
+  }
+
+  claim every slot: Slot {
+    forwarded_sharers(new_counts, new_table, slot) - flow(new_counts, new_table, offset, slot)
+      == forwarded_sharers(counts, table, slot) - flow(counts, table, offset, slot)
+  } by {
+    unfold forwarded_sharers(new_counts, new_table, slot)
+    unfold forwarded_sharers(counts, table, slot)
+    offsets = range_list(0, counts.size())
+    if 0 <= offset < counts.size() {
+      sum_differs_at(
+        offsets,
+        offset,
+        at => flow(counts, table, at, slot),
+        at => flow(new_counts, new_table, at, slot),
+      )
+    } else {
+      sum_same(
+        offsets,
+        at => flow(counts, table, at, slot),
+        at => flow(new_counts, new_table, at, slot),
+      )
+    }
+  }
+}
+
+proof fn no_sharers_no_flow(counts: Sharers, table: Forwarding) {
+  require every offset in 0..counts.size() { counts.of(offset) == 0 }
+  claim every slot: Slot { forwarded_sharers(counts, table, slot) == 0 }
+}

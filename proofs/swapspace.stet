@@ -7,3 +7,81 @@ proof fn resident_between(entries: [Entry], from: Int, to: Int) {
   claim through == entries[..from].count(entry => entry.is_resident()) + to - from
   claim through <= entries.count(entry => entry.is_resident())
 }
+
+// Whether some entries name the slots of a run, in order.
+spec fn name_run(entries: [Entry], device: u8, run: Run) -> Bool {
+  entries.size == run.size and every i, entry in entries {
+    entry.slot() is some(slot) and slot.device == device and slot.offset == run.first + i
+  }
+}
+
+proof fn run_is_named_once(entries: [Entry], device: u8, run: Run) {
+  require name_run(entries, device, run)
+  claim every slot: Slot {
+    naming(entries, slot) == Int(slot.device == device and run.has(slot.offset))
+  } by {
+    prove every end in 0..=entries.size {
+      naming(entries[..end], slot)
+        == Int(slot.device == device and run.first <= slot.offset < run.first + end)
+    }
+  }
+}
+
+proof fn none_are_named(entries: [Entry]) {
+  require every entry in entries { entry.slot() is none }
+  claim every slot: Slot { naming(entries, slot) == 0 }
+}
+
+proof fn piece_changes(before: [Entry], after: [Entry], from: Int, to: Int) {
+  require before.size == after.size, 0 <= from <= to <= before.size
+  require every at in 0..before.size { from <= at < to or identical(after[at], before[at]) }
+  claim every slot: Slot {
+    naming(after, slot) - naming(after[from..to], slot)
+      == naming(before, slot) - naming(before[from..to], slot)
+  }
+
+  prove identical(after[..from], before[..from]) and identical(after[to..], before[to..])
+}
+
+// What one device adds to the number of entries that name a slot.
+spec fn share_of(device: Device, number: Int, slot: Slot) -> Int {
+  (if slot.device == number { device.sharers_of(slot.offset) } else { 0 })
+    - device.forwarded_to(slot)
+}
+
+proof fn device_changes(before: [Device], after: [Device], number: Int) {
+  require 0 <= number < before.size, before.size == after.size
+  require every other in 0..before.size {
+    other == number or identical(after[other], before[other])
+  }
+
+  claim every slot: Slot {
+    names_in(after, slot) - share_of(after[number], number, slot)
+      == names_in(before, slot) - share_of(before[number], number, slot)
+  }
+
+  prove identical(after, before.with_item_at(number, after[number]))
+}
+
+proof fn two_devices_change(before: [Device], after: [Device], first: Int, second: Int) {
+  require 0 <= first < before.size,
+    0 <= second < before.size,
+    first != second,
+    before.size == after.size
+  require every other in 0..before.size {
+    other == first or other == second or identical(after[other], before[other])
+  }
+
+  claim every slot: Slot {
+    names_in(after, slot)
+        - share_of(after[first], first, slot)
+        - share_of(after[second], second, slot)
+      == names_in(before, slot)
+        - share_of(before[first], first, slot)
+        - share_of(before[second], second, slot)
+  }
+
+  between = before.with_item_at(first, after[first])
+  device_changes(before, between, first)
+  device_changes(between, after, second)
+}
