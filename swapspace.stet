@@ -8,7 +8,9 @@ pub module
 
 part naming, retirement, proofs/swapspace
 
-import ./device { Device, allocate, pages_are_counted, pages_to_move, total_room }
+import ./device {
+  Device, allocate, forwarded_to_counts_slots, pages_are_counted, pages_to_move, total_room,
+}
 import ./disk
 import ./entry
 import ./free_space { FreeSpace, max_slots }
@@ -86,6 +88,7 @@ SwapError is Shown {
 
 pub fn SwapSpace.new(page_size: Size = 4096) -> SwapSpace {
   require page_size > 0
+  claim every slot: Slot { result.names(slot) == 0 }
 
   SwapSpace { page_size }
 }

@@ -62,3 +62,17 @@ proof fn no_sharers_no_flow(counts: Sharers, table: Forwarding) {
   require every offset in 0..counts.size() { counts.of(offset) == 0 }
   claim every slot: Slot { forwarded_sharers(counts, table, slot) == 0 }
 }
+
+pub proof fn forwarded_to_counts_slots(device: Device, slot: Slot) {
+  claim (device.forwarded_to(slot) > 0) == any offset in 0..device.slots() {
+    device.sharers_of(offset) > 0 and device.leads_to(offset, slot)
+  }
+
+  unfold forwarded_sharers(device.counts, device.forwarding, slot)
+  offsets = range_list(0, device.slots())
+  prove every at in 0..offsets.size {
+    flow(device.counts, device.forwarding, at, slot) <= device.forwarded_to(slot)
+  } by {
+    sum_without(offsets, at, offset => flow(device.counts, device.forwarding, offset, slot))
+  }
+}

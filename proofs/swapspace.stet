@@ -32,7 +32,7 @@ proof fn none_are_named(entries: [Entry]) {
   claim every slot: Slot { naming(entries, slot) == 0 }
 }
 
-proof fn piece_changes(before: [Entry], after: [Entry], from: Int, to: Int) {
+internal proof fn piece_changes(before: [Entry], after: [Entry], from: Int, to: Int) {
   require before.size == after.size, 0 <= from <= to <= before.size
   require every at in 0..before.size { from <= at < to or identical(after[at], before[at]) }
   claim every slot: Slot {
