@@ -128,6 +128,7 @@ pub fn SwapSpace.relink(
   edit memory: any Memory,
   edit entries: [Entry],
 ) -> ignorable Size {
+  claim @are_up_to_date(entries)
   claim every named: Slot {
     @names_besides(entries, named) == (old self).names_besides(old entries, named)
   }
@@ -330,6 +331,7 @@ fn SwapSpace.leave_parked(edit self, slot: Slot) -> Bool {
 fn SwapSpace.unpark(edit self, edit memory: any Memory, edit entry: Entry, parked: Frame)
     fails SwapError {
   proved require entry.slot() is some(slot) and @next_of(slot) is none
+  claim if succeeds { entry.is_resident() }
   claim every named: Slot {
     @names(named) - Int(entry.slot() == named)
       == (old self).names(named) - Int((old entry).slot() == named)
@@ -351,6 +353,7 @@ fn SwapSpace.unpark(edit self, edit memory: any Memory, edit entry: Entry, parke
 fn SwapSpace.read_into_reserved(edit self, edit memory: any Memory, edit entry: Entry)
     fails SwapError {
   proved require entry.slot() is some(named) and @is_on_disk(named)
+  claim if succeeds { entry.is_resident() }
   claim every named: Slot {
     @names(named) - Int(entry.slot() == named)
       == (old self).names(named) - Int((old entry).slot() == named)

@@ -95,6 +95,10 @@ pub fn SwapSpace.new(page_size: Size = 4096) -> SwapSpace {
 
 // Adds a simulated device, and returns its number. Speeds are only compared, and higher is faster.
 pub fn SwapSpace.add_device(edit self, slots: SlotCount, speed: Int) -> u8 fails SwapError {
+  claim if succeeds {
+    result < @devices.size and @devices[result].room() == slots and @devices[result].speed == speed
+  }
+
   // Only a device that's gone, and has no slot in use, is ever replaced.
   claim every number, device in old @devices {
     number < @devices.size and (identical(@devices[number], device) or device.is_forgotten())
@@ -246,6 +250,7 @@ pub fn SwapSpace.fault(
   limit: Size = cluster_size,
 ) -> ignorable Size fails SwapError {
   require at < entries.size, entries[at].is_swapped(), limit > 0
+  claim if succeeds { entries[at].is_resident() }
   claim every named: Slot {
     @names_besides(entries, named) == (old self).names_besides(old entries, named)
   }
@@ -280,6 +285,7 @@ fn SwapSpace.read_in(
   limit: Size,
 ) -> Size {
   proved require at < entries.size, entries[at].slot() is some(named) and @is_on_disk(named)
+  claim entries[at].is_resident()
   claim every named: Slot {
     @names_besides(entries, named) == (old self).names_besides(old entries, named)
   }
@@ -291,7 +297,7 @@ fn SwapSpace.read_in(
   edit device = @devices[slot.device]
   edit pages = device.disk.read(run)
   for i, edit entry in entries[start..start + run.size] {
-    invariant every done in start..start + i { entries[done].slot() is none }
+    invariant every done in start..start + i { entries[done].is_resident() }
     invariant every other in 0..entries.size {
       start <= other < start + i or identical(entries[other], (old entries)[other])
     }
@@ -345,6 +351,7 @@ fn SwapSpace.neighborhood(self, entries: [Entry], at: Size, slot: Slot, limit: S
 // flags.
 pub fn SwapSpace.share(edit self, entry: Entry) -> Entry {
   require entry.is_swapped()
+  claim result.slot() == (old self).home(swapped_slot(entry)) and result.flags() == entry.flags()
   claim every named: Slot {
     @names(named) == (old self).names(named) + Int(result.slot() == named)
   }
@@ -365,6 +372,8 @@ pub fn SwapSpace.sharers(self, entry: Entry) -> Size {
 // Empties some entries, as when a process exits. It releases their frames, and frees the slots that
 // nobody else shares. A swapped entry that's dropped in any other way keeps its slot for good.
 pub fn SwapSpace.discard(edit self, edit memory: any Memory, edit entries: [Entry]) {
+  claim every entry in entries { entry.bits == 0 }
+  claim @reserved.size == max(-@spare_slots(), 0)
   claim every named: Slot {
     @names_besides(entries, named) == (old self).names_besides(old entries, named)
   }
