@@ -5,12 +5,18 @@ import swapspace { DeviceInfo, Entry, Memory, Slot }
 import ./helpers { Machine }
 
 const processes = 4
-const table_size = 80
+
+// In a cramped world, devices and memory are often full while several retirements overlap.
+table Scale | table_size: Int | least_frames: Int | more_frames: Int | most_slots: Int {
+  roomy     | 80              | 20                | 100              | 140
+  cramped   | 4               | 3                 | 8                | 3
+}
 
 // A page gets a new identity each time that it's evicted, and its sharers have the same one.
 type Page = unmapped | resident(Int) | away(Int)
 
 data World {
+  scale: Scale,
   machine: Machine,
   frames: Int,
   devices: List<u8>,
@@ -22,16 +28,17 @@ data World {
   rng: random.Rng,
 }
 
-fn World.new(seed: u32) -> World {
+fn World.new(seed: u32, scale: Scale) -> World {
   var rng = random.new(seed)
-  frames = 20 + rng.below(100)
+  frames = scale.least_frames + rng.below(scale.more_frames)
   var world = World {
+    scale,
     machine: Machine.new(u32(frames), []),
     frames,
     devices: [],
     retiring: Set(),
-    entries: Entry.empty_table(processes * table_size),
-    pages: List.filled(processes * table_size, Page.unmapped),
+    entries: Entry.empty_table(processes * scale.table_size),
+    pages: List.filled(processes * scale.table_size, Page.unmapped),
     values: [],
     rng,
   }
@@ -41,7 +48,7 @@ fn World.new(seed: u32) -> World {
 }
 
 fn World.add_device(edit self) {
-  device = @machine.space.add_device(1 + @rng.below(140), speed: @rng.below(3))
+  device = @machine.space.add_device(1 + @rng.below(@scale.most_slots), speed: @rng.below(3))
   expect not @devices.has(device) and @entries.all(entry => entry.slot()?.device != device)
   @devices.push(device)
 }
@@ -115,7 +122,7 @@ fn World.note_arrivals(edit self) -> Int {
 }
 
 fn World.share(edit self, start: Int, end: Int) {
-  distance = table_size * (1 + @rng.below(processes - 1))
+  distance = @scale.table_size * (1 + @rng.below(processes - 1))
   for at in start..end {
     other = (at + distance) % @entries.size
     if @pages[at] is :away(_) and @pages[other] is :unmapped {
@@ -263,7 +270,14 @@ fn World.discard_others(edit self, at: Int) {
 
 test "random work agrees with a plain account of the pages" (seed: u32) {
   set_time_limit(120s)
-  var world = World.new(seed)
+  var world = World.new(seed, :roomy)
   for _ in 0..250 { world.step() }
+  world.finish()
+}
+
+test "so does random work on a few slots and frames" (seed: u32) {
+  set_time_limit(120s)
+  var world = World.new(seed, :cramped)
+  for _ in 0..1000 { world.step() }
   world.finish()
 }
