@@ -8,6 +8,7 @@ test "a removed device keeps no records once nothing names it" {
   device.forward(run.first, :slot(Slot { device: 1, offset: 0 }))
   if each(true, false) {
     device.remove()
+    expect device.disk == Disk.new(slots: 0, page_size: 0)
     expect not device.is_forgotten() and device.sharers(run.first) == 1
     device.release(run)
   } else {

@@ -17,6 +17,16 @@ test "a count goes past 16 bits and back, and then needs no extra memory" {
   expect sharers.excess.is_empty() and sharers.remove(run) == 1 << 7
 }
 
+test "a cluster's extra memory goes as soon as it isn't needed, while others keep theirs" {
+  var sharers = Sharers.new(128)
+  for offset in [1, 65] {
+    sharers.start(Run { first: offset, size: 1 })
+    sharers.add(offset, more: 255)
+  }
+
+  expect sharers.remove(Run { first: 1, size: 1 }) == 0 and sharers.excess.keys() == [1]
+}
+
 // Two of these are in one cluster, and the third has the first one's position in another.
 table Place | offset: Size {
   first     | 1

@@ -55,6 +55,14 @@ test "frames are given back when pages are discarded or a device is added" {
   expect machine.ram.free_frames() == 7
 }
 
+test "a fault gives back the frames that were reserved for the pages that it brings" {
+  var machine = Machine.new(10, [(4, 0)])
+  var pages = machine.swapped_table(4)
+  machine.retire(0)
+  expect machine.fault(edit pages, 0, limit: 3) == 3
+  expect machine.space.borrowed_frames() == 1 and machine.ram.free_frames() == 6
+}
+
 test "a read doesn't reach back to a neighbor that has been parked" {
   var machine = Machine.new(16, [(8, 0)])
   var pages = machine.swapped_table(8)

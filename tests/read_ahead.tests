@@ -9,6 +9,14 @@ test "neighbors that left together come back in one read, from any of them" {
   expect machine.space.info(0).traffic.reads == 1
 }
 
+test "so do neighbors that have been moved and not relinked" {
+  var machine = Machine.new(64, [(64, 9), (64, 1)])
+  var pages = machine.swapped_table(64)
+  machine.empty(0)
+  expect machine.fault(edit pages, each(0, 30, 63), limit: 64) == 64
+  expect machine.load_all(edit pages) == numbers(0, 64)
+}
+
 test "so do neighbors that left one after another" {
   var machine = Machine.new(16, [(256, 0)])
   var pages = machine.resident_table(16)
