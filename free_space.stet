@@ -93,7 +93,7 @@ pub fn FreeSpace.take_run(edit self, wanted: Size) -> Run {
 // Frees some slots of one cluster, which are given as bits.
 pub fn FreeSpace.give_back(edit self, cluster: Size, slots: u64) {
   spec first = cluster * cluster_size
-  require cluster * cluster_size + slots.bit_width() <= @size
+  proved require cluster * cluster_size + slots.bit_width() <= @size
   claim @size == old @size and @free_slots == old @free_slots + slots.count_ones()
   claim every offset in 0..@size {
     @is_free(offset) == ((old self).is_free(offset) or has_bit(slots, offset - first))
@@ -130,7 +130,7 @@ pub fn FreeSpace.give_back(edit self, cluster: Size, slots: u64) {
 
 // Returns the first run of slots in use that starts at or after `from`, in the same cluster.
 pub fn FreeSpace.used_run_from(self, from: Size) -> Run? {
-  require from < @size
+  proved require from < @size
   spec cluster_end = min((from / cluster_size + 1) * cluster_size, @size)
   claim every offset in from..(result?.first else cluster_end) { @is_free(offset) }
   claim if result is some(run) {
