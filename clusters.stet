@@ -107,8 +107,6 @@ pub fn Clusters.longest_gap(self) -> Size {
   }
 
   proof width_is_last_bit(@gap_sizes)
-  prove @gap_sizes == 0
-    or @items[@heads[@gap_sizes.bit_width() - 1]].gap.size == @gap_sizes.bit_width()
   @gap_sizes.bit_width()
 }
 
@@ -118,7 +116,6 @@ pub fn Clusters.best_fit(self, least: Size) -> Size {
   claim result < @items.size and @items[result].gap.size >= least
   claim never panics
 
-  proof next_bit_is_set(@gap_sizes, least - 1)
   @heads[least - 1 + (@gap_sizes >> (least - 1)).trailing_zeros()]
 }
 

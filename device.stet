@@ -364,7 +364,6 @@ pub fn Device.remove(edit self) {
   claim @state is :removed and @has_same_sharers(old self)
 
   if @used_slots() == 0 {
-    proof all_are_free(@space)
     proof no_sharers_no_flow(@counts, @forwarding)
     self = Device.forgotten(@speed)
   } else {

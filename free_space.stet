@@ -175,6 +175,5 @@ fn FreeSpace.run_in_best_gap(self, wanted: Size) -> Run {
   least = min(max(wanted, roomy_gap), @longest_gap())
   index = @clusters.best_fit(least)
   gap = @clusters.items[index].gap
-  proof span_is_a_gap(self, index, gap.start, gap.size)
   Run { first: index * cluster_size + gap.start, size: min(wanted, Int(gap.size)) }
 }

@@ -44,7 +44,6 @@ internal proof fn use_follows_names(space: SwapSpace, slot: Slot) {
     if space.forwards(from, slot) { space.is_in_use(slot) }
   } by {
     forwarded_to_counts_slots(space.devices[from.device], slot)
-    sum_without(space.devices, from.device, device => device.forwarded_to(slot))
   }
 
   if space.devices.find_where(device => device.forwarded_to(slot) > 0) is some(number) {

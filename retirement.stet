@@ -138,10 +138,6 @@ pub fn SwapSpace.relink(
 
   var resident = 0
   for at in 0..entries.size {
-    invariant every named: Slot {
-      @names_besides(entries, named) == (old self).names_besides(old entries, named)
-    }
-
     slot = entries[at].slot() else continue
     frame = @parked_in(slot) else continue
     if @sharers(entries[at]) == 1 {
@@ -221,10 +217,6 @@ fn hand_over(edit source: Device, from: Run, edit target: Device, first_slot: Sl
 
   source.mark_moved(from)
   for i in 0..from.size {
-    invariant source.state is :retiring and source.slots() == (old source).slots()
-    invariant source.passed() == from.first + from.size
-      and source.pages == old source.pages - from.size
-    invariant target.state is :active and target.room() == (old target).room()
     invariant has_handed_over(source, old source, from.first, target, old target, first_slot, i)
     invariant every offset in from.first + i..from.first + from.size {
       source.forwarded(offset) is some(:frame(_))
@@ -365,8 +357,6 @@ fn SwapSpace.read_into_reserved(edit self, edit memory: any Memory, edit entry: 
   run = Run { first: slot.offset, size: 1 }
   memory.fill(frame, @devices[slot.device].disk.read(run))
   prove @devices[slot.device].sharers_of(slot.offset) <= 1
-  prove pages_to_move(@devices) - total_room(@devices)
-    == pages_to_move(old @devices) - total_room(old @devices)
   @devices[slot.device].release(run)
   entry = Entry.resident(frame, entry.flags())
 }
@@ -412,9 +402,6 @@ fn SwapSpace.follow_moves(edit self, edit entries: [Entry]) {
   if @devices.all(device => device.passed() == 0) { return }
   for at, edit entry in entries {
     invariant @are_up_to_date(entries[..at])
-    invariant every named: Slot {
-      @names_besides(entries, named) == (old self).names_besides(old entries, named)
-    }
 
     @follow(edit entry)
   }
@@ -435,10 +422,6 @@ inline fn SwapSpace.follow(edit self, edit entry: Entry) {
   var slot = entry.slot() else return
   while @devices[slot.device].forwarded(slot.offset) is some(:slot(next)) {
     invariant entry.slot() == slot
-    invariant every named: Slot {
-      @names(named) - Int(entry.slot() == named)
-        == (old self).names(named) - Int((old entry).slot() == named)
-    }
 
     invariant every other: Slot {
       if (old self).next_of(other) is none { @next_of(other) is none }

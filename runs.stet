@@ -42,16 +42,17 @@ pub fn longest_span(word: u64) -> Span {
   sixteens = eights & (eights >> 8)
   thirty_twos = sixteens & (sixteens >> 16)
 
-  prove marks_spans(word, word, 1)
-  proof spans_join(word, word, 1, word, 1)
-  proof spans_join(word, twos, 2, twos, 2)
-  proof spans_join(word, fours, 4, fours, 4)
-  proof spans_join(word, eights, 8, eights, 8)
-  proof spans_join(word, sixteens, 16, sixteens, 16)
+  // Each of those joins two spans of half its size.
+  proof {
+    spans_join(word, word, 1, word, 1)
+    spans_join(word, twos, 2, twos, 2)
+    spans_join(word, fours, 4, fours, 4)
+    spans_join(word, eights, 8, eights, 8)
+    spans_join(word, sixteens, 16, sixteens, 16)
+  }
 
-  // This is a binary search for the size.
+  // This is a binary search for the size. Each step halves the range that it may be in.
   var search = Search { starts: u64.max_value(), size: 0 }
-  prove search.is_within(word, 64)
   proof search_narrows(search, word, thirty_twos, 32)
   search = search.extended(thirty_twos, 32)
   proof search_narrows(search, word, sixteens, 16)

@@ -89,11 +89,6 @@ pub fn Sharers.remove(edit self, run: Run) -> u64 {
       @count(other) == (old self).count(other) - Int(run.first <= other < offset)
     }
 
-    invariant every i in 0..cluster_size {
-      other = run.cluster() * cluster_size + i
-      has_bit(unused, i) == (run.first <= other < offset and @counts[other] == 0)
-    }
-
     count = @counts[offset]
     if count == 0 { panic("an entry names a slot that's free") }
     if count == full_count and @remove_excess(offset) { continue }

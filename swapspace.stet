@@ -411,7 +411,6 @@ fn SwapSpace.let_go(edit self, edit memory: any Memory, entries: [Entry]) -> Siz
 
   run = @neighborhood(entries, 0, slot, cluster_size)
   @devices[slot.device].release(run)
-  proof device_changes(old @devices, @devices, slot.device)
   proof run_is_named_once(entries[..run.size], slot.device, run)
   run.size
 }

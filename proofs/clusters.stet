@@ -12,8 +12,3 @@ proof fn is_on_a_list(clusters: Clusters, index: Int) {
     is_on_a_list(clusters, cluster.previous)
   }
 }
-
-proof fn next_bit_is_set(word: u64, from: Int) {
-  require 0 <= from < word.bit_width()
-  claim has_bit(word, from + (word >> from).trailing_zeros())
-}

@@ -15,8 +15,6 @@ pub proof fn pages_are_counted(devices: [Device], number: Int, run: Run) {
 
   device = devices[number]
   free_from_skips(device.space, device.passed(), run.first, run.first + run.size)
-  prove run.size <= device.pages
-  sum_without(devices, number, each => if each.state is :retiring { each.pages } else { 0 })
 }
 
 proof fn one_flow_changes(
@@ -38,19 +36,11 @@ proof fn one_flow_changes(
     forwarded_sharers(new_counts, new_table, slot) - flow(new_counts, new_table, offset, slot)
       == forwarded_sharers(counts, table, slot) - flow(counts, table, offset, slot)
   } by {
-    unfold forwarded_sharers(new_counts, new_table, slot)
-    unfold forwarded_sharers(counts, table, slot)
     offsets = range_list(0, counts.size())
     if 0 <= offset < counts.size() {
       sum_differs_at(
         offsets,
         offset,
-        at => flow(counts, table, at, slot),
-        at => flow(new_counts, new_table, at, slot),
-      )
-    } else {
-      sum_same(
-        offsets,
         at => flow(counts, table, at, slot),
         at => flow(new_counts, new_table, at, slot),
       )

@@ -74,18 +74,12 @@ proof fn longest_gap_is_right(space: FreeSpace) {
     gap = space.clusters.items[index].gap
     span_is_a_gap(space, index, gap.start, gap.size)
     free_slot_is_counted(space.clusters, index * cluster_size + gap.start, space.size)
-  } else {
-    prove every offset in 0..space.size {
-      not space.has_gap(offset, 1) and not space.is_free(offset)
-    }
   }
 }
 
 proof fn free_slot_is_counted(clusters: Clusters, offset: Int, end: Int) {
   require offset < end, clusters.is_free(offset)
   claim clusters.free_between(0, end) > 0
-
-  prove range_list(0, end)[offset] == offset
 }
 
 proof fn span_has_bits(word: u64, start: Size, size: Size) {
@@ -115,8 +109,4 @@ pub proof fn free_from_skips(space: FreeSpace, from: Int, first_used: Int, end: 
 pub proof fn all_are_free(space: FreeSpace) {
   require space.free_slots == space.size
   claim every offset in 0..space.size { space.is_free(offset) }
-
-  prove every offset in 0..space.size {
-    range_list(0, space.size)[offset] == offset and space.is_free(offset)
-  }
 }

@@ -9,10 +9,6 @@ proof fn spans_join(word: u64, first: u64, size: Int, second: u64, more: Int) {
   require 0 <= size < 64, more > 0
   require marks_spans(word, first, size), marks_spans(word, second, more)
   claim marks_spans(word, first & (second >> size), size + more)
-
-  prove every i in 0..64 {
-    has_bit(first & (second >> size), i) == (has_bit(first, i) and has_bit(second, i + size))
-  } by bits
 }
 
 // Whether the search is right so far, and the longest span is less than `more` bits longer.

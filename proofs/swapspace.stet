@@ -81,6 +81,7 @@ proof fn two_devices_change(before: [Device], after: [Device], first: Int, secon
         - share_of(before[second], second, slot)
   }
 
+  // Change one device, and then the other.
   between = before.with_item_at(first, after[first])
   device_changes(before, between, first)
   device_changes(between, after, second)
