@@ -69,19 +69,56 @@ A random fault and its eviction took about 600 ns, mostly in cache misses, or 80
 neighbors. With 4 KiB pages, copying takes most of the time.
 
 ## What's proved
-- An entry gives back exactly the frame or slot and the flags that were packed into it.
-- Each change to a slot's count of sharers is exact, past 255 too, and leaves the other counts alone.
-  The slots that it reports as unused are just those that reached zero. That the calls above make the
-  right changes is only tested.
-- The device that's picked for some pages has room, and no faster one has. Keeping track of each
-  device's room, which is none while it retires, is only tested.
-- When a retirement is accepted, the free slots and reserved frames cover every page that has to
-  move. A refusal changes nothing in the `SwapSpace`, and a device whose pages fit on the others is
-  never refused. These rest on each device's tally of its pages, which is only tested.
+These hold for any order of calls, as long as they return or fail. They don't say that no call panics.
 
-**Checked each time:** a slot that's handed out is marked free and has no sharers.
+**Slots**
+- A slot is never reused while any page table still names it. Only a slot with no sharers is handed
+  out, and a slot has sharers just when an entry names it, or a slot with sharers is forwarded to it.
+  proved.stet shows this for a kernel that makes the real calls on any part of its tables. It assumes
+  that the kernel gives a `SwapSpace` no swapped entries but its own.
+- A device's free slots are just those with no sharers, and its tallies of pages and room are right.
+  Counts are exact past 255.
+- An entry gives back exactly the frame or slot and the flags that were packed into it, and so does
+  a forwarding address, for its frame or slot.
+- A device's number only goes to another once it's removed and has no slot in use. By then its
+  counts, free lists and forwarding addresses cover no slots.
 
-**Only tested:** that pages keep their bytes, that a retirement's room lasts until it finishes, that
-memory is borrowed exactly when it's needed, and that neighbors stay together. tests/model.tests
-compares random work with a plain account of the pages, and test/large.stet measures the real
-bookkeeping for 16 million slots.
+**Placement**
+- A slower device is chosen only when every faster one is full or retiring.
+- The free lists lose no gap. A request for up to 64 slots gets them side by side, or else the longest
+  gap on the chosen device.
+- An eviction is refused just when its pages outnumber `room()`, and then changes no entry or slot.
+  Otherwise it leaves none of its entries resident.
+
+**Retirement**
+- An active device's retirement is refused just when its pages, and those of other retirements,
+  outnumber the other devices' free slots and the frames that are free or reserved. A refusal changes
+  nothing in the `SwapSpace`.
+- After every later call, the free slots and reserved frames still cover every page that has to move.
+  A step or a discard leaves no more frames reserved than that takes.
+- A step on a retiring device is never refused, and ends if the kernel's `Memory` calls do. It moves at
+  most `budget` pages, and passes at most `budget` clusters. The budget doesn't cover giving back spare
+  frames.
+- The steps finish. Until the device is empty, each moves a page or passes a cluster, and no other call
+  adds to what's left.
+
+**Checked on every call:** that an entry which is shared or let go names a slot in use, and that no slot
+is freed twice.
+
+## What's only tested
+- That an entry leads to its own page, with the same bytes and flags. The proofs count pages and
+  sharers, and say nothing about what's on a disk or in a frame.
+- That forwarding addresses never form a loop. So following them ends, and a slot is freed once no
+  entry leads through it.
+- That calls don't panic, except that finding and taking slots is proved not to.
+- That each frame goes back to the kernel exactly once, and that pages go to memory only when the
+  devices are full.
+- That neighbors ask for their slots together and come back in one read, and which of two devices with
+  one speed is chosen.
+- What `info`, `sharers`, `borrowed_frames` and `forwarded_slots` report.
+- The memory that the bookkeeping takes. test/large.stet measures it for 16 million slots, through a
+  retirement and after it, and test/busy.stet with over 255 sharers in every cluster. Nothing measures
+  the list of reserved frames.
+
+tests/model.tests compares random work with a plain account of the pages, on roomy devices and on
+cramped ones.
