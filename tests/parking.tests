@@ -72,3 +72,13 @@ test "a read doesn't reach back to a neighbor that has been parked" {
   expect devices_of(pages[..4]) == [0, 0, 0, -1]
   expect machine.load_all(edit pages) == numbers(0, 8) and machine.ram.free_frames() == 8
 }
+
+test "a step stays small when a new device has made every reserved frame spare" {
+  var machine = Machine.new(1000, [(1000, 0)])
+  _ = machine.swapped_table(1000)
+  machine.retire(0)
+  _ = machine.space.add_device(1000, speed: 0)
+  expect machine.step(0, budget: 1) == 999 and machine.ram.free_frames() == 1
+  while machine.step(0) > 0 {}
+  expect machine.ram.free_frames() == 1000
+}
