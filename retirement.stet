@@ -66,6 +66,9 @@ pub fn SwapSpace.retire_step(
       and @devices[number].passed() - device.passed() <= budget * cluster_size
   }
 
+  // The budget limits the frames that it gives back too.
+  claim @borrowed_frames() >= (old self).borrowed_frames() - budget
+
   // Every step gets closer to the end, until no pages are left.
   claim if succeeds and before is some(device) and device.pages > 0 {
     @devices[number].work_left() < device.work_left()
@@ -86,6 +89,7 @@ pub fn SwapSpace.retire_step(
     invariant @devices[number].passed() - start.passed() <= (budget - left) * cluster_size
     invariant left == budget or @devices[number].work_left() < start.work_left()
     invariant has_kept_progress(@devices, old @devices)
+    invariant @reserved.size + @parked == old @reserved.size + old @parked
     invariant every named: Slot { @names(named) == (old self).names(named) }
     decreases left
 

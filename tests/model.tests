@@ -97,6 +97,7 @@ fn World.fault(edit self, from: Int) {
   at = from + (@pages[from..].find_where(page => page is :away(_)) else return)
   limit = 1 + @rng.below(20)
   reads = @reads()
+  borrowed = @machine.space.borrowed_frames()
   reported = @machine.fault(edit @entries, at, limit) catch error {
     // A page that isn't shared can always have a frame that's reserved.
     expect error == :out_of_memory and @machine.ram.free_frames() == 0
@@ -106,6 +107,7 @@ fn World.fault(edit self, from: Int) {
 
   expect @entries[at].is_resident() and @reads() <= reads + 1
   expect reported == @note_arrivals() and reported <= limit
+  expect @machine.space.borrowed_frames() >= borrowed - limit - reported
 }
 
 // Marks the pages that have come back as resident, and counts them.
@@ -133,8 +135,10 @@ fn World.share(edit self, start: Int, end: Int) {
 }
 
 fn World.discard(edit self, start: Int, end: Int) {
+  reserved = @reserved()
   @machine.discard(edit @entries[start..end])
   @pages[start..end].fill(:unmapped)
+  expect @reserved() >= reserved - (end - start)
 }
 
 fn World.retire(edit self, device: u8) {
@@ -151,8 +155,10 @@ fn World.retire(edit self, device: u8) {
 // Takes a step of a retirement, and removes the device if that empties it.
 fn World.advance(edit self, device: u8, budget: Int) {
   before = @machine.space.info(device).pages
+  borrowed = @machine.space.borrowed_frames()
   left = @machine.step(device, budget)
   expect before - budget <= left <= before
+  expect @machine.space.borrowed_frames() >= borrowed - budget
   expect @reserved() == max(@on_devices() - @active_slots(), 0)
   if left == 0 {
     @machine.space.remove_device(device)
@@ -253,6 +259,7 @@ fn World.finish(edit self) {
     // If parked pages fill the memory, there's no frame for a copy, so only the last sharer reads.
     if @machine.ram.free_frames() == 0 { @discard_others(at) }
     expect @machine.load(edit @entries, at) == @values[identity]
+    @pages[at] = :resident(@values[identity])
     @discard(at, at + 1)
   }
 
