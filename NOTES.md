@@ -25,8 +25,8 @@
 - Among devices of one speed, pages go to the lowest-numbered that keeps the most of them together.
 - An eviction that doesn't all fit evicts nothing. It can't have the slots that a retirement needs.
 - A retirement moves pages to other devices first, and to memory only when those are full. It takes
-  the frames at the start, and gives back any that it stops needing at the next step, fault or
-  discard. It can't be canceled. Several can run at once.
+  the frames at the start. It can't be canceled. Several can run at once.
+- Frames that a retirement stops needing go back a few at a time, with each step, fault and discard.
 - A page that was moved to memory keeps a swapped entry until it faults or is relinked. If it's
   shared, `relink` puts it back on a device when there's room, and otherwise leaves it.
 - A fault with no free frame may use a frame that a retirement holds, unless the page is shared.

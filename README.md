@@ -95,10 +95,10 @@ These hold for any order of calls, as long as they return or fail. They don't sa
   outnumber the other devices' free slots and the frames that are free or reserved. A refusal changes
   nothing in the `SwapSpace`.
 - After every later call, the free slots and reserved frames still cover every page that has to move.
-  A step or a discard leaves no more frames reserved than that takes.
+- Spare frames go back a few at a time: up to `budget` in a step, one for each entry in a discard, and
+  at most twice its `limit` in a fault. None is still reserved once the retiring devices are empty.
 - A step on a retiring device is never refused, and ends if the kernel's `Memory` calls do. It moves at
-  most `budget` pages, and passes at most `budget` clusters. The budget doesn't cover giving back spare
-  frames.
+  most `budget` pages, and passes at most `budget` clusters.
 - The steps finish. Until the device is empty, each moves a page or passes a cluster, and no other call
   adds to what's left.
 

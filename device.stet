@@ -176,6 +176,7 @@ pub fn Device.release(edit self, run: Run) {
 
   claim @work_left() <= (old self).work_left()
   claim @state == old @state and @pages <= old @pages and @room() >= (old self).room()
+  claim @pages >= old @pages - if run.first >= (old self).passed() { run.size } else { 0 }
   claim @slots() == 0
     or (identical(@forwarding, old @forwarding) and @slots() == (old self).slots())
   claim if (old self).has_page(run.first) and @sharers_of(run.first) == 0 {

@@ -51,6 +51,7 @@ pub fn SwapSpace.borrowed_frames(self) -> Size { @reserved.size + @parked }
 
 // Moves at most `budget` pages off a retiring device, and returns how many are left on it. Passing
 // over the free end of a cluster costs as much as one page. A budget under 64 may part neighbors.
+// It also gives back up to `budget` reserved frames that are no longer needed.
 pub fn SwapSpace.retire_step(
   edit self,
   edit memory: any Memory,
@@ -66,16 +67,18 @@ pub fn SwapSpace.retire_step(
       and @devices[number].passed() - device.passed() <= budget * cluster_size
   }
 
-  // The budget limits the frames that it gives back too.
-  claim @borrowed_frames() >= (old self).borrowed_frames() - budget
-
   // Every step gets closer to the end, until no pages are left.
   claim if succeeds and before is some(device) and device.pages > 0 {
     @devices[number].work_left() < device.work_left()
   }
 
-  // No more frames stay reserved than are needed.
-  claim if succeeds { @reserved.size == max(-@spare_slots(), 0) }
+  // It gives back the spare frames, as far as the budget goes and no further.
+  spec fewest = (old self).borrowed_frames() - budget
+  claim @borrowed_frames() >= fewest
+  claim if succeeds {
+    @borrowed_frames() == fewest or @reserved.size == @needed_frames()
+  }
+
   claim terminates
 
   if @device(number).state is not :retiring { fail SwapError.not_retiring }
@@ -90,6 +93,8 @@ pub fn SwapSpace.retire_step(
     invariant left == budget or @devices[number].work_left() < start.work_left()
     invariant has_kept_progress(@devices, old @devices)
     invariant @reserved.size + @parked == old @reserved.size + old @parked
+    invariant @reserved.size <= old @reserved.size
+    invariant pages_to_move(@devices) >= pages_to_move(old @devices) - (budget - left)
     invariant every named: Slot { @names(named) == (old self).names(named) }
     decreases left
 
@@ -109,7 +114,7 @@ pub fn SwapSpace.retire_step(
     }
   }
 
-  @return_spare_frames(edit memory)
+  @return_spare_frames(edit memory, most: budget)
   @devices[number].pages
 }
 
@@ -142,6 +147,8 @@ pub fn SwapSpace.relink(
 
   var resident = 0
   for at in 0..entries.size {
+    invariant pages_to_move(@devices) == pages_to_move(old @devices)
+
     slot = entries[at].slot() else continue
     frame = @parked_in(slot) else continue
     if @sharers(entries[at]) == 1 {
@@ -166,6 +173,7 @@ pub fn SwapSpace.forwarded_slots(self) -> Size {
 // Moves a parked page to a device, and releases its frame.
 fn SwapSpace.write_parked(edit self, edit memory: any Memory, slot: Slot, frame: Frame) {
   proved require @spare_slots() > 0, slot.device < @devices.size, @parked_in(slot) == frame
+  claim pages_to_move(@devices) == pages_to_move(old @devices)
   claim every named: Slot { @names(named) == (old self).names(named) }
 
   sharers = @devices[slot.device].sharers(slot.offset)
@@ -293,6 +301,7 @@ spec fn SwapSpace.has_moved(self, before: SwapSpace, number: u8, first: Int, pag
     and @devices[number].passed() == first + pages
     and @devices[number].pages == before.devices[number].pages - pages
     and @devices[number].slots() == before.devices[number].slots()
+    and pages_to_move(@devices) == pages_to_move(before.devices) - pages
 }
 
 // Whether no retirement has been called off, or has more to do than it had.
@@ -312,7 +321,8 @@ fn SwapSpace.parked_in(self, slot: Slot) -> Frame? {
 // Takes a sharer from a parked page. If that was the last, it returns true, and the frame is now
 // the caller's.
 fn SwapSpace.leave_parked(edit self, slot: Slot) -> Bool {
-  proved require @next_of(slot) is none
+  proved require slot.device < @devices.size, @parked_in(slot) is not none
+  claim pages_to_move(@devices) == pages_to_move(old @devices)
   claim every named: Slot {
     @names(named) == (old self).names(named) - Int(named == slot)
   }
@@ -326,7 +336,10 @@ fn SwapSpace.leave_parked(edit self, slot: Slot) -> Bool {
 // Makes a parked page resident. Its last sharer gets the frame itself, and the others get copies.
 fn SwapSpace.unpark(edit self, edit memory: any Memory, edit entry: Entry, parked: Frame)
     fails SwapError {
-  proved require entry.slot() is some(slot) and @next_of(slot) is none
+  proved require entry.slot() is some(slot)
+    and slot.device < @devices.size
+    and @parked_in(slot) == parked
+  claim pages_to_move(@devices) == pages_to_move(old @devices)
   claim if succeeds { entry.is_resident() }
   claim every named: Slot {
     @names(named) - Int(entry.slot() == named)
@@ -374,15 +387,25 @@ fn SwapSpace.shortfall(self) -> Int {
   @devices.sum(device => if device.state is :retiring { device.pages } else { -device.room() })
 }
 
-// Gives back the reserved frames that are no longer needed.
-fn SwapSpace.return_spare_frames(edit self, edit memory: any Memory) {
-  claim @reserved.size == max(-@spare_slots(), 0) and identical(@devices, old @devices)
+// The frames that retirements can't finish without.
+spec fn SwapSpace.needed_frames(self) -> Int { max(-@spare_slots(), 0) }
+
+// Whether there's a page still to move for each reserved frame.
+spec fn SwapSpace.has_page_for_each_frame(self) -> Bool {
+  @reserved.size <= pages_to_move(@devices)
+}
+
+// Gives back up to `most` of the reserved frames that are no longer needed. A new device can make
+// millions of them spare at once, so each call only gives back as many as it handles pages.
+fn SwapSpace.return_spare_frames(edit self, edit memory: any Memory, most: Size) {
+  claim @reserved.size == max(@needed_frames(), old @reserved.size - most)
+  claim identical(@devices, old @devices)
 
   if @reserved.is_empty() { return }
-  needed = max(@shortfall(), 0)
-  for frame in @reserved[needed..] { memory.release(frame) }
-  @reserved.truncate(needed)
-  if needed == 0 { @reserved.shrink_to_fit() }
+  kept = max(max(@shortfall(), 0), @reserved.size - most)
+  for frame in @reserved[kept..] { memory.release(frame) }
+  @reserved.truncate(kept)
+  if kept == 0 { @reserved.shrink_to_fit() }
 }
 
 // Follows the forwarding addresses from a slot to the last one. They can't form a loop, since each
@@ -397,7 +420,7 @@ fn SwapSpace.home(self, slot: Slot) -> Slot {
 
 // Makes each entry name the slot where its page is now, and lets go of those on the way there.
 fn SwapSpace.follow_moves(edit self, edit entries: [Entry]) {
-  claim @are_up_to_date(entries)
+  claim @are_up_to_date(entries) and pages_to_move(@devices) == pages_to_move(old @devices)
   claim every at, entry in entries { entry.is_swapped() == (old entries)[at].is_swapped() }
   claim every named: Slot {
     @names_besides(entries, named) == (old self).names_besides(old entries, named)
@@ -413,6 +436,7 @@ fn SwapSpace.follow_moves(edit self, edit entries: [Entry]) {
 
 inline fn SwapSpace.follow(edit self, edit entry: Entry) {
   claim entry.is_swapped() == (old entry).is_swapped()
+  claim pages_to_move(@devices) == pages_to_move(old @devices)
   claim every named: Slot {
     @names(named) - Int(entry.slot() == named)
       == (old self).names(named) - Int((old entry).slot() == named)

@@ -74,6 +74,7 @@ pub fn Sharers.add(edit self, offset: Size, more: Size = 1) {
 pub fn Sharers.remove(edit self, run: Run) -> u64 {
   require run.first % cluster_size + run.size <= cluster_size
   claim run.size == 0 or run.first + run.size <= @counts.size
+  claim result.count_ones() <= run.size
   claim every other in 0..@counts.size {
     @count(other) == (old self).count(other) - Int(run.first <= other < run.end())
   }
@@ -85,6 +86,7 @@ pub fn Sharers.remove(edit self, run: Run) -> u64 {
 
   var unused: u64 = 0
   for offset in run.first..run.end() {
+    invariant unused.count_ones() <= offset - run.first
     invariant every other in 0..@counts.size {
       @count(other) == (old self).count(other) - Int(run.first <= other < offset)
     }

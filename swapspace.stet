@@ -39,6 +39,10 @@ pub unique type SwapSpace {
   claim @devices.size <= max_devices
   // Whatever is called, every page on a retiring device has somewhere to go.
   claim pages_to_move(@devices) <= total_room(@devices) + @reserved.size
+  // Spare frames go back at least as fast as pages leave, so none outlasts the retirements.
+  claim every pub method {
+    if (old self).has_page_for_each_frame() { @has_page_for_each_frame() }
+  }
   // No call sets a retirement back, and each of its steps takes it forward.
   claim every method except [add_device] { has_kept_progress(@devices, old @devices) }
   // The records keep an exact account of the entries that name each slot. The calls that are left
@@ -89,6 +93,7 @@ SwapError is Shown {
 pub fn SwapSpace.new(page_size: Size = 4096) -> SwapSpace {
   require page_size > 0
   claim every slot: Slot { result.names(slot) == 0 }
+  claim result.has_page_for_each_frame()
 
   SwapSpace { page_size }
 }
@@ -251,6 +256,7 @@ pub fn SwapSpace.fault(
 ) -> ignorable Size fails SwapError {
   require at < entries.size, entries[at].is_swapped(), limit > 0
   claim if succeeds { entries[at].is_resident() }
+  claim old @reserved.size - @reserved.size <= 2 * min(limit, cluster_size)
   claim every named: Slot {
     @names_besides(entries, named) == (old self).names_besides(old entries, named)
   }
@@ -260,7 +266,7 @@ pub fn SwapSpace.fault(
   end = min(at + reach + 1, entries.size)
   @follow_moves(edit entries[start..end])
   proof piece_changes(old entries, entries, start, end)
-  @return_spare_frames(edit memory)
+  @return_spare_frames(edit memory, most: reach + 1)
   if @parked_in(swapped_slot(entries[at])) is some(frame) {
     @unpark(edit memory, edit entries[at], frame)
     return 1
@@ -272,7 +278,7 @@ pub fn SwapSpace.fault(
   }
 
   pages = @read_in(edit memory, edit entries, at, min(limit, memory.free_frames()))
-  @return_spare_frames(edit memory)
+  @return_spare_frames(edit memory, most: pages)
   pages
 }
 
@@ -285,7 +291,9 @@ fn SwapSpace.read_in(
   limit: Size,
 ) -> Size {
   proved require at < entries.size, entries[at].slot() is some(named) and @is_on_disk(named)
-  claim entries[at].is_resident()
+  proved require limit > 0
+  claim entries[at].is_resident() and result <= min(limit, cluster_size)
+  claim pages_to_move(@devices) >= pages_to_move(old @devices) - result
   claim every named: Slot {
     @names_besides(entries, named) == (old self).names_besides(old entries, named)
   }
@@ -320,10 +328,11 @@ fn SwapSpace.read_in(
 
 // Returns the run around `slot` that the entries around `entries[at]` name, in the same order.
 fn SwapSpace.neighborhood(self, entries: [Entry], at: Size, slot: Slot, limit: Size) -> Run {
-  proved require at < entries.size, entries[at].slot() == slot, @is_on_disk(slot)
+  proved require at < entries.size, entries[at].slot() == slot, @is_on_disk(slot), limit > 0
   spec start = at - (slot.offset - result.first)
   claim result.has(slot.offset) and result.first >= @devices[slot.device].passed()
   claim start >= 0 and start + result.size <= entries.size
+  claim result.size <= min(limit, cluster_size)
   claim every i in 0..result.size {
     entries[start + i].slot() is some(named)
       and named.device == slot.device
@@ -373,7 +382,7 @@ pub fn SwapSpace.sharers(self, entry: Entry) -> Size {
 // nobody else shares. A swapped entry that's dropped in any other way keeps its slot for good.
 pub fn SwapSpace.discard(edit self, edit memory: any Memory, edit entries: [Entry]) {
   claim every entry in entries { entry.bits == 0 }
-  claim @reserved.size == max(-@spare_slots(), 0)
+  claim @reserved.size == max(@needed_frames(), old @reserved.size - entries.size)
   claim every named: Slot {
     @names_besides(entries, named) == (old self).names_besides(old entries, named)
   }
@@ -382,6 +391,7 @@ pub fn SwapSpace.discard(edit self, edit memory: any Memory, edit entries: [Entr
   var at = 0
   while at < entries.size {
     invariant @are_up_to_date(entries[at..])
+    invariant pages_to_move(@devices) >= pages_to_move(old @devices) - at
     invariant every named: Slot {
       @names_besides(entries[at..], named) == (old self).names_besides(old entries, named)
     }
@@ -390,7 +400,7 @@ pub fn SwapSpace.discard(edit self, edit memory: any Memory, edit entries: [Entr
   }
 
   for edit entry in entries { entry = Entry.empty() }
-  @return_spare_frames(edit memory)
+  @return_spare_frames(edit memory, most: entries.size)
 }
 
 // Lets go of the first entry's page, and of those that follow it on its device. Returns how many
@@ -398,6 +408,7 @@ pub fn SwapSpace.discard(edit self, edit memory: any Memory, edit entries: [Entr
 fn SwapSpace.let_go(edit self, edit memory: any Memory, entries: [Entry]) -> Size {
   proved require @are_up_to_date(entries)
   claim 1 <= result <= entries.size and @are_up_to_date(entries)
+  claim pages_to_move(@devices) >= pages_to_move(old @devices) - result
   claim every named: Slot {
     @names(named) == (old self).names(named) - naming(entries[..result], named)
   }

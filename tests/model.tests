@@ -138,7 +138,7 @@ fn World.discard(edit self, start: Int, end: Int) {
   reserved = @reserved()
   @machine.discard(edit @entries[start..end])
   @pages[start..end].fill(:unmapped)
-  expect @reserved() >= reserved - (end - start)
+  expect @reserved() == max(@needed_frames(), reserved - (end - start))
 }
 
 fn World.retire(edit self, device: u8) {
@@ -156,10 +156,11 @@ fn World.retire(edit self, device: u8) {
 fn World.advance(edit self, device: u8, budget: Int) {
   before = @machine.space.info(device).pages
   borrowed = @machine.space.borrowed_frames()
+  spare = @spare_frames()
   left = @machine.step(device, budget)
   expect before - budget <= left <= before
-  expect @machine.space.borrowed_frames() >= borrowed - budget
-  expect @reserved() == max(@on_devices() - @active_slots(), 0)
+  expect @machine.space.borrowed_frames() == borrowed - min(spare, budget)
+  expect @spare_frames() == max(spare - budget, 0)
   if left == 0 {
     @machine.space.remove_device(device)
     @retiring.swap_remove(device)
@@ -183,6 +184,10 @@ fn World.resident(self) -> Int { @pages.count(page => page is :resident(_)) }
 fn World.reserved(self) -> Int {
   @machine.space.borrowed_frames() - (@sharers().size - @on_devices())
 }
+
+fn World.needed_frames(self) -> Int { max(@on_devices() - @active_slots(), 0) }
+
+fn World.spare_frames(self) -> Int { @reserved() - @needed_frames() }
 
 // Returns how many entries each page that's away has.
 fn World.sharers(self) -> Map<Int, Int> {
@@ -220,6 +225,9 @@ fn World.check_totals(self) {
 
   // Every page has somewhere to be once the retiring devices are gone.
   expect @reserved() >= 0 and @on_devices() <= @active_slots() + @reserved()
+
+  // No frame stays reserved once they're empty.
+  expect @reserved() <= @infos().sum(info => if info.is_retiring { info.pages } else { 0 })
 }
 
 // Takes a step, after which a device may only have been written if it isn't retiring, and every

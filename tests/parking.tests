@@ -52,7 +52,18 @@ test "frames are given back when pages are discarded or a device is added" {
   expect machine.ram.free_frames() == 2
   _ = machine.space.add_device(5, speed: 0)
   machine.step(0, budget: 1)
+  expect machine.ram.free_frames() == 3
+  machine.step(0, budget: 5)
   expect machine.ram.free_frames() == 7
+}
+
+test "a shared page and its neighbors can have the frames that a new device made spare" {
+  var machine = Machine.new(200, [(200, 0)])
+  var parent = machine.swapped_table(200)
+  _ = machine.fork(parent)
+  machine.retire(0)
+  _ = machine.space.add_device(200, speed: 0)
+  expect machine.fault(edit parent, 0, limit: 64) == 64
 }
 
 test "a fault gives back the frames that were reserved for the pages that it brings" {
