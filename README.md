@@ -61,7 +61,7 @@ There can be 255 devices of 2^32 slots each. It panics past about 2^32 sharers o
 | 5 more | From when retirement passes the slot until the device is removed and nothing names it |
 | 5.2 more | In a cluster of 64 slots where one has over 255 sharers |
 
-A frame that's reserved for a retirement takes 4 bytes until it's filled.
+Each frame that's reserved for a retirement takes 4 bytes, until no frame is reserved any more.
 
 bench/main.stet times the calls on 16 million pages of 8 bytes, so that copying hardly counts. On one
 server core, a page took about 17 ns to evict, 8 to share, 7 to discard, 10 to move and 30 to relink.
@@ -117,8 +117,8 @@ is freed twice.
   one speed is chosen.
 - What `info`, `sharers`, `borrowed_frames` and `forwarded_slots` report.
 - The memory that the bookkeeping takes. test/large.stet measures it for 16 million slots, through a
-  retirement and after it, and test/busy.stet with over 255 sharers in every cluster. Nothing measures
-  the list of reserved frames.
+  retirement and after it, and test/busy.stet with over 255 sharers in every cluster. swapspace.tests
+  checks that the list of reserved frames is freed.
 
 tests/model.tests compares random work with a plain account of the pages, on roomy devices and on
 cramped ones.

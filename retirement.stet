@@ -275,7 +275,7 @@ fn SwapSpace.park(edit self, edit memory: any Memory, number: u8, run: Run) -> S
   claim every named: Slot { @names(named) == (old self).names(named) }
 
   edit device = @devices[number]
-  frames = @reserved.split_off(@reserved.size - run.size)
+  frames = take_frames(edit @reserved, run.size)
   edit pages = device.disk.read(run)
   for i, frame in frames { memory.fill(frame, pages.chunk(i, @page_size)) }
   device.mark_moved(run)
@@ -289,8 +289,16 @@ fn SwapSpace.park(edit self, edit memory: any Memory, number: u8, run: Run) -> S
   }
 
   @parked += run.size
-  if @reserved.is_empty() { @reserved.shrink_to_fit() }
   run.size
+}
+
+// Takes some of the reserved frames, and frees the list with the last of them.
+fn take_frames(edit reserved: List<Frame>, count: Size) -> List<Frame> {
+  proved require count <= reserved.size
+
+  frames = reserved.split_off(reserved.size - count)
+  if reserved.is_empty() { reserved.shrink_to_fit() }
+  frames
 }
 
 // Whether a retirement has gone on as far as some pages, and has moved them.
@@ -368,8 +376,8 @@ fn SwapSpace.read_into_reserved(edit self, edit memory: any Memory, edit entry: 
       == (old self).names(named) - Int((old entry).slot() == named)
   }
 
-  if @sharers(entry) > 1 { fail SwapError.out_of_memory }
-  frame = @reserved.pop() else fail SwapError.out_of_memory
+  if @sharers(entry) > 1 or @reserved.is_empty() { fail SwapError.out_of_memory }
+  frame = take_frames(edit @reserved, 1)[0]
   slot = swapped_slot(entry)
   run = Run { first: slot.offset, size: 1 }
   memory.fill(frame, @devices[slot.device].disk.read(run))
@@ -402,10 +410,8 @@ fn SwapSpace.return_spare_frames(edit self, edit memory: any Memory, most: Size)
   claim identical(@devices, old @devices)
 
   if @reserved.is_empty() { return }
-  kept = max(max(@shortfall(), 0), @reserved.size - most)
-  for frame in @reserved[kept..] { memory.release(frame) }
-  @reserved.truncate(kept)
-  if kept == 0 { @reserved.shrink_to_fit() }
+  spare = @reserved.size - max(@shortfall(), 0)
+  for frame in take_frames(edit @reserved, min(spare, most)) { memory.release(frame) }
 }
 
 // Follows the forwarding addresses from a slot to the last one. They can't form a loop, since each
