@@ -67,3 +67,14 @@ test "a parked page keeps all of its sharers when it goes back to a device" {
   expect machine.space.room() == 0 and machine.load(edit parent, 0) == 7
   expect machine.space.room() == 1
 }
+
+test "shared neighbors that were parked still come back in one read" {
+  var machine = Machine.new(69, [(64, 0)])
+  var parent = machine.swapped_table(64)
+  _ = machine.fork(parent)
+  machine.empty(0)
+  _ = machine.space.add_device(1024, speed: 0)
+  _ = machine.swapped_table(5)
+  machine.relink(edit parent)
+  expect machine.fault(edit parent, 0, limit: 64) == 64
+}
