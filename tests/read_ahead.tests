@@ -53,3 +53,29 @@ test "a read stays in its cluster" {
   expect machine.fault(edit pages, 100, limit: 1000) == 64
   expect machine.load_all(edit pages) == numbers(0, 192)
 }
+
+type Batch = Int where 1 <= it <= 64
+
+// How pages get to the next device, which already has some others.
+data Trip { is_through_memory: Bool, others: Batch }
+
+test "neighbors come back in one read, wherever they've been" (size: Batch, trips: [Trip; 3]) {
+  var machine = Machine.new(320, [(320, 0)])
+  var parent = machine.swapped_table(size)
+  var child = machine.fork(parent), others = machine.swapped_table(0), device: u8 = 0
+  for trip in trips[..each(1..4)] {
+    machine.discard(edit others)
+    machine.retire(device)
+    while trip.is_through_memory and machine.step(device) > 0 {}
+    next = machine.space.add_device(320, speed: 0)
+    others = machine.swapped_table(trip.others)
+    while machine.step(device) > 0 {}
+    machine.relink(edit parent)
+    device = next
+  }
+
+  expect machine.fault(edit parent, 0, limit: 64) == size
+  expect machine.fault(edit child, size - 1, limit: 64) == size
+  expect machine.load_all(edit parent) == numbers(0, size)
+  expect machine.load_all(edit child) == numbers(0, size)
+}
