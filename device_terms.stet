@@ -50,6 +50,11 @@ pub spec fn Device.has_page(self, offset: Int) -> Bool {
   offset >= @passed() and @sharers_of(offset) > 0
 }
 
+// Whether a run has been passed but leads to no other slots, as when it's parked.
+pub spec fn Device.awaits_slots(self, run: Run) -> Bool {
+  every offset in run.first..run.first + run.size { @forwarded(offset) is some(:frame(_)) }
+}
+
 // Whether a run is the next one that a retirement should move, or the start of it.
 pub spec fn Device.is_next(self, run: Run) -> Bool {
   @state is :retiring

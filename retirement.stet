@@ -131,7 +131,7 @@ pub fn SwapSpace.remove_device(edit self, number: u8) fails SwapError {
 // Pass it a table, or a piece of one, at any time. It returns how many pages it made resident.
 //
 // A parked page becomes resident, in the frame that it already has, unless it's shared. A shared
-// one goes back to a device if there's room by now, and otherwise stays parked.
+// one goes back to a device with its neighbors if there's room by now, and otherwise stays parked.
 pub fn SwapSpace.relink(
   edit self,
   edit memory: any Memory,
@@ -148,6 +148,9 @@ pub fn SwapSpace.relink(
   var resident = 0
   for at in 0..entries.size {
     invariant pages_to_move(@devices) == pages_to_move(old @devices)
+    invariant every named: Slot {
+      @names_besides(entries, named) == (old self).names_besides(old entries, named)
+    }
 
     slot = entries[at].slot() else continue
     frame = @parked_in(slot) else continue
@@ -156,7 +159,7 @@ pub fn SwapSpace.relink(
       entries[at] = Entry.resident(frame, entries[at].flags())
       resident += 1
     } else if @room() > 0 {
-      @write_parked(edit memory, slot, frame)
+      @write_parked(edit memory, slot.device, @parked_neighbors(entries[at..], slot))
     }
   }
 
@@ -170,35 +173,51 @@ pub fn SwapSpace.forwarded_slots(self) -> Size {
   @devices.sum(device => device.used_slots() - device.pages)
 }
 
-// Moves a parked page to a device, and releases its frame.
-fn SwapSpace.write_parked(edit self, edit memory: any Memory, slot: Slot, frame: Frame) {
-  proved require @spare_slots() > 0, slot.device < @devices.size, @parked_in(slot) == frame
+// Returns the run of shared, parked pages that some entries start with, as far as there's room.
+fn SwapSpace.parked_neighbors(self, entries: [Entry], first: Slot) -> Run {
+  proved require @spare_slots() > 0, first.device < @devices.size, @parked_in(first) is not none
+  claim 1 <= result.size <= min(cluster_size, @spare_slots())
+  claim @devices[first.device].awaits_slots(result)
+
+  most = min(min(entries.size, @room()), cluster_size - Int(first.offset) % cluster_size)
+  var size = 1
+  while size < most {
+    next = first.plus(size)
+    if entries[size].slot() != next or @parked_in(next) is none { break }
+    if @sharers(entries[size]) == 1 { break }
+    size += 1
+  }
+
+  Run { first: first.offset, size }
+}
+
+// Moves as much of a parked run to a device as goes in one request, and releases those frames.
+fn SwapSpace.write_parked(edit self, edit memory: any Memory, number: u8, run: Run) {
+  proved require number < @devices.size, @devices[number].awaits_slots(run)
+  proved require 1 <= run.size <= min(cluster_size, @spare_slots())
+  claim @devices[number].forwarded(run.first) is some(:slot(_))
   claim pages_to_move(@devices) == pages_to_move(old @devices)
   claim every named: Slot { @names(named) == (old self).names(named) }
 
-  sharers = @devices[slot.device].sharers(slot.offset)
-  (number, run) = allocate(edit @devices, 1)
-  @devices[number].disk.write(run).copy_from(memory.page(frame))
-  @devices[number].share(run.first, more: sharers - 1)
-  @devices[slot.device].forward(slot.offset, :slot(Slot { device: number, offset: u32(run.first) }))
-  proof {
-    prove every named: Slot {
-      share_of(@devices[number], number, named)
-        == share_of((old @devices)[number], number, named)
-          + if named.device == number and named.offset == run.first { sharers } else { 0 }
-    }
+  (target_number, to) = allocate(edit @devices, run.size)
+  from = Run { first: run.first, size: to.size }
+  first_slot = Slot { device: target_number, offset: u32(to.first) }
+  @devices.edit_two(number, target_number, (edit source, edit target) => {
+    empty_frames(edit memory, source, from, edit target.disk.write(to))
+    hand_over(edit source, from, edit target, first_slot)
+  })
 
-    prove every named: Slot {
-      share_of(@devices[slot.device], slot.device, named)
-        == share_of((old @devices)[slot.device], slot.device, named)
-          - if named.device == number and named.offset == run.first { sharers } else { 0 }
-    }
+  proof two_devices_change(old @devices, @devices, number, target_number)
+  @parked -= to.size
+}
 
-    two_devices_change(old @devices, @devices, number, slot.device)
+// Copies out the pages of a parked run, and releases their frames.
+fn empty_frames(edit memory: any Memory, device: Device, run: Run, edit pages: [u8]) {
+  for i in 0..run.size {
+    some(:frame(frame)) = device.forwarded(run.first + i) else panic("the run is parked")
+    pages.chunk(i, memory.page_size()).copy_from(memory.page(frame))
+    memory.release(frame)
   }
-
-  memory.release(frame)
-  @parked -= 1
 }
 
 // Moves as much of a run as goes in one request, and returns how much that was.
@@ -212,8 +231,17 @@ fn SwapSpace.move(edit self, number: u8, run: Run) -> Size {
   first_slot = Slot { device: target_number, offset: u32(to.first) }
   @devices.edit_two(number, target_number, (edit source, edit target) => {
     target.disk.write(to).copy_from(source.disk.read(from))
+    source.mark_moved(from)
     hand_over(edit source, from, edit target, first_slot)
   })
+
+  // What the target gains is just what the source forwards to it.
+  prove every named: Slot {
+    share_of(@devices[number], number, named)
+        + share_of(@devices[target_number], target_number, named)
+      == share_of((old @devices)[number], number, named)
+        + share_of((old @devices)[target_number], target_number, named)
+  }
 
   proof two_devices_change(old @devices, @devices, number, target_number)
   to.size
@@ -221,15 +249,23 @@ fn SwapSpace.move(edit self, number: u8, run: Run) -> Size {
 
 // Forwards a run to the slots that its pages were copied to, which each have one sharer so far.
 fn hand_over(edit source: Device, from: Run, edit target: Device, first_slot: Slot) {
-  proved require source.is_next(from), target.state is :active, first_slot.device < max_devices
-  claim source.state is :retiring and source.slots() == (old source).slots()
-  claim source.passed() == from.first + from.size and source.pages == old source.pages - from.size
+  proved require source.awaits_slots(from), target.state is :active, first_slot.device < max_devices
+  claim source.state == old source.state and source.slots() == (old source).slots()
+  claim source.passed() == (old source).passed() and source.pages == old source.pages
+  claim source.room() == (old source).room()
+  claim every offset in from.first..from.first + from.size {
+    source.forwarded(offset) is some(:slot(_))
+  }
+
   claim target.state is :active and target.room() == (old target).room()
   claim has_handed_over(source, old source, from.first, target, old target, first_slot, from.size)
 
-  source.mark_moved(from)
   for i in 0..from.size {
     invariant has_handed_over(source, old source, from.first, target, old target, first_slot, i)
+    invariant every offset in from.first..from.first + i {
+      source.forwarded(offset) is some(:slot(_))
+    }
+
     invariant every offset in from.first + i..from.first + from.size {
       source.forwarded(offset) is some(:frame(_))
     }

@@ -78,3 +78,17 @@ test "shared neighbors that were parked still come back in one read" {
   machine.relink(edit parent)
   expect machine.fault(edit parent, 0, limit: 64) == 64
 }
+
+test "parked neighbors go back as far as they're shared and there's room, fastest device first" {
+  var machine = Machine.new(32, [(9, 0)])
+  var parent = machine.swapped_table(9)
+  var child = machine.fork(parent)
+  machine.discard(edit child[4..5])
+  machine.empty(0)
+  _ = machine.space.add_device(3, speed: 9)
+  _ = machine.space.add_device(3, speed: 1)
+  expect machine.relink(edit parent) == 1 and devices_of(parent) == [1, 1, 1, 2, -1, 2, 2, 0, 0]
+  expect machine.space.borrowed_frames() == 2 and machine.ram.free_frames() == 29
+  expect machine.load_all(edit parent) == numbers(0, 9)
+  expect machine.load_all(edit child[5..]) == numbers(5, 9)
+}
