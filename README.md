@@ -81,7 +81,8 @@ These hold for any order of calls, as long as they return or fail. They don't sa
 - An entry gives back exactly the frame or slot and the flags that were packed into it, and so does
   a forwarding address, for its frame or slot.
 - A device's number only goes to another once it's removed and has no slot in use. By then its
-  counts, free lists and forwarding addresses cover no slots.
+  counts, free lists and forwarding addresses cover no slots. A new device is refused just when no
+  number is free.
 
 **Placement**
 - A slower device is chosen only when every faster one is full or retiring.
@@ -89,6 +90,7 @@ These hold for any order of calls, as long as they return or fail. They don't sa
   gap on the chosen device.
 - An eviction is refused just when its pages outnumber `room()`, and then changes no entry or slot.
   Otherwise it leaves none of its entries resident.
+- A fault is refused only when the kernel has no free frame. Otherwise its entry becomes resident.
 
 **Retirement**
 - An active device's retirement is refused just when its pages, and those of other retirements,
@@ -101,6 +103,7 @@ These hold for any order of calls, as long as they return or fail. They don't sa
   most `budget` pages, and passes at most `budget` clusters.
 - The steps finish. Until the device is empty, each moves a page or passes a cluster, and no other call
   adds to what's left.
+- A device can be removed just when it's retiring and has no pages.
 
 **Checked on every call:** that an entry which is shared or let go names a slot in use, and that no slot
 is freed twice.

@@ -121,6 +121,10 @@ pub fn SwapSpace.retire_step(
 // Unplugs a retiring device that has no pages left. Entries that name it still lead to their pages,
 // and its number isn't given to another device until there are none.
 pub fn SwapSpace.remove_device(edit self, number: u8) fails SwapError {
+  spec before = (old @devices).get(number)
+  claim succeeds == (before is some(device) and device.state is :retiring and device.pages == 0)
+  claim if succeeds { @devices[number].state is :removed } else { identical(self, old self) }
+
   device = @device(number)
   if device.state is not :retiring { fail SwapError.not_retiring }
   if device.pages > 0 { fail SwapError.not_empty }
@@ -384,7 +388,7 @@ fn SwapSpace.unpark(edit self, edit memory: any Memory, edit entry: Entry, parke
     and slot.device < @devices.size
     and @parked_in(slot) == parked
   claim pages_to_move(@devices) == pages_to_move(old @devices)
-  claim if succeeds { entry.is_resident() }
+  claim if succeeds { entry.is_resident() } else { memory.free_frames() == 0 }
   claim every named: Slot {
     @names(named) - Int(entry.slot() == named)
       == (old self).names(named) - Int((old entry).slot() == named)

@@ -100,6 +100,9 @@ pub fn SwapSpace.new(page_size: Size = 4096) -> SwapSpace {
 
 // Adds a simulated device, and returns its number. Speeds are only compared, and higher is faster.
 pub fn SwapSpace.add_device(edit self, slots: SlotCount, speed: Int) -> u8 fails SwapError {
+  claim fails
+    == (old @devices.size == max_devices
+      and not (old @devices).any(device => device.is_forgotten()))
   claim if succeeds {
     result < @devices.size and @devices[result].room() == slots and @devices[result].speed == speed
   }
@@ -255,7 +258,7 @@ pub fn SwapSpace.fault(
   limit: Size = cluster_size,
 ) -> ignorable Size fails SwapError {
   require at < entries.size, entries[at].is_swapped(), limit > 0
-  claim if succeeds { entries[at].is_resident() }
+  claim if succeeds { entries[at].is_resident() } else { memory.free_frames() == 0 }
   claim old @reserved.size - @reserved.size <= 2 * min(limit, cluster_size)
   claim every named: Slot {
     @names_besides(entries, named) == (old self).names_besides(old entries, named)
