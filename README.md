@@ -49,8 +49,11 @@ being counted.
 | `info(device)`, `borrowed_frames()`, `forwarded_slots()` | Report use and traffic. |
 
 To evict a frame that several entries map, evict one of them, and then discard each of the others and
-replace it with a `share` of the first. Always give a `SwapSpace` the same memory, and no swapped entries
-but its own. It has no lock, so a kernel with tasks keeps it behind one, as tests/tasks.tests does.
+replace it with a `share` of the first. That has the first one's flags, so restore its own with
+`set_flags`, as tests/own_memory.tests does.
+
+Always give a `SwapSpace` the same memory, and no swapped entries but its own. It has no lock, so a
+kernel with tasks keeps it behind one, as tests/tasks.tests does.
 
 There can be 255 devices of 2^32 slots each. It panics past about 2^32 sharers of one page.
 
