@@ -1,3 +1,5 @@
+import sim
+
 test "only the slots that lose their last sharer are reported" {
   var sharers = Sharers.new(128)
   run = Run { first: 65, size: 3 }
@@ -15,6 +17,9 @@ test "a count goes past 16 bits and back, and then needs no extra memory" {
   expect sharers.count(7) == 70_000
   for _ in 1..70_000 { expect sharers.remove(run) == 0 }
   expect sharers.excess.is_empty() and sharers.remove(run) == 1 << 7
+
+  // A table that had kept its memory wouldn't have to allocate.
+  expect sim.bytes_allocated(() => sharers.excess.reserve(1)) > 0
 }
 
 test "a cluster's extra memory goes as soon as it isn't needed, while others keep theirs" {

@@ -61,3 +61,10 @@ test "a frame that two entries map is evicted, parked and relinked, and no free 
   space.discard(edit memory, edit entries)
   expect memory.free_frames() == 2
 }
+
+test "a frame with one user is copied before it's released" {
+  var memory = CountedMemory.new(1), space = SwapSpace.new(page_size: 1)
+  _ = space.add_device(1, speed: 0)
+  var entries: List<Entry> = [Entry.resident(memory.allocate())]
+  expect space.evict(edit memory, edit entries) == 1 and memory.free_frames() == 1
+}

@@ -92,3 +92,15 @@ test "parked neighbors go back as far as they're shared and there's room, fastes
   expect machine.load_all(edit parent) == numbers(0, 9)
   expect machine.load_all(edit child[5..]) == numbers(5, 9)
 }
+
+test "two batches that were parked end to end each come back in one read" {
+  var machine = Machine.new(128, [(128, 0)])
+  var parent = machine.swapped_table(128)
+  machine.discard(edit parent[..30])
+  _ = machine.fork(parent[30..])
+  machine.empty(0)
+  _ = machine.space.add_device(1024, speed: 0)
+  machine.relink(edit parent)
+  expect machine.fault(edit parent, 30, limit: 64) == 34
+  expect machine.fault(edit parent, 64, limit: 64) == 64
+}

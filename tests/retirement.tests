@@ -1,4 +1,5 @@
-import swapspace { max_devices }
+import sim
+import swapspace { DeviceInfo, Traffic, max_devices }
 import ./helpers { Machine, devices_of, numbers }
 
 test "a device is emptied within each step's budget, and its pages are still found" {
@@ -117,4 +118,39 @@ test "a page that's moved to the last device isn't mistaken for a parked one" {
   machine.empty(253)
   machine.relink(edit second)
   expect devices_of(second) == [254] and machine.load(edit second, 0) == 7
+}
+
+test "a page is found after moving through every device, and then their numbers are free" {
+  var machine = Machine.new(1, [(1, 0)])
+  var pages = machine.swapped_table(1, first: 7)
+  for number in 0..max_devices - 1 {
+    _ = machine.space.add_device(1, speed: 0)
+    machine.empty(u8(number))
+    machine.space.remove_device(u8(number))
+  }
+
+  expect machine.space.add_device(1, speed: 0) fails :too_many_devices
+  expect machine.load(edit pages, 0) == 7 and machine.space.forwarded_slots() == 0
+  expect machine.space.add_device(1, speed: 0) == 0
+}
+
+test "a device's report is right in the middle of its retirement" {
+  var machine = Machine.new(5, [(8, 9), (8, 1)])
+  _ = machine.swapped_table(5)
+  machine.retire(0)
+  machine.step(0, budget: 2)
+  traffic = Traffic { reads: 1, pages_read: 2, writes: 1, pages_written: 5 }
+  expect machine.space.info(0)
+    == DeviceInfo { speed: 9, is_retiring: true, slots: 8, used_slots: 5, pages: 3, traffic }
+}
+
+test "no step copies the forwarding addresses" {
+  var machine = Machine.new(6400, [(6400, 9), (6400, 1)])
+  _ = machine.swapped_table(6400)
+  machine.retire(0)
+
+  // Each step allocates the 256 bytes of a cluster on the other disk. The addresses take 32,000.
+  for _ in 0..100 {
+    expect sim.bytes_allocated(() => { _ = machine.step(0) }) < 1000
+  }
 }
