@@ -9,6 +9,15 @@
   table that they all use.
 - **What is "remaining memory"?** Here it's every frame that the kernel says is free. A kernel that
   wants some headroom should report fewer.
+- **May starting a retirement be one long call?** Here `retire` takes every frame that it needs, one
+  `allocate` at a time, which is 40 ms for 16 million. It could be short if `Memory` could set aside a
+  number of frames, but every kernel would have to provide that.
+- **May a retirement part neighbors that a gap could have held?** Here it may. Nothing records where
+  a batch ends, so two of 32 that lie side by side in a cluster are moved into gaps of 40 as 40 and 24.
+  The alternative costs one more bit for each slot.
+- **Should a kernel's misuse of an entry be caught?** Here it isn't. A swapped entry that's dropped
+  keeps its slot for good, and one from another `SwapSpace` can free a slot that's still named. The
+  alternatives are entries that can't be dropped, and a tag from the kernel in their 12 unused bits.
 
 ## Rules that always hold
 1. A page comes back with the bytes that it left with, wherever it has been moved since.
@@ -16,7 +25,9 @@
 3. A slower device is chosen only when every faster one is full or retiring.
 4. Retirement is refused if the remaining memory and devices can't hold the pages. One that's
    accepted can always finish, in small steps, whatever the programs do meanwhile.
-5. Neighbors that leave together come back in one read, if their device had a gap for them.
+5. Neighbors that leave together come back in one read, if their device had a gap for them. When
+   they're moved, that gap has to hold the pages beside them in their cluster too, and a step's budget
+   has to be at least 64.
 6. Bookkeeping stays near a few bytes for each slot.
 
 ## Other rules

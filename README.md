@@ -64,7 +64,11 @@ There can be 255 devices of 2^32 slots each. It panics past about 2^32 sharers o
 | 5 more | From when retirement passes the slot until the device is removed and nothing names it |
 | 5.2 more | In a cluster of 64 slots where one has over 255 sharers |
 
-Each frame that's reserved for a retirement takes 4 bytes, until no frame is reserved any more.
+About 1 byte of that last row is only freed once no slot of the device has so many sharers. Each frame
+that's reserved for a retirement takes 4 bytes, until no frame is reserved any more.
+
+Three calls aren't small steps. `retire` takes time for each frame that it reserves, and `add_device`
+and `remove_device` for each cluster. With 2^32 slots, those two took 1.2 s and 0.2 s.
 
 bench/main.stet times the calls on 16 million pages of 8 bytes, so that copying hardly counts. On one
 server core, a page took about 17 ns to evict, 8 to share, 7 to discard, 10 to move and 30 to relink.
@@ -88,7 +92,8 @@ These hold for any order of calls, as long as they return or fail. They don't sa
   number is free.
 
 **Placement**
-- A slower device is chosen only when every faster one is full or retiring.
+- A slower device is chosen only when every faster one is full or retiring. That's proved of the one
+  function that hands out slots. That its callers show it every device is only tested.
 - The free lists lose no gap. A request for up to 64 slots gets them side by side, or else the longest
   gap on the chosen device.
 - An eviction is refused just when its pages outnumber `room()`, and then changes no entry or slot.
