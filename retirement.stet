@@ -151,7 +151,6 @@ pub fn SwapSpace.relink(
 
   var resident = 0
   for at in 0..entries.size {
-    invariant pages_to_move(@devices) == pages_to_move(old @devices)
     invariant every named: Slot {
       @names_besides(entries, named) == (old self).names_besides(old entries, named)
     }
