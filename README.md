@@ -64,7 +64,7 @@ There can be 255 devices of 2^32 slots each. It panics past about 2^32 sharers o
 | 5 more | From when retirement passes the slot until the device is removed and nothing names it |
 | 5.2 more | In a cluster of 64 slots where one has over 255 sharers |
 
-About 1 byte of that last row is only freed once no slot of the device has so many sharers. Each frame
+A small part of that last row is only freed once no slot of the device has so many sharers. Each frame
 that's reserved for a retirement takes 4 bytes, until no frame is reserved any more.
 
 Three calls aren't small steps. `retire` takes time for each frame that it reserves, and `add_device`
