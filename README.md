@@ -41,7 +41,7 @@ being counted.
 | `evict(memory, entries)` | Writes out the resident pages and releases their frames, or fails with `:swap_full`. `room()` says how many fit. |
 | `fault(memory, entries, at, limit)` | Brings back a page, and up to 63 neighbors in the same read, or fails with `:out_of_memory`. |
 | `share(entry)`, `sharers(entry)` | Make another entry for a swapped page, and count them. |
-| `discard(memory, entries)` | Lets go of their slots and frames. A swapped entry that's just dropped keeps its slot for good. |
+| `discard(memory, entries)` | Lets go of their slots and frames. |
 | `retire(memory, device)` | Starts a retirement, or fails with `:pages_wont_fit`. |
 | `retire_step(memory, device, budget)` | Moves at most `budget` pages (64 by default), and returns how many are left. |
 | `remove_device(device)` | Unplugs a device once it's empty. |
@@ -54,6 +54,13 @@ replace it with a `share` of the first. That has the first one's flags, so resto
 
 Always give a `SwapSpace` the same memory, and no swapped entries but its own. It has no lock, so a
 kernel with tasks keeps it behind one, as tests/tasks.tests does.
+
+Two of a kernel's mistakes aren't caught:
+- A swapped entry that's dropped, and not discarded, keeps its page's slot or frame for good. If its
+  device is removed, that device's records and number are kept too.
+- An entry from another `SwapSpace` is taken to name this one's slot. It can bring back the wrong page,
+  or free a slot that's still named, so that another page overwrites it. If that slot is free or
+  doesn't exist, the call may panic.
 
 There can be 255 devices of 2^32 slots each. It panics past about 2^32 sharers of one page.
 
