@@ -2,6 +2,7 @@
 
 part device_terms, proofs/device
 
+import ./batches { Batches }
 import ./disk { Disk }
 import ./entry { Slot, max_devices }
 import ./forwarding { Destination, Forwarding, fits }
@@ -18,6 +19,7 @@ pub type Device {
   // The pages that are on the disk. A slot whose page has been moved is in use, but has none.
   pub readonly pages: Size = 0,
   pub disk: Disk,
+  pub readonly batches: Batches,
   space: FreeSpace,
   counts: Sharers,
   forwarding: Forwarding,
@@ -39,6 +41,7 @@ pub fn Device.new(slots: Size, speed: Int, page_size: Size) -> Device {
   Device {
     speed,
     disk: Disk.new(slots, page_size),
+    batches: Batches.new(slots),
     space: FreeSpace.new(slots),
     counts: Sharers.new(slots),
     forwarding: Forwarding.new(),
@@ -72,6 +75,13 @@ fn choose(devices: [Device], wanted: Size) -> Size? {
   }
 
   best
+}
+
+// Returns the most slots that `allocate` would hand out side by side, which is 0 if there's no
+// room.
+pub fn usable_gap(devices: [Device]) -> Size {
+  chosen = choose(devices, cluster_size) else return 0
+  devices[chosen].space.longest_gap()
 }
 
 // Every slot is handed out here. Returns a device's number, and up to `wanted` of its slots.
@@ -131,7 +141,7 @@ pub spec fn Device.was_allocated(self, before: Device, run: Run) -> Bool {
     }
 }
 
-// Takes up to `wanted` consecutive slots, with one sharer each.
+// Takes up to `wanted` consecutive slots as one batch, with one sharer each.
 fn Device.allocate(edit self, wanted: Size) -> Run {
   proved require 1 <= wanted <= cluster_size, @room() > 0
   claim @was_allocated(old self, result) and 1 <= result.size <= wanted
@@ -141,8 +151,14 @@ fn Device.allocate(edit self, wanted: Size) -> Run {
 
   run = @space.take_run(wanted)
   @counts.start(run)
+  @batches.start(run)
   @pages += run.size
   run
+}
+
+// Divides a run that was just allocated into the batches that its pages were in on another device.
+pub fn Device.inherit_batches(edit self, run: Run, source: Device, from: Size) {
+  @batches.divide_like(run, source.batches, from)
 }
 
 pub fn Device.sharers(self, offset: Size) -> Size { @counts.count(offset) }
@@ -237,6 +253,9 @@ pub fn Device.mark_moved(edit self, run: Run) {
   claim every offset in run.first..run.first + run.size { @forwarded(offset) is some(:frame(_)) }
 
   @pass_to(run.end(), moved: run.size)
+
+  // If this parts a batch, its pieces stay two batches even if they're both parked.
+  if run.end() < @slots() { @batches.cut_before(run.end()) }
 }
 
 // Passes the slots before `end`. The last few of them had pages that were moved, and the rest none.
@@ -274,6 +293,26 @@ pub fn Device.forward(edit self, offset: Size, to: Destination) {
 
 // Returns where a slot's page went, or none if it's still there.
 pub fn Device.forwarded(self, offset: Size) -> Destination? { @forwarding.get(offset) }
+
+pub fn Device.is_shared_and_parked(self, offset: Size) -> Bool {
+  @forwarded(offset) is some(:frame(_)) and @sharers(offset) > 1
+}
+
+// Returns the batch of a shared, parked page. It ends at any page that isn't shared, since that one
+// will stay in memory.
+pub fn Device.parked_batch(self, offset: Size) -> Run {
+  var first = offset, end = offset + 1
+  while @is_parked_with_previous(first) { first -= 1 }
+  while @is_parked_with_previous(end) { end += 1 }
+  Run { first, size: end - first }
+}
+
+fn Device.is_parked_with_previous(self, offset: Size) -> Bool {
+  offset % cluster_size != 0
+    and @batches.is_joined(offset)
+    and @is_shared_and_parked(offset - 1)
+    and @is_shared_and_parked(offset)
+}
 
 pub fn Device.remove(edit self) {
   require @pages == 0

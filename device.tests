@@ -18,4 +18,5 @@ test "a removed device keeps no records once nothing names it" {
 
   expect device.is_forgotten() and device.slots() == 0
   expect device.counts == Sharers.new(0) and device.forwarding == Forwarding.new()
+  expect device.batches == Batches.new(0)
 }

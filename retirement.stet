@@ -50,8 +50,9 @@ pub fn SwapSpace.retire(edit self, edit memory: any Memory, number: u8) fails Sw
 pub fn SwapSpace.borrowed_frames(self) -> Size { @reserved.size + @parked }
 
 // Moves at most `budget` pages off a retiring device, and returns how many are left on it. Passing
-// over the free end of a cluster costs as much as one page. A budget under 64 may part neighbors.
-// It also gives back up to `budget` reserved frames that are no longer needed.
+// over the free end of a cluster costs as much as one page. A step may stop short to keep a batch
+// whole, and its budget only parts one that's larger than all of it. It also gives back up to
+// `budget` reserved frames that are no longer needed.
 pub fn SwapSpace.retire_step(
   edit self,
   edit memory: any Memory,
@@ -101,13 +102,11 @@ pub fn SwapSpace.retire_step(
     if @devices[number].next_to_move() is some(run) {
       // A run that's too long waits for the next step, which may be able to move it whole.
       if run.size > left and left < budget { break }
-      piece = Run { first: run.first, size: min(run.size, left) }
+      gap = usable_gap(@devices)
+      piece = @devices[number].batches.fit(run, most: if gap > 0 { min(gap, left) } else { left })
       proof pages_are_counted(@devices, number, piece)
-      left -= if @free_slots() > 0 {
-        @move(number, piece)
-      } else {
-        @park(edit memory, number, piece)
-      }
+      if gap > 0 { @move(number, piece) } else { @park(edit memory, number, piece) }
+      left -= piece.size
     } else {
       @devices[number].pass_cluster()
       left -= 1
@@ -135,7 +134,8 @@ pub fn SwapSpace.remove_device(edit self, number: u8) fails SwapError {
 // Pass it a table, or a piece of one, at any time. It returns how many pages it made resident.
 //
 // A parked page becomes resident, in the frame that it already has, unless it's shared. A shared
-// one goes back to a device with its neighbors if there's room by now, and otherwise stays parked.
+// one goes back to a device if there's room by now, and otherwise stays parked. The shared pages
+// of its batch go with it, even if their entries aren't among these.
 pub fn SwapSpace.relink(
   edit self,
   edit memory: any Memory,
@@ -176,38 +176,54 @@ pub fn SwapSpace.forwarded_slots(self) -> Size {
   @devices.sum(device => device.used_slots() - device.pages)
 }
 
-// Returns the run of shared, parked pages that some entries start with, as far as there's room.
-fn SwapSpace.parked_neighbors(self, entries: [Entry], first: Slot) -> Run {
-  proved require @spare_slots() > 0, first.device < @devices.size, @parked_in(first) is not none
-  claim 1 <= result.size <= min(cluster_size, @spare_slots())
-  claim @devices[first.device].awaits_slots(result)
+// Returns the pages to put back in one request with that of `entries[0]`, which is shared and
+// parked in `slot`. They're its batch, and as many as fit of the batches that the entries go on to
+// name.
+fn SwapSpace.parked_neighbors(self, entries: [Entry], slot: Slot) -> Run {
+  proved require @spare_slots() > 0, slot.device < @devices.size
+  proved require @devices[slot.device].is_shared_and_parked(slot.offset)
+  claim result.has(slot.offset) and result.size <= min(usable_gap(@devices), @spare_slots())
+  claim @devices[slot.device].awaits_slots(result)
 
-  most = min(min(entries.size, @room()), cluster_size - Int(first.offset) % cluster_size)
-  var size = 1
-  while size < most {
-    next = first.plus(size)
-    if entries[size].slot() != next or @parked_in(next) is none { break }
-    if @sharers(entries[size]) == 1 { break }
-    size += 1
+  device = @devices[slot.device]
+  most = min(usable_gap(@devices), @room())
+  batch = device.parked_batch(slot.offset)
+
+  // A batch that has to be parted still gives the largest piece that it can.
+  if batch.size > most {
+    return Run { first: min(slot.offset, batch.end() - most), size: most }
   }
 
-  Run { first: first.offset, size }
+  var end = batch.end()
+  for i, entry in entries.first_items(cluster_size - Int(slot.offset) % cluster_size) {
+    next = slot.plus(i)
+    if entry.slot() != next { break }
+    if next.offset < end { continue }
+    if not device.is_shared_and_parked(end) { break }
+    next_end = device.parked_batch(end).end()
+    if next_end - batch.first > most { break }
+    end = next_end
+  }
+
+  Run { first: batch.first, size: end - batch.first }
 }
 
-// Moves as much of a parked run to a device as goes in one request, and releases those frames.
+// Moves a parked run to a device in one request, and releases its frames.
 fn SwapSpace.write_parked(edit self, edit memory: any Memory, number: u8, run: Run) {
   proved require number < @devices.size, @devices[number].awaits_slots(run)
-  proved require 1 <= run.size <= min(cluster_size, @spare_slots())
-  claim @devices[number].forwarded(run.first) is some(:slot(_))
+  proved require 1 <= run.size <= min(usable_gap(@devices), @spare_slots())
+  claim every offset in run.first..run.first + run.size {
+    @devices[number].forwarded(offset) is some(:slot(_))
+  }
+
   claim pages_to_move(@devices) == pages_to_move(old @devices)
   claim every named: Slot { @names(named) == (old self).names(named) }
 
   (target_number, to) = allocate(edit @devices, run.size)
-  from = Run { first: run.first, size: to.size }
   first_slot = Slot { device: target_number, offset: u32(to.first) }
   @devices.edit_two(number, target_number, (edit source, edit target) => {
-    empty_frames(edit memory, source, from, edit target.disk.write(to))
-    hand_over(edit source, from, edit target, first_slot)
+    empty_frames(edit memory, source, run, edit target.disk.write(to))
+    hand_over(edit source, run, edit target, first_slot)
   })
 
   proof two_devices_change(old @devices, @devices, number, target_number)
@@ -223,19 +239,19 @@ fn empty_frames(edit memory: any Memory, device: Device, run: Run, edit pages: [
   }
 }
 
-// Moves as much of a run as goes in one request, and returns how much that was.
-fn SwapSpace.move(edit self, number: u8, run: Run) -> Size {
-  proved require number < @devices.size, @devices[number].is_next(run), total_room(@devices) > 0
-  claim 1 <= result <= run.size and @has_moved(old self, number, run.first, result)
+// Moves a run to another device, in one request.
+fn SwapSpace.move(edit self, number: u8, run: Run) {
+  proved require number < @devices.size, @devices[number].is_next(run)
+  proved require run.size <= usable_gap(@devices)
+  claim @has_moved(old self, number, run.first, run.size)
   claim every named: Slot { @names(named) == (old self).names(named) }
 
   (target_number, to) = allocate(edit @devices, run.size)
-  from = Run { first: run.first, size: to.size }
   first_slot = Slot { device: target_number, offset: u32(to.first) }
   @devices.edit_two(number, target_number, (edit source, edit target) => {
-    target.disk.write(to).copy_from(source.disk.read(from))
-    source.mark_moved(from)
-    hand_over(edit source, from, edit target, first_slot)
+    target.disk.write(to).copy_from(source.disk.read(run))
+    source.mark_moved(run)
+    hand_over(edit source, run, edit target, first_slot)
   })
 
   // What the target gains is just what the source forwards to it.
@@ -247,10 +263,10 @@ fn SwapSpace.move(edit self, number: u8, run: Run) -> Size {
   }
 
   proof two_devices_change(old @devices, @devices, number, target_number)
-  to.size
 }
 
 // Forwards a run to the slots that its pages were copied to, which each have one sharer so far.
+// They get the run's sharers and its batches.
 fn hand_over(edit source: Device, from: Run, edit target: Device, first_slot: Slot) {
   proved require source.awaits_slots(from), target.state is :active, first_slot.device < max_devices
   claim source.state == old source.state and source.slots() == (old source).slots()
@@ -276,6 +292,8 @@ fn hand_over(edit source: Device, from: Run, edit target: Device, first_slot: Sl
     source.forward(from.first + i, :slot(first_slot.plus(i)))
     target.share(Int(first_slot.offset) + i, more: source.sharers(from.first + i) - 1)
   }
+
+  target.inherit_batches(Run { first: first_slot.offset, size: from.size }, source, from.first)
 }
 
 spec fn has_handed_over(
@@ -306,11 +324,11 @@ spec fn has_handed_over(
     }
 }
 
-// Reads a run into reserved frames, and returns its size.
-fn SwapSpace.park(edit self, edit memory: any Memory, number: u8, run: Run) -> Size {
+// Reads a run into reserved frames.
+fn SwapSpace.park(edit self, edit memory: any Memory, number: u8, run: Run) {
   proved require number < @devices.size, @devices[number].is_next(run)
   proved require run.size <= @reserved.size
-  claim result == run.size and @has_moved(old self, number, run.first, result)
+  claim @has_moved(old self, number, run.first, run.size)
   claim every named: Slot { @names(named) == (old self).names(named) }
 
   edit device = @devices[number]
@@ -328,7 +346,6 @@ fn SwapSpace.park(edit self, edit memory: any Memory, number: u8, run: Run) -> S
   }
 
   @parked += run.size
-  run.size
 }
 
 // Takes some of the reserved frames, and frees the list with the last of them.

@@ -10,6 +10,7 @@ part naming, retirement, proofs/swapspace
 
 import ./device {
   Device, allocate, forwarded_to_counts_slots, pages_are_counted, pages_to_move, total_room,
+  usable_gap,
 }
 import ./disk
 import ./entry
@@ -148,13 +149,6 @@ pub fn SwapSpace.room(self) -> Size {
 
 // The free slots that no retirement needs. It's negative if they need frames as well.
 spec fn SwapSpace.spare_slots(self) -> Int { total_room(@devices) - pages_to_move(@devices) }
-
-fn SwapSpace.free_slots(self) -> Size {
-  claim result == total_room(@devices)
-  claim never panics
-
-  @devices.sum(device => device.room())
-}
 
 // Writes out the resident pages among some entries, releases their frames, and returns how many
 // there were. If they don't all fit, it fails and changes nothing.

@@ -154,9 +154,17 @@ fn World.finish(edit self) {
   }
 }
 
-test "a batch is only parted if it's larger than the gap, the budget or the room" (seed: u32) {
-  set_time_limit(120s)
+fn work_at_random(seed: u32) {
   var world = World { machine: Machine.new(20_000, []), rng: random.new(seed) }
   for _ in 0..200 { world.act() }
   world.finish()
+}
+
+test "a batch is only parted if it's larger than the gap, the budget or the room" (seed: u32) {
+  set_time_limit(120s)
+  work_at_random(seed)
+}
+
+test "that holds in two rare runs, which relink a shuffled table when there's little room" {
+  work_at_random(each(656_167_039, 1_079_167_559))
 }

@@ -114,3 +114,50 @@ test "a parked batch stays whole when its table is relinked a piece at a time" {
   machine.relink(edit parent[16..])
   expect machine.faults_for(edit parent) == 1
 }
+
+test "a parked batch doesn't lose its room to one that comes later in the table" {
+  var machine = Machine.new(256, [(64, 9)])
+  var parent = machine.resident_table(6)
+  for at in 0..6 by 2 { machine.evict(edit parent[at..at + 2]) }
+  var child = [0, 4, 2, 1, 5, 3].map(at => machine.space.share(parent[at]))
+  machine.empty(0)
+  _ = machine.space.add_device(5, speed: 1)
+  machine.relink(edit child)
+  expect machine.faults_for(edit parent[4..], first: 4) == 1
+}
+
+test "a batch that was parked in pieces is one batch for each" {
+  var machine = Machine.new(256, [(64, 9)])
+  var parent = machine.swapped_table(64)
+  _ = machine.fork(parent)
+  machine.retire(0)
+  while machine.step(0, budget: 32) > 0 {}
+  machine.add_worn()
+  machine.relink(edit parent)
+  expect machine.faults_for(edit parent[..32]) == 1
+  expect machine.faults_for(edit parent[32..], first: 32) == 1
+}
+
+test "parked batches that lie side by side go back in one request if one gap holds them" {
+  var machine = Machine.new(256, [(64, 9)])
+  var parent = machine.resident_table(64)
+  for at in 0..64 { machine.evict(edit parent[at..at + 1]) }
+  _ = machine.fork(parent)
+  machine.empty(0)
+  device = machine.space.add_device(128, speed: 1)
+  machine.relink(edit parent)
+  expect machine.space.info(device).traffic.writes == 1 and machine.faults_for(edit parent) == 1
+}
+
+test "a parked batch that fits no gap goes back in large pieces, whatever the table's order" {
+  var machine = Machine.new(256, [(64, 9)])
+  var parent = machine.swapped_table(64)
+  var child = machine.fork(parent)
+  if each(false, true) { child.reverse() }
+  machine.empty(0)
+  worn = machine.add_worn()
+  writes = machine.space.info(worn).traffic.writes
+  machine.relink(edit child)
+  expect machine.space.info(worn).traffic.writes == writes + 2
+  expect machine.faults_for(edit parent) == 2
+}
