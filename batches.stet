@@ -7,6 +7,9 @@
 import ./runs { Run, bit_range, cluster_size }
 
 pub type Batches { joins: List<u64> }
+  claim every method { @joins.size == old @joins.size }
+
+pub spec fn Batches.clusters(self) -> Int { @joins.size }
 
 pub fn Batches.new(slots: Size) -> Batches {
   Batches { joins: List.filled(slots.ceil_div(cluster_size), 0) }

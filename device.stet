@@ -25,6 +25,7 @@ pub type Device {
   forwarding: Forwarding,
 }
   claim @counts.size() == @space.size and @forwarding.end() <= @space.size
+  claim @batches.clusters() == @space.size.ceil_div(cluster_size)
   // The free slots are just those with no sharers.
   claim every offset in 0..@space.size { @space.is_free(offset) == (@counts.of(offset) == 0) }
   claim @pages == @space.size - @forwarding.end() - @space.free_from(@forwarding.end())
@@ -67,6 +68,12 @@ fn choose(devices: [Device], wanted: Size) -> Size? {
     }
   }
 
+  claim if result is some(chosen) {
+    every device in devices {
+      device.room() == 0 or not device.is_better(devices[chosen], wanted)
+    }
+  }
+
   var best: Size? = none
   for number, device in devices {
     if device.room() == 0 { continue }
@@ -90,7 +97,7 @@ pub fn allocate(edit devices: [Device], wanted: Size) -> (u8, Run) {
   spec number = result.0
   spec run = result.1
   claim number < devices.size and devices[number].was_allocated((old devices)[number], run)
-  claim 1 <= run.size <= wanted
+  claim run.size > 0 and run.size == min(wanted, usable_gap(old devices))
   claim identical(devices, (old devices).with_item_at(number, devices[number]))
 
   // Neighbors are only parted if the device has no gap for them.
@@ -145,6 +152,7 @@ pub spec fn Device.was_allocated(self, before: Device, run: Run) -> Bool {
 fn Device.allocate(edit self, wanted: Size) -> Run {
   proved require 1 <= wanted <= cluster_size, @room() > 0
   claim @was_allocated(old self, result) and 1 <= result.size <= wanted
+  claim result.size == min(wanted, (old @space).longest_gap())
   claim result.size == wanted
     or every first: Size { not (old self).has_gap(first, result.size + 1) }
   claim never panics
@@ -158,6 +166,8 @@ fn Device.allocate(edit self, wanted: Size) -> Run {
 
 // Divides a run that was just allocated into the batches that its pages were in on another device.
 pub fn Device.inherit_batches(edit self, run: Run, source: Device, from: Size) {
+  claim identical(self, Device { ..old self, batches: @batches }) and @has_same_sharers(old self)
+
   @batches.divide_like(run, source.batches, from)
 }
 

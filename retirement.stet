@@ -157,7 +157,7 @@ pub fn SwapSpace.relink(
 
     slot = entries[at].slot() else continue
     frame = @parked_in(slot) else continue
-    if @sharers(entries[at]) == 1 {
+    if not @devices[slot.device].is_shared_and_parked(slot.offset) {
       _ = @leave_parked(slot)
       entries[at] = Entry.resident(frame, entries[at].flags())
       resident += 1
@@ -225,6 +225,14 @@ fn SwapSpace.write_parked(edit self, edit memory: any Memory, number: u8, run: R
     empty_frames(edit memory, source, run, edit target.disk.write(to))
     hand_over(edit source, run, edit target, first_slot)
   })
+
+  // What the target gains is just what the source forwards to it.
+  prove every named: Slot {
+    share_of(@devices[number], number, named)
+        + share_of(@devices[target_number], target_number, named)
+      == share_of((old @devices)[number], number, named)
+        + share_of((old @devices)[target_number], target_number, named)
+  }
 
   proof two_devices_change(old @devices, @devices, number, target_number)
   @parked -= to.size
