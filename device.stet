@@ -87,6 +87,13 @@ fn choose(devices: [Device], wanted: Size) -> Size? {
 // Returns the most slots that `allocate` would hand out side by side, which is 0 if there's no
 // room.
 pub fn usable_gap(devices: [Device]) -> Size {
+  // If a device that takes pages has a longer gap, there's a faster one that has room.
+  claim every device in devices {
+    if device.room() > 0 and device.space.longest_gap() > result {
+      any faster in devices { faster.speed > device.speed and faster.room() > 0 }
+    }
+  }
+
   chosen = choose(devices, cluster_size) else return 0
   devices[chosen].space.longest_gap()
 }
