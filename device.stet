@@ -311,7 +311,7 @@ pub fn Device.forward(edit self, offset: Size, to: Destination) {
 // Returns where a slot's page went, or none if it's still there.
 pub fn Device.forwarded(self, offset: Size) -> Destination? { @forwarding.get(offset) }
 
-pub fn Device.is_shared_and_parked(self, offset: Size) -> Bool {
+pub inline fn Device.is_shared_and_parked(self, offset: Size) -> Bool {
   @forwarded(offset) is some(:frame(_)) and @sharers(offset) > 1
 }
 
@@ -319,16 +319,13 @@ pub fn Device.is_shared_and_parked(self, offset: Size) -> Bool {
 // will stay in memory.
 pub fn Device.parked_batch(self, offset: Size) -> Run {
   var first = offset, end = offset + 1
-  while @is_parked_with_previous(first) { first -= 1 }
-  while @is_parked_with_previous(end) { end += 1 }
+  while @joins_in_cluster(first) and @is_shared_and_parked(first - 1) { first -= 1 }
+  while @joins_in_cluster(end) and @is_shared_and_parked(end) { end += 1 }
   Run { first, size: end - first }
 }
 
-fn Device.is_parked_with_previous(self, offset: Size) -> Bool {
-  offset % cluster_size != 0
-    and @batches.is_joined(offset)
-    and @is_shared_and_parked(offset - 1)
-    and @is_shared_and_parked(offset)
+fn Device.joins_in_cluster(self, offset: Size) -> Bool {
+  offset % cluster_size != 0 and @batches.is_joined(offset)
 }
 
 pub fn Device.remove(edit self) {
