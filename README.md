@@ -43,10 +43,15 @@ being counted.
 | `share(entry)`, `sharers(entry)` | Make another entry for a swapped page, and count them. |
 | `discard(memory, entries)` | Lets go of their slots and frames. |
 | `retire(memory, device)` | Starts a retirement, or fails with `:pages_wont_fit`. |
-| `retire_step(memory, device, budget)` | Moves at most `budget` pages (64 by default), and returns how many are left. |
+| `retire_step(memory, device, budget)` | Moves at most `budget` pages (64 by default), and returns how many are left. It may move fewer to keep a batch whole. |
 | `remove_device(device)` | Unplugs a device once it's empty. |
 | `relink(memory, entries)` | Points entries at where their pages went, so that a retirement's records can be freed. |
 | `info(device)`, `borrowed_frames()`, `forwarded_slots()` | Report use and traffic. |
+
+A *batch* is the neighbors that one eviction wrote side by side in one request. Wherever it's moved, it
+still comes back in one read, if each device that took it had a gap for it and no step's budget was
+smaller than it. `relink` puts a shared batch back from memory when it's given any of its entries,
+and keeps it whole if there's a gap and `room()` covers it. NOTES.md has the exact rules.
 
 To evict a frame that several entries map, evict one of them, and then discard each of the others and
 replace it with a `share` of the first. That has the first one's flags, so restore its own with
@@ -67,7 +72,7 @@ There can be 255 devices of 2^32 slots each. It panics past about 2^32 sharers o
 ## What it costs
 | Bytes for each slot | When |
 |-|-|
-| 1.4 | Always. The simulated disk's own index adds 0.4. |
+| 1.5 | Always. One bit of it says where batches end. The simulated disk's own index adds 0.4. |
 | 5 more | From when retirement passes the slot until the device is removed and nothing names it |
 | 5.2 more | In a cluster of 64 slots where one has over 255 sharers |
 
@@ -103,7 +108,10 @@ These hold for any order of calls, as long as they return or fail. They don't sa
   function that hands out slots. That its callers show it every device is only tested.
 - The free lists lose no gap. A request for up to 64 slots gets them side by side, or else the longest
   gap on the chosen device.
-- An eviction is refused just when its pages outnumber `room()`, and then changes no entry or slot.
+- A run that's too long for a step is cut after the last batch that fits, and inside a batch only when
+  that batch alone is too long. That's proved of the function that cuts it, for the batches as they're
+  recorded. The slots for each piece that's moved or put back are side by side.
+ when its pages outnumber `room()`, and then changes no entry or slot.
   Otherwise it leaves none of its entries resident.
 - A fault is refused only when the kernel has no free frame. Otherwise its entry becomes resident.
 
@@ -133,10 +141,13 @@ is freed twice.
   devices are full.
 - That neighbors ask for their slots together and come back in one read, and which of two devices with
   one speed is chosen.
+- That the recorded batches are the real ones after any evictions and moves, that a step cuts a run to
+  no less than the gap and its budget allow, and that `relink` picks whole batches.
 - What `info`, `sharers`, `borrowed_frames` and `forwarded_slots` report.
 - The memory that the bookkeeping takes. test/large.stet measures it for 16 million slots, through a
   retirement and after it, and test/busy.stet with over 255 sharers in every cluster. swapspace.tests
   checks that the list of reserved frames is freed.
 
 tests/model.tests compares random work with a plain account of the pages, on roomy devices and on
-cramped ones.
+cramped ones. tests/batch_model.tests does that for batches, and test/worn.stet moves half a million
+of them.
