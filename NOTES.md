@@ -1,19 +1,23 @@
 # Notes
 
 ## Open questions
-- **Should `relink` leave a batch in memory if `room()` only covers part of it?** Here it puts back what
-  fits, which frees frames but parts the batch. That's so even if the device has a longer gap, whose
-  other slots a retirement needs. Leaving it would keep it whole, and hold all of its frames.
+- **Should a frame that a retirement keeps back from a page's last clean entry still count as holding
+  that page?** Here it becomes a reserved frame like any other, so it can go back as soon as there's
+  room elsewhere. The cost is a device read if a sharer reads the page before a step has parked it.
 
 ## Rules that always hold
 1. A page comes back with the bytes that it left with, wherever it has been moved since.
-2. A slot is never reused while any page table still names it, and is free once none does.
+2. A slot is never reused while any entry, clean or swapped, still leads to it, and is free once none
+   does.
 3. A slower device is chosen only when every faster one is full or retiring.
 4. Retirement is refused if the remaining memory and devices can't hold the pages. One that's
-   accepted can always finish, in small steps of any budget, whatever the programs do meanwhile.
-5. Neighbors that leave together come back in one read, wherever they've been moved, if each device
-   that took them had a gap for them and no step's budget was smaller than they are.
-6. Bookkeeping stays near a few bytes for each slot.
+   accepted can always finish, in small steps of any budget, whatever is read, written or evicted
+   meanwhile.
+5. Neighbors that were written together come back in one read, wherever they've been moved, if each
+   device that took them had a gap for them and no step's budget was smaller than they are. A page
+   that a step leaves in its clean entries' frame may be parted from neighbors that move.
+6. Bookkeeping stays near a few bytes for each slot, and a few dozen for each frame with clean entries.
+7. A write through one entry is never lost, and is never seen through another.
 
 ## Other rules
 - The kernel owns the page tables and the memory, and lends them to each call. A device is emptied
@@ -21,8 +25,19 @@
   fault, are discarded or are passed to `relink`.
 - "Remaining memory" is every frame that the kernel says is free. A kernel that wants some headroom
   should report fewer.
-- A sharer that faults gets a private copy. Memory that several processes write needs one entry, in a
-  table that they all use.
+- A sharer that faults for writing gets a private copy. Memory that several processes write needs one
+  entry, in a table that they all use.
+- A fault for reading leaves its entry *clean*: resident, and still a sharer. A page's clean entries all
+  use one frame. Its slot counts as used, and it keeps its place and its batch.
+- A fault on a page that's in memory takes no device read and brings no neighbors. One for reading takes
+  no free frame either.
+- Otherwise a read's neighbors are clean too. One that's in memory uses that frame and doesn't end the
+  read. If its entry is clean already, it counts toward the limit but not in the result.
+- No read reaches back to a neighbor that a step has passed, even if that one is in memory.
+- A clean entry that's made private keeps its frame, unless another clean entry uses it or a retirement
+  needs it for the other sharers. Then it gets a copy, in a free frame or a reserved one that's spare.
+- Evicting a clean entry writes nothing and needs no room, but counts in the result. The frame goes back
+  with the last clean entry, unless it holds the page's only copy or a retirement needs it.
 - A dropped entry, or one from another `SwapSpace`, is the kernel's mistake and needn't be caught.
 - Neighbors are consecutive entries of one table. A gap for them lies within one cluster of 64 slots.
 - A batch is the neighbors that one eviction wrote side by side in one request. If some of its pages
@@ -31,18 +46,26 @@
 - A retirement keeps a batch side by side if the device that it goes to has a gap for it at that
   moment, whatever lies beside it. One that fits no gap is moved in pieces.
 - So does `relink`, for a shared batch in memory that `room()` covers. Any one of its entries brings
-  the whole batch back. A page that isn't shared stays in memory, and counts as having left.
+  the whole batch back. A page that isn't shared stays in memory, and counts as having left. If
+  `room()` covers only part of a batch, `relink` puts back what fits.
 - A step's budget only parts a batch that's larger than the whole budget, so a step may stop short.
 - Batches that lie side by side in a cluster move in one request, and stay side by side, when the
   budget and one gap hold them all. For `relink`, their entries have to be consecutive too.
 - Speed comes before keeping neighbors together, so a faster device's last free slot splits a batch.
 - Among devices of one speed, pages go to the lowest-numbered that keeps the most of them together.
 - An eviction that doesn't all fit evicts nothing. It can't have the slots that a retirement needs.
+  Its private pages get their slots before any is held back for a page whose clean entries it evicts.
 - A retirement moves pages to other devices first, and to memory only when those are full. It takes
   the frames at the start, in one call that may be long. It can't be canceled. Several can run at once.
-- Frames that a retirement stops needing go back a few at a time, with each step, fault and discard.
+- A page with a clean entry doesn't count against a retirement, and no slot is held back for it. A step
+  moves it if there's a slot to spare, and otherwise leaves it in its frame. Its entries keep the frame.
+- Frames that a retirement stops needing go back a few at a time, with each step, fault and discard, and
+  each entry that's made private. A frame with clean entries never counts as borrowed.
 - A page that was moved to memory keeps a swapped entry until it faults or is relinked. If it's
   shared, `relink` puts it back on a device when there's room, and otherwise leaves it.
-- A fault with no free frame may use a frame that a retirement holds, unless the page is shared.
+- `relink` treats a clean entry like any other sharer, but leaves it in its frame. It becomes private
+  only if its page is unshared and on no device, and isn't counted in the result, as it was resident.
+- With no free frame, a read from a retiring device may use a reserved one. Any other fault may only if
+  its page is unshared, and the entry then comes back private. Neither brings neighbors.
 - A removed device's number goes to a new device only once no entry leads through it.
 - Simulated devices never fail.
