@@ -111,7 +111,7 @@ These hold for any order of calls, as long as they return or fail. They don't sa
 - A run that's too long for a step is cut after the last batch that fits, and inside a batch only when
   that batch alone is too long. That's proved of the function that cuts it, for the batches as they're
   recorded. The slots for each piece that's moved or put back are side by side.
- when its pages outnumber `room()`, and then changes no entry or slot.
+- An eviction is refused just when its pages outnumber `room()`, and then changes no entry or slot.
   Otherwise it leaves none of its entries resident.
 - A fault is refused only when the kernel has no free frame. Otherwise its entry becomes resident.
 
