@@ -1,12 +1,16 @@
 // A page table entry is one 64-bit word, which says where its page is.
 //
-//     bits      51..44   43..12   11..2   1   0
-//     resident  0        frame    flags   0   1
-//     swapped   device   offset   flags   1   0
-//     empty     0        0        0       0   0
+//     bits      52   51..44   43..12   11..2   1   0
+//     private   0    0        frame    flags   0   1
+//     clean     1    0        frame    flags   0   1
+//     swapped   0    device   offset   flags   1   0
+//     empty     0    0        0        0       0   0
+//
+// Private and clean entries are both *resident*.
 
 const resident_bit: u64 = 1
 const swapped_bit: u64 = 2
+const clean_bit: u64 = 1 << 52
 const flags_shift = 2
 const flags_mask: u64 = 0x3ff
 const address_shift = 12
@@ -29,8 +33,8 @@ internal fn Slot.plus(self, distance: Int) -> Slot {
   Slot { device: @device, offset: u32(Int(@offset) + distance) }
 }
 
-// An Entry can't be copied, and only this package can make one that names a slot. So a kernel has
-// no way to name a slot without being counted among its sharers.
+// An Entry can't be copied, and only this package can make one that's swapped or clean. So a kernel
+// has no way to lead to a slot without being counted among its sharers.
 pub unique type Entry { pub readonly bits: u64 }
   // No entry is both resident and swapped.
   claim @bits & (resident_bit | swapped_bit) != resident_bit | swapped_bit
@@ -43,8 +47,16 @@ pub fn Entry.empty() -> Entry {
 
 pub fn Entry.resident(frame: Frame, flags: Flags = 0) -> Entry {
   claim result.frame() == frame and result.slot() is none and result.flags() == flags
+  claim result.is_private()
 
   Entry { bits: (u64(frame) << address_shift) | (u64(flags) << flags_shift) | resident_bit }
+}
+
+internal fn Entry.clean(frame: Frame, flags: Flags) -> Entry {
+  claim result.frame() == frame and result.slot() is none and result.flags() == flags
+  claim result.is_clean()
+
+  Entry { bits: Entry.resident(frame, flags).bits | clean_bit }
 }
 
 internal fn Entry.swapped(slot: Slot, flags: Flags) -> Entry {
@@ -55,6 +67,12 @@ internal fn Entry.swapped(slot: Slot, flags: Flags) -> Entry {
 }
 
 pub fn Entry.is_resident(self) -> Bool { @bits & resident_bit != 0 }
+
+// Whether the entry is resident, and still shares its page. The kernel mustn't write through it.
+pub fn Entry.is_clean(self) -> Bool { @is_resident() and @bits & clean_bit != 0 }
+
+// Whether the entry is resident, and the kernel may write through it.
+pub fn Entry.is_private(self) -> Bool { @is_resident() and @bits & clean_bit == 0 }
 
 pub fn Entry.is_swapped(self) -> Bool { @bits & swapped_bit != 0 }
 
@@ -73,6 +91,7 @@ pub fn Entry.flags(self) -> Flags { u16((@bits >> flags_shift) & flags_mask) }
 
 pub fn Entry.set_flags(edit self, flags: Flags) {
   claim @flags() == flags and @frame() == (old self).frame() and @slot() == (old self).slot()
+  claim @is_clean() == (old self).is_clean()
 
   @bits = (@bits & ~(flags_mask << flags_shift)) | (u64(flags) << flags_shift)
 }
