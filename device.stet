@@ -2,9 +2,10 @@
 
 part device_terms, proofs/device
 
+import sorted { SortedMap }
 import ./batches { Batches }
 import ./disk { Disk }
-import ./entry { Slot, max_devices }
+import ./entry { Frame, Slot, max_devices }
 import ./forwarding { Destination, Forwarding, fits }
 import ./free_space { FreeSpace, all_are_free, free_from_skips }
 import ./runs { Run, cluster_size, width_is_last_bit }
@@ -23,6 +24,8 @@ pub type Device {
   space: FreeSpace,
   counts: Sharers,
   forwarding: Forwarding,
+  // The frames of the pages that are on the disk and have clean entries, by their offsets.
+  cached: SortedMap<u32, Frame>,
 }
   claim @counts.size() == @space.size and @forwarding.end() <= @space.size
   claim @batches.clusters() == @space.size.ceil_div(cluster_size)
@@ -46,6 +49,7 @@ pub fn Device.new(slots: Size, speed: Int, page_size: Size) -> Device {
     space: FreeSpace.new(slots),
     counts: Sharers.new(slots),
     forwarding: Forwarding.new(),
+    cached: SortedMap.new(),
   }
 }
 
@@ -232,6 +236,29 @@ pub fn Device.release(edit self, run: Run) {
     proof no_sharers_no_flow(@counts, @forwarding)
     self = Device.forgotten(@speed)
   }
+}
+
+// Returns the frame of a page that's on the disk and has clean entries.
+pub inline fn Device.cached_in(self, offset: Size) -> Frame? {
+  if @cached.is_empty() { none } else { @cached.get(u32(offset)) }
+}
+
+// Records that a page on the disk now has clean entries.
+pub fn Device.cache(edit self, offset: Size, frame: Frame) {
+  require offset >= @passed(), @sharers(offset) > 0
+
+  if @cached.put(u32(offset), frame) is not none { panic("a page was given two frames") }
+}
+
+// Forgets the frames of a run's cached pages, and returns them in order.
+pub fn Device.uncache(edit self, run: Run) -> List<Frame> {
+  var frames = List<Frame>()
+  if @cached.is_empty() { return frames }
+  for offset in run.first..run.end() {
+    if @cached.remove(u32(offset)) is some(frame) { frames.push(frame) }
+  }
+
+  frames
 }
 
 pub fn Device.start_retiring(edit self) {

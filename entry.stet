@@ -81,6 +81,10 @@ pub fn Entry.frame(self) -> Frame? {
   if @is_resident() { u32.wrap(@bits >> address_shift) } else { none }
 }
 
+internal fn Entry.clean_frame(self) -> Frame? {
+  if @is_clean() { @frame() } else { none }
+}
+
 // Returns the slot that the entry names, if its page is swapped out.
 pub fn Entry.slot(self) -> Slot? {
   if not @is_swapped() { return none }

@@ -2,12 +2,13 @@
 // the pages back.
 //
 // The kernel owns its memory and its page tables, and lends them to each call. Always pass a
-// SwapSpace the same Memory, and no swapped entries but its own.
+// SwapSpace the same Memory, and no swapped or clean entries but its own.
 
 pub module
 
-part naming, retirement, proofs/swapspace
+part caching, naming, retirement, proofs/swapspace
 
+import ./cache { Cache }
 import ./device {
   Device, allocate, forwarded_to_counts_slots, pages_are_counted, pages_to_move, total_room,
   usable_gap,
@@ -33,6 +34,7 @@ pub type SlotCount = Int where 1 <= it <= max_slots
 pub unique type SwapSpace {
   pub readonly page_size: Size,
   devices: List<Device> = [],
+  cache: Cache,
   // Frames that retirements will need, and the number that they've already filled.
   reserved: List<Frame> = [],
   parked: Size = 0,
@@ -96,7 +98,7 @@ pub fn SwapSpace.new(page_size: Size = 4096) -> SwapSpace {
   claim every slot: Slot { result.names(slot) == 0 }
   claim result.has_page_for_each_frame()
 
-  SwapSpace { page_size }
+  SwapSpace { page_size, cache: Cache.new() }
 }
 
 // Adds a simulated device, and returns its number. Speeds are only compared, and higher is faster.
@@ -150,53 +152,55 @@ pub fn SwapSpace.room(self) -> Size {
 // The free slots that no retirement needs. It's negative if they need frames as well.
 spec fn SwapSpace.spare_slots(self) -> Int { total_room(@devices) - pages_to_move(@devices) }
 
-// Writes out the resident pages among some entries, releases their frames, and returns how many
-// there were. If they don't all fit, it fails and changes nothing.
+// Swaps out the resident ones among some entries, and returns how many there were. Private pages
+// are written, and if they don't all fit, it fails and changes nothing. Clean ones need no room.
+// It releases the frames that nothing else needs.
 pub fn SwapSpace.evict(edit self, edit memory: any Memory, edit entries: [Entry]) -> ignorable Size
     fails SwapError {
   require memory.page_size() == @page_size
   spec resident = (old entries).count(entry => entry.is_resident())
+  spec private = (old entries).count(entry => entry.is_private())
   claim every named: Slot {
     @names_besides(entries, named) == (old self).names_besides(old entries, named)
   }
 
-  claim fails == (resident > (old self).room())
+  claim fails == (private > (old self).room())
   claim if succeeds {
     result == resident
-      and @room() == (old self).room() - resident
+      and @room() == (old self).room() - private
       and entries.all(entry => not entry.is_resident())
   } else {
     identical(self, old self) and identical(entries, old entries)
   }
 
-  pages = entries.count(entry => entry.is_resident())
+  pages = entries.count(entry => entry.is_private())
   if pages > @room() { fail SwapError.swap_full }
 
   var at = 0
   while at < entries.size {
-    invariant at <= entries.size and every entry in entries[..at] { not entry.is_resident() }
+    invariant at <= entries.size and every entry in entries[..at] { not entry.is_private() }
     invariant every named: Slot {
       @names_besides(entries, named) == (old self).names_besides(old entries, named)
     }
 
     invariant identical(entries[at..], (old entries)[at..])
     invariant @spare_slots()
-      == (old self).spare_slots() - (old entries)[..at].count(entry => entry.is_resident())
+      == (old self).spare_slots() - (old entries)[..at].count(entry => entry.is_private())
 
     ahead = entries[at..].first_items(cluster_size)
-    neighbors = ahead.find_where(entry => not entry.is_resident()) else ahead.size
-    proof resident_between(old entries, at, at + neighbors)
+    neighbors = ahead.find_where(entry => not entry.is_private()) else ahead.size
+    proof private_between(old entries, at, at + neighbors)
     spec start = at
     spec before = entries
     at += if neighbors == 0 { 1 } else { @write_out(edit memory, edit entries[at..at + neighbors]) }
     proof piece_changes(before, entries, start, start + neighbors)
-    proof if neighbors > 0 { resident_between(old entries, start, at) }
+    proof if neighbors > 0 { private_between(old entries, start, at) }
   }
 
-  pages
+  pages + @evict_clean(edit memory, edit entries)
 }
 
-// Evicts as many of some resident neighbors as go in one request, and returns how many that was.
+// Evicts as many of some private neighbors as go in one request, and returns how many that was.
 fn SwapSpace.write_out(edit self, edit memory: any Memory, edit neighbors: [Entry]) -> Size {
   proved require 1 <= neighbors.size <= cluster_size, neighbors.size <= @spare_slots()
   proved require every entry in neighbors { entry.slot() is none }
@@ -258,12 +262,7 @@ pub fn SwapSpace.fault(
     @names_besides(entries, named) == (old self).names_besides(old entries, named)
   }
 
-  reach = min(limit, cluster_size) - 1
-  start = max(at - reach, 0)
-  end = min(at + reach + 1, entries.size)
-  @follow_moves(edit entries[start..end])
-  proof piece_changes(old entries, entries, start, end)
-  @return_spare_frames(edit memory, most: reach + 1)
+  @begin_fault(edit memory, edit entries, at, limit)
   if @parked_in(swapped_slot(entries[at])) is some(frame) {
     @unpark(edit memory, edit entries[at], frame)
     return 1
@@ -277,6 +276,23 @@ pub fn SwapSpace.fault(
   pages = @read_in(edit memory, edit entries, at, min(limit, memory.free_frames()))
   @return_spare_frames(edit memory, most: pages)
   pages
+}
+
+// Brings the entries that a fault can reach up to date, and frees any spare frames that it could
+// use.
+inline fn SwapSpace.begin_fault(
+  edit self,
+  edit memory: any Memory,
+  edit entries: [Entry],
+  at: Size,
+  limit: Size,
+) {
+  reach = min(limit, cluster_size) - 1
+  start = max(at - reach, 0)
+  end = min(at + reach + 1, entries.size)
+  @follow_moves(edit entries[start..end])
+  proof piece_changes(old entries, entries, start, end)
+  @return_spare_frames(edit memory, most: reach + 1)
 }
 
 // Reads a page and its neighbors into new frames, and returns how many there were.
@@ -353,13 +369,19 @@ fn SwapSpace.neighborhood(self, entries: [Entry], at: Size, slot: Slot, limit: S
   Run { first: offset - before, size: before + 1 + after }
 }
 
-// Returns another entry for a page that's swapped out, as for a child process. It has the same
+// Returns another entry like one that's swapped or clean, as for a child process. It has the same
 // flags.
 pub fn SwapSpace.share(edit self, entry: Entry) -> Entry {
-  require entry.is_swapped()
-  claim result.slot() == (old self).home(swapped_slot(entry)) and result.flags() == entry.flags()
+  require entry.is_swapped() or entry.is_clean()
+  claim if entry.slot() is some(named) { result.slot() == (old self).home(named) }
+  claim result.clean_frame() == entry.clean_frame() and result.flags() == entry.flags()
   claim every named: Slot {
     @names(named) == (old self).names(named) + Int(result.slot() == named)
+  }
+
+  if entry.clean_frame() is some(frame) {
+    @cache.join(frame)
+    return Entry.clean(frame, entry.flags())
   }
 
   slot = @home(swapped_slot(entry))
@@ -367,16 +389,19 @@ pub fn SwapSpace.share(edit self, entry: Entry) -> Entry {
   Entry.swapped(slot, entry.flags())
 }
 
-// Returns how many entries share a page that's swapped out, including this one.
+// Returns how many entries share the page of one that's swapped or clean, including this one.
 pub fn SwapSpace.sharers(self, entry: Entry) -> Size {
-  require entry.is_swapped()
+  require entry.is_swapped() or entry.is_clean()
 
-  slot = @home(swapped_slot(entry))
-  @devices[slot.device].sharers(slot.offset)
+  slot = @home(@slot_of(entry) else panic("the entry is swapped or clean"))
+  clean = if @cached_in(slot) is some(frame) { @cache.entries(frame) } else { 0 }
+
+  // The device has counted the clean ones as one.
+  @devices[slot.device].sharers(slot.offset) + max(clean - 1, 0)
 }
 
-// Empties some entries, as when a process exits. It releases their frames, and frees the slots that
-// nobody else shares. A swapped entry that's dropped in any other way keeps its slot for good.
+// Empties some entries, as when a process exits. It frees the frames and slots that nothing else
+// needs. A swapped or clean entry that's dropped in any other way keeps them for good.
 pub fn SwapSpace.discard(edit self, edit memory: any Memory, edit entries: [Entry]) {
   claim every entry in entries { entry.bits == 0 }
   claim @reserved.size == max(@needed_frames(), old @reserved.size - entries.size)
@@ -410,7 +435,11 @@ fn SwapSpace.let_go(edit self, edit memory: any Memory, entries: [Entry]) -> Siz
     @names(named) == (old self).names(named) - naming(entries[..result], named)
   }
 
-  if entries[0].frame() is some(frame) { memory.release(frame) }
+  if entries[0].frame() is some(frame) {
+    if entries[0].is_private() or @leave_frame(frame) { memory.release(frame) }
+    return 1
+  }
+
   slot = entries[0].slot() else return 1
   if @parked_in(slot) is some(frame) {
     if @leave_parked(slot) { memory.release(frame) }

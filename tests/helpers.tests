@@ -1,4 +1,4 @@
-import swapspace { Entry, Memory, Ram, SwapSpace }
+import swapspace { Entry, Memory, Ram, SwapSpace, Traffic }
 
 // A small kernel. Each of its pages holds one number.
 pub data Machine { ram: Ram, space: SwapSpace }
@@ -21,7 +21,9 @@ pub fn Machine.resident_table(edit self, pages: Size, first: Int = 0) -> List<En
   List.filled_by(pages, i => @new_page(first + i))
 }
 
-pub fn Machine.evict(edit self, edit entries: [Entry]) { @space.evict(edit @ram, edit entries) }
+pub fn Machine.evict(edit self, edit entries: [Entry]) -> ignorable Size {
+  @space.evict(edit @ram, edit entries)
+}
 
 pub fn Machine.swapped_table(edit self, pages: Size, first: Int = 0) -> List<Entry> {
   var entries = @resident_table(pages, first)
@@ -43,7 +45,28 @@ pub fn Machine.load_all(edit self, edit entries: [Entry]) -> List<Int> {
   List.filled_by(entries.size, at => @load(edit entries, at))
 }
 
-// Returns a child's copy of a table whose pages are all swapped out.
+pub fn Machine.read_fault(
+  edit self,
+  edit entries: [Entry],
+  at: Size,
+  limit: Size,
+) -> ignorable Size {
+  @space.read_fault(edit @ram, edit entries, at, limit)
+}
+
+// Reads a page as a program would under a kernel that faults for reading.
+pub fn Machine.read(edit self, edit entries: [Entry], at: Size) -> Int {
+  if entries[at].is_swapped() { @read_fault(edit entries, at, limit: 64) }
+  @load(edit entries, at)
+}
+
+pub fn Machine.read_all(edit self, edit entries: [Entry]) -> List<Int> {
+  List.filled_by(entries.size, at => @read(edit entries, at))
+}
+
+pub fn Machine.traffic(self, device: u8) -> Traffic { @space.info(device).traffic }
+
+// Returns a child's copy of a table whose entries are all swapped or clean.
 pub fn Machine.fork(edit self, entries: [Entry]) -> List<Entry> {
   entries.map(entry => @space.share(entry))
 }
