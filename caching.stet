@@ -8,6 +8,9 @@ part of swapspace
 
 // Brings back the page of `entries[at]` for reading, and returns how many entries that made
 // resident. They're left clean, so they still share their pages, which keep their slots.
+//
+// A page that's in memory comes alone, and takes no read or free frame. Otherwise neighbors come as
+// they do with `fault`, except that those in memory need no frame, and don't end the read.
 pub fn SwapSpace.read_fault(
   edit self,
   edit memory: any Memory,
@@ -26,10 +29,79 @@ pub fn SwapSpace.read_fault(
   }
 
   if memory.free_frames() == 0 { fail SwapError.out_of_memory }
-  frame = memory.allocate()
-  memory.fill(frame, @devices[slot.device].disk.read(Run { first: slot.offset, size: 1 }))
-  @cache_page(edit entries[at], frame)
-  1
+  run = @neighbors_to_read(entries, at, min(limit, cluster_size), memory.free_frames())
+  start = at - (Int(slot.offset) - run.first)
+  pages = @read_clean(edit memory, edit entries[start..start + run.size], slot.device, run)
+  @return_spare_frames(edit memory, most: pages)
+  pages
+}
+
+// Returns the run to read for `entries[at]`. It has up to `limit` pages, of which up to `frames`
+// aren't in memory yet.
+fn SwapSpace.neighbors_to_read(self, entries: [Entry], at: Size, limit: Size, frames: Size) -> Run {
+  slot = swapped_slot(entries[at])
+  (earlier, later) = @possible_neighbors(entries, at, slot)
+  (after, frames_left) = @reach(entries, at, step: 1, min(later, limit - 1), frames - 1)
+  (before, _) = @reach(entries, at, step: -1, min(earlier, limit - 1 - after), frames_left)
+  Run { first: Int(slot.offset) - before, size: before + 1 + after }
+}
+
+// Goes up to `most` steps from `entries[at]`. Returns how far off the last swapped neighbor is that
+// the frames allow, and how many of them are left.
+fn SwapSpace.reach(
+  self,
+  entries: [Entry],
+  at: Size,
+  step: Int,
+  most: Size,
+  frames: Size,
+) -> (Size, Size) {
+  slot = swapped_slot(entries[at])
+  var reach = 0, frames_left = frames
+  for distance in 1..most + 1 {
+    entry = entries[at + step * distance]
+    next = slot.plus(step * distance)
+    if @slot_of(entry) != next { break }
+    if entry.is_clean() { continue }
+    if @cached_in(next) is none {
+      if frames_left == 0 { break }
+      frames_left -= 1
+    }
+
+    reach = distance
+  }
+
+  (reach, frames_left)
+}
+
+// Makes a run's entries clean with one read, and returns how many weren't already.
+fn SwapSpace.read_clean(
+  edit self,
+  edit memory: any Memory,
+  edit neighbors: [Entry],
+  number: u8,
+  run: Run,
+) -> Size {
+  var arrivals = 0, new_frames: [Frame?; cluster_size] = [none; cluster_size]
+  for i, edit entry in neighbors {
+    slot = entry.slot() else continue
+    if @cached_in(slot) is some(frame) {
+      @join_frame(edit entry, frame)
+    } else {
+      frame = memory.allocate()
+      @cache_page(edit entry, frame)
+      new_frames[i] = frame
+    }
+
+    arrivals += 1
+  }
+
+  edit pages = @devices[number].disk.read(run)
+  for i in 0..run.size {
+    if new_frames[i] is some(frame) { memory.fill(frame, pages.chunk(i, @page_size)) }
+  }
+
+  arrivals
 }
 
 // Returns the frame of a page that's on a device and has clean entries.

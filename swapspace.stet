@@ -352,21 +352,27 @@ fn SwapSpace.neighborhood(self, entries: [Entry], at: Size, slot: Slot, limit: S
       and named.offset == result.first + i
   }
 
+  (earlier, later) = @possible_neighbors(entries, at, slot)
+  var after = 0, before = 0
+  most_after = min(limit - 1, later)
+  while after < most_after and entries[at + after + 1].slot() == slot.plus(after + 1) { after += 1 }
+  most_before = min(limit - 1 - after, earlier)
+  while before < most_before and entries[at - before - 1].slot() == slot.plus(-before - 1) {
+    before += 1
+  }
+
+  Run { first: Int(slot.offset) - before, size: before + 1 + after }
+}
+
+// Returns how many entries before `entries[at]`, and how many after, could be in one request with
+// it.
+inline fn SwapSpace.possible_neighbors(self, entries: [Entry], at: Size, slot: Slot) -> (Int, Int) {
   offset = Int(slot.offset)
   cluster_start = offset - offset % cluster_size
 
   // An entry may name a slot that retirement has passed, but its page isn't there.
   lowest = max(cluster_start, @devices[slot.device].passed())
-
-  var after = 0, before = 0
-  most_after = min(limit - 1, min(entries.size - 1 - at, cluster_start + cluster_size - 1 - offset))
-  while after < most_after and entries[at + after + 1].slot() == slot.plus(after + 1) { after += 1 }
-  most_before = min(limit - 1 - after, min(at, offset - lowest))
-  while before < most_before and entries[at - before - 1].slot() == slot.plus(-before - 1) {
-    before += 1
-  }
-
-  Run { first: offset - before, size: before + 1 + after }
+  (min(at, offset - lowest), min(entries.size - 1 - at, cluster_start + cluster_size - 1 - offset))
 }
 
 // Returns another entry like one that's swapped or clean, as for a child process. It has the same
