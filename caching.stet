@@ -104,6 +104,37 @@ fn SwapSpace.read_clean(
   arrivals
 }
 
+// Takes a clean entry from its page's sharers, so that the kernel can write through it. It keeps
+// its frame if nothing else needs that. Otherwise it gets a copy, or fails and changes nothing.
+pub fn SwapSpace.make_private(edit self, edit memory: any Memory, edit entry: Entry)
+    fails SwapError {
+  require entry.is_clean()
+
+  shared = entry.frame() else panic("the entry is clean")
+  var frame = shared
+  if @is_needed_by_others(shared) {
+    frame = @frame_for_copy(edit memory)
+    memory.fill(frame, copy memory.page(shared))
+  }
+
+  _ = @leave_frame(shared)
+  entry = Entry.resident(frame, entry.flags())
+  @return_spare_frames(edit memory, most: 1)
+}
+
+// Whether a frame would still be needed if one of its clean entries stopped sharing the page.
+fn SwapSpace.is_needed_by_others(self, frame: Frame) -> Bool { @cache.entries(frame) > 1 }
+
+// Takes a free frame, or else a reserved one that no retirement needs any more.
+fn SwapSpace.frame_for_copy(edit self, edit memory: any Memory) -> Frame fails SwapError {
+  if memory.free_frames() > 0 { return memory.allocate() }
+  if @reserved.size <= max(@shortfall(), 0) { fail SwapError.out_of_memory }
+  take_frames(edit @reserved, 1)[0]
+}
+
+// Returns the frame that holds a slot's page, whether it's parked or cached.
+fn SwapSpace.frame_of(self, slot: Slot) -> Frame? { @parked_in(slot) else @cached_in(slot) }
+
 // Returns the frame of a page that's on a device and has clean entries.
 fn SwapSpace.cached_in(self, slot: Slot) -> Frame? { @devices[slot.device].cached_in(slot.offset) }
 

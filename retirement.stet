@@ -158,7 +158,7 @@ pub fn SwapSpace.relink(
     slot = entries[at].slot() else continue
     frame = @parked_in(slot) else continue
     if not @devices[slot.device].is_shared_and_parked(slot.offset) {
-      _ = @leave_parked(slot)
+      _ = @leave_in_memory(slot)
       entries[at] = Entry.resident(frame, entries[at].flags())
       resident += 1
     } else if @room() > 0 {
@@ -390,10 +390,10 @@ fn SwapSpace.parked_in(self, slot: Slot) -> Frame? {
   if @devices[slot.device].forwarded(slot.offset) is some(:frame(frame)) { frame } else { none }
 }
 
-// Takes a sharer from a parked page. If that was the last, it returns true, and the frame is now
-// the caller's.
-fn SwapSpace.leave_parked(edit self, slot: Slot) -> Bool {
-  proved require slot.device < @devices.size, @parked_in(slot) is not none
+// Takes a swapped entry from the sharers of a page that's in memory. If that was the last, the page
+// was parked. Then it returns true, and the frame is now the caller's.
+fn SwapSpace.leave_in_memory(edit self, slot: Slot) -> Bool {
+  proved require slot.device < @devices.size, @frame_of(slot) is not none
   claim pages_to_move(@devices) == pages_to_move(old @devices)
   claim every named: Slot {
     @names(named) == (old self).names(named) - Int(named == slot)
@@ -405,27 +405,29 @@ fn SwapSpace.leave_parked(edit self, slot: Slot) -> Bool {
   was_last
 }
 
-// Makes a parked page resident. Its last sharer gets the frame itself, and the others get copies.
-fn SwapSpace.unpark(edit self, edit memory: any Memory, edit entry: Entry, parked: Frame)
+// Makes a swapped entry private, if its page is in memory. The page's last sharer gets the frame
+// itself, and the others get copies.
+fn SwapSpace.take_from_memory(edit self, edit memory: any Memory, edit entry: Entry, shared: Frame)
     fails SwapError {
   proved require entry.slot() is some(slot)
     and slot.device < @devices.size
-    and @parked_in(slot) == parked
+    and @frame_of(slot) == shared
   claim pages_to_move(@devices) == pages_to_move(old @devices)
-  claim if succeeds { entry.is_resident() } else { memory.free_frames() == 0 }
+  claim if succeeds { entry.is_private() } else { memory.free_frames() == 0 }
   claim every named: Slot {
     @names(named) - Int(entry.slot() == named)
       == (old self).names(named) - Int((old entry).slot() == named)
   }
 
-  var frame = parked
-  if @sharers(entry) > 1 {
+  slot = swapped_slot(entry)
+  var frame = shared
+  if @devices[slot.device].sharers(slot.offset) > 1 {
     if memory.free_frames() == 0 { fail SwapError.out_of_memory }
     frame = memory.allocate()
-    memory.fill(frame, copy memory.page(parked))
+    memory.fill(frame, copy memory.page(shared))
   }
 
-  _ = @leave_parked(swapped_slot(entry))
+  _ = @leave_in_memory(slot)
   entry = Entry.resident(frame, entry.flags())
 }
 
@@ -434,7 +436,7 @@ fn SwapSpace.unpark(edit self, edit memory: any Memory, edit entry: Entry, parke
 fn SwapSpace.read_into_reserved(edit self, edit memory: any Memory, edit entry: Entry)
     fails SwapError {
   proved require entry.slot() is some(named) and @is_on_disk(named)
-  claim if succeeds { entry.is_resident() }
+  claim if succeeds { entry.is_private() }
   claim every named: Slot {
     @names(named) - Int(entry.slot() == named)
       == (old self).names(named) - Int((old entry).slot() == named)

@@ -245,8 +245,10 @@ fn SwapSpace.write_out(edit self, edit memory: any Memory, edit neighbors: [Entr
   run.size
 }
 
-// Brings back the page of `entries[at]`, which has to be swapped out, and returns how many pages
-// came back. The same read brings its neighbors in the table that are also its neighbors on the
+// Brings back the page of `entries[at]` for writing, and returns how many pages came back. The
+// entry has to be swapped, and becomes private. A page that's in memory comes alone, with no read.
+//
+// Otherwise the same read brings its neighbors in the table that are also its neighbors on the
 // device, up to `limit` pages in all and as far as there are free frames. Later pages go first.
 pub fn SwapSpace.fault(
   edit self,
@@ -256,15 +258,15 @@ pub fn SwapSpace.fault(
   limit: Size = cluster_size,
 ) -> ignorable Size fails SwapError {
   require at < entries.size, entries[at].is_swapped(), limit > 0
-  claim if succeeds { entries[at].is_resident() } else { memory.free_frames() == 0 }
+  claim if succeeds { entries[at].is_private() } else { memory.free_frames() == 0 }
   claim old @reserved.size - @reserved.size <= 2 * min(limit, cluster_size)
   claim every named: Slot {
     @names_besides(entries, named) == (old self).names_besides(old entries, named)
   }
 
   @begin_fault(edit memory, edit entries, at, limit)
-  if @parked_in(swapped_slot(entries[at])) is some(frame) {
-    @unpark(edit memory, edit entries[at], frame)
+  if @frame_of(swapped_slot(entries[at])) is some(frame) {
+    @take_from_memory(edit memory, edit entries[at], frame)
     return 1
   }
 
@@ -305,7 +307,7 @@ fn SwapSpace.read_in(
 ) -> Size {
   proved require at < entries.size, entries[at].slot() is some(named) and @is_on_disk(named)
   proved require limit > 0
-  claim entries[at].is_resident() and result <= min(limit, cluster_size)
+  claim entries[at].is_private() and result <= min(limit, cluster_size)
   claim pages_to_move(@devices) >= pages_to_move(old @devices) - result
   claim every named: Slot {
     @names_besides(entries, named) == (old self).names_besides(old entries, named)
@@ -318,7 +320,7 @@ fn SwapSpace.read_in(
   edit device = @devices[slot.device]
   edit pages = device.disk.read(run)
   for i, edit entry in entries[start..start + run.size] {
-    invariant every done in start..start + i { entries[done].is_resident() }
+    invariant every done in start..start + i { entries[done].is_private() }
     invariant every other in 0..entries.size {
       start <= other < start + i or identical(entries[other], (old entries)[other])
     }
@@ -448,7 +450,7 @@ fn SwapSpace.let_go(edit self, edit memory: any Memory, entries: [Entry]) -> Siz
 
   slot = entries[0].slot() else return 1
   if @parked_in(slot) is some(frame) {
-    if @leave_parked(slot) { memory.release(frame) }
+    if @leave_in_memory(slot) { memory.release(frame) }
     return 1
   }
 

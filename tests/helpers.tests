@@ -64,6 +64,17 @@ pub fn Machine.read_all(edit self, edit entries: [Entry]) -> List<Int> {
   List.filled_by(entries.size, at => @read(edit entries, at))
 }
 
+pub fn Machine.make_private(edit self, edit entry: Entry) {
+  @space.make_private(edit @ram, edit entry)
+}
+
+// Writes a page as a program would.
+pub fn Machine.write(edit self, edit entries: [Entry], at: Size, value: Int) {
+  if entries[at].is_swapped() { @fault(edit entries, at, limit: 1) }
+  if entries[at].is_clean() { @make_private(edit entries[at]) }
+  @ram.fill(entries[at].frame() else panic("the page isn't mapped"), u32(value).le_bytes())
+}
+
 pub fn Machine.traffic(self, device: u8) -> Traffic { @space.info(device).traffic }
 
 // Returns a child's copy of a table whose entries are all swapped or clean.
