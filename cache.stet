@@ -49,6 +49,11 @@ pub fn Cache.leave(edit self, frame: Frame) -> Bool {
   page.entries == 1
 }
 
+// Records that a frame's page has been moved to another slot.
+pub fn Cache.move(edit self, frame: Frame, slot: Slot) {
+  _ = @pages.put(frame, Page { ..@page(frame), slot })
+}
+
 fn Cache.page(self, frame: Frame) -> Page {
   @pages.get(frame) else panic("a clean entry's frame isn't in the cache")
 }

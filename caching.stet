@@ -1,8 +1,8 @@
 // Keeps a page shared, and keeps its slot, until it's written.
 //
 // A page with clean entries is *cached*. Its device knows its frame, and the Cache knows that
-// frame's slot. The first clean entry passes its share of the slot to the Cache, and the last one
-// gives that up.
+// frame's slot, which is always the page's latest. The first clean entry passes its share of the
+// slot to the Cache, and the last one gives that up.
 
 part of swapspace
 
@@ -123,7 +123,15 @@ pub fn SwapSpace.make_private(edit self, edit memory: any Memory, edit entry: En
 }
 
 // Whether a frame would still be needed if one of its clean entries stopped sharing the page.
-fn SwapSpace.is_needed_by_others(self, frame: Frame) -> Bool { @cache.entries(frame) > 1 }
+fn SwapSpace.is_needed_by_others(self, frame: Frame) -> Bool {
+  if @cache.entries(frame) > 1 { return true }
+  slot = @cache.slot(frame)
+  device = @devices[slot.device]
+  if device.sharers(slot.offset) == 1 { return false }
+
+  // The others are swapped. The frame may be the page's only copy, or the only place for it to go.
+  @parked_in(slot) is not none or (device.state is :retiring and @shortfall() >= @reserved.size)
+}
 
 // Takes a free frame, or else a reserved one that no retirement needs any more.
 fn SwapSpace.frame_for_copy(edit self, edit memory: any Memory) -> Frame fails SwapError {
@@ -158,11 +166,25 @@ fn SwapSpace.join_frame(edit self, edit entry: Entry, frame: Frame) {
 // returns true, and the frame is now the caller's.
 fn SwapSpace.leave_frame(edit self, frame: Frame) -> Bool {
   slot = @cache.slot(frame)
+  is_needed = @is_needed_by_others(frame)
   if not @cache.leave(frame) { return false }
+
+  edit device = @devices[slot.device]
   run = Run { first: slot.offset, size: 1 }
-  _ = @devices[slot.device].uncache(run)
-  @devices[slot.device].release(run)
-  true
+  is_parked = device.uncache(run).is_empty()
+  device.release(run)
+  if not is_needed { return true }
+  if is_parked { @parked += 1 } else { @reserved.push(frame) }
+  false
+}
+
+// Takes a frame's clean entries along to the slot that their page has just been moved to.
+fn SwapSpace.follow_cached(edit self, frame: Frame) {
+  from = @cache.slot(frame)
+  some(:slot(to)) = @devices[from.device].forwarded(from.offset) else panic("the page was moved")
+  @devices[to.device].cache(to.offset, frame)
+  @devices[from.device].release(Run { first: from.offset, size: 1 })
+  @cache.move(frame, to)
 }
 
 // Makes the clean ones among some entries swapped, and returns how many there were.

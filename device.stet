@@ -131,9 +131,9 @@ pub fn allocate(edit devices: [Device], wanted: Size) -> (u8, Run) {
 // The free slots that can be given pages.
 pub spec fn total_room(devices: [Device]) -> Int { devices.sum(device => device.room()) }
 
-// The pages that are still on retiring devices.
+// The pages on retiring devices that need somewhere to go. A cached one already has a frame.
 pub spec fn pages_to_move(devices: [Device]) -> Int {
-  devices.sum(device => if device.state is :retiring { device.pages } else { 0 })
+  devices.sum(device => if device.state is :retiring { device.uncached_pages() } else { 0 })
 }
 
 fn Device.is_better(self, rival: Device, wanted: Size) -> Bool {
@@ -241,6 +241,29 @@ pub fn Device.release(edit self, run: Run) {
 // Returns the frame of a page that's on the disk and has clean entries.
 pub inline fn Device.cached_in(self, offset: Size) -> Frame? {
   if @cached.is_empty() { none } else { @cached.get(u32(offset)) }
+}
+
+pub fn Device.uncached_pages(self) -> Int { @pages - @cached.size }
+
+// Returns how many of a run's first pages can move, if there are only `spare` slots for cached
+// ones.
+pub fn Device.movable(self, run: Run, spare: Size) -> Size {
+  if @cached.is_empty() { return run.size }
+  var cached = 0
+  for i in 0..run.size {
+    if @cached_in(run.first + i) is none { continue }
+    if cached == spare { return i }
+    cached += 1
+  }
+
+  run.size
+}
+
+// Returns how many of a run's first pages are cached.
+pub fn Device.cached_at_start(self, run: Run) -> Size {
+  var size = 0
+  while size < run.size and @cached_in(run.first + size) is not none { size += 1 }
+  size
 }
 
 // Records that a page on the disk now has clean entries.

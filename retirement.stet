@@ -7,13 +7,16 @@
 // A page that no device has room for is *parked* in a frame, which is then its forwarding address.
 // Those frames are reserved at the start, and a claim on SwapSpace keeps this true:
 //
-//     pages on retiring devices <= free slots on the others + reserved frames
+//     uncached pages on retiring devices <= free slots on the others + reserved frames
+//
+// A cached page already has a frame. It's moved if there's a slot to spare, and is otherwise parked
+// where it is.
 
 part of swapspace
 
 // Starts to retire a device, which takes no more pages from now on. Room for its pages is kept on
 // the other devices, and frames are borrowed for any that don't fit there. If there aren't enough
-// of those either, it fails and changes nothing.
+// of those either, it fails and changes nothing. Pages with clean entries need neither.
 pub fn SwapSpace.retire(edit self, edit memory: any Memory, number: u8) fails SwapError {
   claim if succeeds {
     @devices[number].state is :retiring and @shortfall() <= @reserved.size
@@ -24,13 +27,13 @@ pub fn SwapSpace.retire(edit self, edit memory: any Memory, number: u8) fails Sw
   // A device whose pages would fit on the others is never refused.
   claim if number < old @devices.size and (old @devices)[number].state is :active {
     leaving = (old @devices)[number]
-    if (old self).shortfall() + leaving.room() + leaving.pages <= 0 { succeeds }
+    if (old self).shortfall() + leaving.room() + leaving.uncached_pages() <= 0 { succeeds }
   }
 
   // It's refused just when the memory and the devices that remain can't hold the pages.
   claim if number < old @devices.size and (old @devices)[number].state is :active {
     leaving = (old @devices)[number]
-    pages = pages_to_move(old @devices) + leaving.pages
+    pages = pages_to_move(old @devices) + leaving.uncached_pages()
     slots = total_room(old @devices) - leaving.room()
     frames = old @reserved.size + (old memory).free_frames()
     if pages > slots + frames { fails :pages_wont_fit } else { succeeds }
@@ -38,7 +41,7 @@ pub fn SwapSpace.retire(edit self, edit memory: any Memory, number: u8) fails Sw
 
   device = @device(number)
   if device.state is :retiring { fail SwapError.already_retiring }
-  frames = @shortfall() + device.pages + device.room() - @reserved.size
+  frames = @shortfall() + device.uncached_pages() + device.room() - @reserved.size
   if frames > memory.free_frames() { fail SwapError.pages_wont_fit }
 
   @reserved.reserve_exact(max(frames, 0))
@@ -46,7 +49,8 @@ pub fn SwapSpace.retire(edit self, edit memory: any Memory, number: u8) fails Sw
   @devices[number].start_retiring()
 }
 
-// Returns how many of the kernel's frames are reserved for retirements, or hold parked pages.
+// Returns how many of the kernel's frames are reserved for retirements, or hold parked pages that
+// have no clean entries.
 pub fn SwapSpace.borrowed_frames(self) -> Size { @reserved.size + @parked }
 
 // Moves at most `budget` pages off a retiring device, and returns how many are left on it. Passing
@@ -102,11 +106,7 @@ pub fn SwapSpace.retire_step(
     if @devices[number].next_to_move() is some(run) {
       // A run that's too long waits for the next step, which may be able to move it whole.
       if run.size > left and left < budget { break }
-      gap = usable_gap(@devices)
-      piece = @devices[number].batches.fit(run, most: if gap > 0 { min(gap, left) } else { left })
-      proof pages_are_counted(@devices, number, piece)
-      if gap > 0 { @move(number, piece) } else { @park(edit memory, number, piece) }
-      left -= piece.size
+      left -= @move_or_park(edit memory, number, run, most: left)
     } else {
       @devices[number].pass_cluster()
       left -= 1
@@ -115,6 +115,34 @@ pub fn SwapSpace.retire_step(
 
   @return_spare_frames(edit memory, most: budget)
   @devices[number].pages
+}
+
+// Takes up to `most` pages off a device, from the start of a run, and returns how many that was.
+fn SwapSpace.move_or_park(
+  edit self,
+  edit memory: any Memory,
+  number: u8,
+  run: Run,
+  most: Size,
+) -> Size {
+  proved require number < @devices.size, @devices[number].is_next(run), most > 0
+  claim 1 <= result <= min(run.size, most) and @has_moved(old self, number, run.first, result)
+  claim every named: Slot { @names(named) == (old self).names(named) }
+
+  device = @devices[number]
+  gap = usable_gap(@devices)
+  movable = if gap > 0 { device.movable(run, spare: @room()) } else { 0 }
+  if movable > 0 {
+    piece = device.batches.fit(Run { first: run.first, size: movable }, min(gap, most))
+    @move(number, piece)
+    return piece.size
+  }
+
+  // While there are free slots, only cached pages stay in memory.
+  staying = if gap > 0 { device.cached_at_start(run) } else { run.size }
+  piece = device.batches.fit(Run { first: run.first, size: staying }, most)
+  @park(edit memory, number, piece)
+  piece.size
 }
 
 // Unplugs a retiring device that has no pages left. Entries that name it still lead to their pages,
@@ -254,6 +282,7 @@ fn SwapSpace.move(edit self, number: u8, run: Run) {
   claim @has_moved(old self, number, run.first, run.size)
   claim every named: Slot { @names(named) == (old self).names(named) }
 
+  cached = @devices[number].uncache(run)
   (target_number, to) = allocate(edit @devices, run.size)
   first_slot = Slot { device: target_number, offset: u32(to.first) }
   @devices.edit_two(number, target_number, (edit source, edit target) => {
@@ -271,6 +300,7 @@ fn SwapSpace.move(edit self, number: u8, run: Run) {
   }
 
   proof two_devices_change(old @devices, @devices, number, target_number)
+  for frame in cached { @follow_cached(frame) }
 }
 
 // Forwards a run to the slots that its pages were copied to, which each have one sharer so far.
@@ -332,17 +362,27 @@ spec fn has_handed_over(
     }
 }
 
-// Reads a run into reserved frames.
+// Reads a run into reserved frames, except that its cached pages stay in their own.
 fn SwapSpace.park(edit self, edit memory: any Memory, number: u8, run: Run) {
   proved require number < @devices.size, @devices[number].is_next(run)
-  proved require run.size <= @reserved.size
   claim @has_moved(old self, number, run.first, run.size)
   claim every named: Slot { @names(named) == (old self).names(named) }
 
   edit device = @devices[number]
-  frames = take_frames(edit @reserved, run.size)
-  edit pages = device.disk.read(run)
-  for i, frame in frames { memory.fill(frame, pages.chunk(i, @page_size)) }
+  cached = device.uncache(run)
+  var frames = take_frames(edit @reserved, run.size - cached.size)
+  @parked += frames.size
+  for frame in cached {
+    frames.insert(Int(@cache.slot(frame).offset) - run.first, frame)
+  }
+
+  if cached.size < run.size {
+    edit pages = device.disk.read(run)
+    for i, frame in frames {
+      if @cache.entries(frame) == 0 { memory.fill(frame, pages.chunk(i, @page_size)) }
+    }
+  }
+
   device.mark_moved(run)
   for i, frame in frames {
     invariant device.has_same_sharers((old @devices)[number])
@@ -352,8 +392,6 @@ fn SwapSpace.park(edit self, edit memory: any Memory, number: u8, run: Run) {
 
     device.forward(run.first + i, :frame(frame))
   }
-
-  @parked += run.size
 }
 
 // Takes some of the reserved frames, and frees the list with the last of them.
@@ -452,13 +490,17 @@ fn SwapSpace.read_into_reserved(edit self, edit memory: any Memory, edit entry: 
   entry = Entry.resident(frame, entry.flags())
 }
 
-// Returns how many more pages are on retiring devices than the others have free slots for. It's
-// negative if there are slots to spare.
+// Returns how many more uncached pages are on retiring devices than the others have free slots for.
+// It's negative if there are slots to spare.
 fn SwapSpace.shortfall(self) -> Int {
   claim result == -@spare_slots()
   claim never panics
 
-  @devices.sum(device => if device.state is :retiring { device.pages } else { -device.room() })
+  @devices.sum(device => if device.state is :retiring {
+    device.uncached_pages()
+  } else {
+    -device.room()
+  })
 }
 
 // The frames that retirements can't finish without.

@@ -35,7 +35,7 @@ pub unique type SwapSpace {
   pub readonly page_size: Size,
   devices: List<Device> = [],
   cache: Cache,
-  // Frames that retirements will need, and the number that they've already filled.
+  // Frames that retirements will need, and the number of parked pages that have no clean entries.
   reserved: List<Frame> = [],
   parked: Size = 0,
 }
@@ -167,7 +167,7 @@ pub fn SwapSpace.evict(edit self, edit memory: any Memory, edit entries: [Entry]
   claim fails == (private > (old self).room())
   claim if succeeds {
     result == resident
-      and @room() == (old self).room() - private
+      and (old self).room() - resident <= @room() <= (old self).room() - private
       and entries.all(entry => not entry.is_resident())
   } else {
     identical(self, old self) and identical(entries, old entries)
@@ -197,6 +197,7 @@ pub fn SwapSpace.evict(edit self, edit memory: any Memory, edit entries: [Entry]
     proof if neighbors > 0 { private_between(old entries, start, at) }
   }
 
+  // These go last, since a retirement may hold back slots for their pages.
   pages + @evict_clean(edit memory, edit entries)
 }
 
@@ -402,7 +403,7 @@ pub fn SwapSpace.sharers(self, entry: Entry) -> Size {
   require entry.is_swapped() or entry.is_clean()
 
   slot = @home(@slot_of(entry) else panic("the entry is swapped or clean"))
-  clean = if @cached_in(slot) is some(frame) { @cache.entries(frame) } else { 0 }
+  clean = if @frame_of(slot) is some(frame) { @cache.entries(frame) } else { 0 }
 
   // The device has counted the clean ones as one.
   @devices[slot.device].sharers(slot.offset) + max(clean - 1, 0)
