@@ -11,6 +11,9 @@ part of swapspace
 //
 // A page that's in memory comes alone, and takes no read or free frame. Otherwise neighbors come as
 // they do with `fault`, except that those in memory need no frame, and don't end the read.
+//
+// With no free frame, it may use one that's reserved. If the page's device isn't retiring, that's
+// only for an unshared page, and the entry becomes private.
 pub fn SwapSpace.read_fault(
   edit self,
   edit memory: any Memory,
@@ -23,17 +26,37 @@ pub fn SwapSpace.read_fault(
 
   @begin_fault(edit memory, edit entries, at, limit)
   slot = swapped_slot(entries[at])
-  if @cached_in(slot) is some(frame) {
-    @join_frame(edit entries[at], frame)
+  if @frame_of(slot) is some(frame) {
+    @map_frame(edit entries[at], frame)
     return 1
   }
 
-  if memory.free_frames() == 0 { fail SwapError.out_of_memory }
+  if memory.free_frames() == 0 {
+    if @devices[slot.device].state is :retiring {
+      @cache_in_reserved(edit memory, edit entries[at])
+    } else {
+      @read_into_reserved(edit memory, edit entries[at])
+    }
+
+    return 1
+  }
+
   run = @neighbors_to_read(entries, at, min(limit, cluster_size), memory.free_frames())
   start = at - (Int(slot.offset) - run.first)
   pages = @read_clean(edit memory, edit entries[start..start + run.size], slot.device, run)
   @return_spare_frames(edit memory, most: pages)
   pages
+}
+
+// Reads a page of a retiring device into a reserved frame. The retirement can spare that, since the
+// page then needs nowhere else to go.
+fn SwapSpace.cache_in_reserved(edit self, edit memory: any Memory, edit entry: Entry)
+    fails SwapError {
+  slot = swapped_slot(entry)
+  frame = @reserved.last() else fail SwapError.out_of_memory
+  memory.fill(frame, @devices[slot.device].disk.read(Run { first: slot.offset, size: 1 }))
+  @cache_page(edit entry, frame)
+  _ = take_frames(edit @reserved, 1)
 }
 
 // Returns the run to read for `entries[at]`. It has up to `limit` pages, of which up to `frames`
@@ -86,7 +109,7 @@ fn SwapSpace.read_clean(
   for i, edit entry in neighbors {
     slot = entry.slot() else continue
     if @cached_in(slot) is some(frame) {
-      @join_frame(edit entry, frame)
+      @map_frame(edit entry, frame)
     } else {
       frame = memory.allocate()
       @cache_page(edit entry, frame)
@@ -146,7 +169,7 @@ fn SwapSpace.frame_of(self, slot: Slot) -> Frame? { @parked_in(slot) else @cache
 // Returns the frame of a page that's on a device and has clean entries.
 fn SwapSpace.cached_in(self, slot: Slot) -> Frame? { @devices[slot.device].cached_in(slot.offset) }
 
-// Makes a swapped entry its page's first clean one, in a frame that's for that page.
+// Makes a swapped entry clean, in a frame that's new for its page.
 fn SwapSpace.cache_page(edit self, edit entry: Entry, frame: Frame) {
   slot = swapped_slot(entry)
   @cache.add(frame, slot)
@@ -154,11 +177,17 @@ fn SwapSpace.cache_page(edit self, edit entry: Entry, frame: Frame) {
   entry = Entry.clean(frame, entry.flags())
 }
 
-// Makes a swapped entry clean, in the frame that its page's other clean entries use.
-fn SwapSpace.join_frame(edit self, edit entry: Entry, frame: Frame) {
+// Makes a swapped entry clean, in the frame that already holds its page.
+fn SwapSpace.map_frame(edit self, edit entry: Entry, frame: Frame) {
   slot = swapped_slot(entry)
-  @cache.join(frame)
-  @devices[slot.device].release(Run { first: slot.offset, size: 1 })
+  if @cache.entries(frame) > 0 {
+    @cache.join(frame)
+    @devices[slot.device].release(Run { first: slot.offset, size: 1 })
+  } else {
+    @cache.add(frame, slot)
+    @parked -= 1
+  }
+
   entry = Entry.clean(frame, entry.flags())
 }
 

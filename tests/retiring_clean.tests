@@ -38,8 +38,7 @@ test "a retirement keeps the frames of clean pages that others still share" {
   expect machine.make_private(edit parent[3]) fails :out_of_memory
   expect machine.evict(edit parent) == 8 and machine.ram.free_frames() == 0
   while machine.step(0) > 0 {}
-  machine.discard(edit parent)
-  expect machine.load_all(edit child) == numbers(0, 8)
+  expect machine.read_all(edit child) == numbers(0, 8)
 }
 
 test "a page that's made private is copied if a retirement needs it for a sharer" {
@@ -111,4 +110,48 @@ test "a step parks the other pages around those that stay in their frames" {
   expect machine.load_all(edit pages) == numbers(0, 8) and pages[3].is_clean()
   machine.discard(edit pages)
   expect machine.ram.free_frames() == 8 and machine.space.forwarded_slots() == 0
+}
+
+test "a parked page is read in its frame, which stays when it's evicted again" {
+  var machine = Machine.new(2, [(2, 0)])
+  var parent = machine.swapped_table(2)
+  var child = if each(true, false) { machine.fork(parent) } else { [] }
+  machine.empty(0)
+  expect machine.read_fault(edit parent, 0, limit: 64) == 1 and parent[0].is_clean()
+  expect machine.space.borrowed_frames() == 1 and machine.traffic(0).reads == 1
+  expect machine.evict(edit parent) == 1 and machine.space.borrowed_frames() == 2
+  expect machine.read_all(edit parent) == numbers(0, 2)
+  machine.discard(edit child)
+  machine.write(edit parent, 0, 9)
+  machine.discard(edit parent)
+  expect machine.ram.free_frames() == 2 and machine.space.forwarded_slots() == 0
+}
+
+test "with no free frame, an unshared page on another device comes back private" {
+  var machine = Machine.new(1, [(1, 9), (1, 1)])
+  var on_a = machine.swapped_table(1, first: 6), on_b = machine.swapped_table(1, first: 7)
+  machine.retire(0)
+  expect machine.ram.free_frames() == 0
+  expect machine.read(edit on_b, 0) == 7 and on_b[0].is_private()
+  expect machine.step(0) == 0 and machine.space.info(1).pages == 1
+  machine.discard(edit on_b)
+  expect machine.read(edit on_a, 0) == 6
+}
+
+test "a shared page on another device can't have a reserved frame" {
+  var machine = Machine.new(1, [(1, 9), (1, 1)])
+  _ = machine.swapped_table(1)
+  var on_b = machine.swapped_table(1)
+  _ = machine.fork(on_b)
+  machine.retire(0)
+  expect machine.read(edit on_b, 0) fails :out_of_memory
+  expect machine.step(0) == 0
+}
+
+test "a read gives back the frames that were reserved for the pages that it brings" {
+  var machine = Machine.new(10, [(4, 0)])
+  var pages = machine.swapped_table(4)
+  machine.retire(0)
+  expect machine.read_fault(edit pages, 0, limit: 3) == 3
+  expect machine.space.borrowed_frames() == 1 and machine.ram.free_frames() == 6
 }
