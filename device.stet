@@ -4,6 +4,7 @@ part device_terms, proofs/device
 
 import sorted { SortedMap }
 import ./batches { Batches }
+import ./cache { Cache }
 import ./disk { Disk }
 import ./entry { Frame, Slot, max_devices }
 import ./forwarding { Destination, Forwarding, fits }
@@ -361,16 +362,20 @@ pub fn Device.forward(edit self, offset: Size, to: Destination) {
 // Returns where a slot's page went, or none if it's still there.
 pub fn Device.forwarded(self, offset: Size) -> Destination? { @forwarding.get(offset) }
 
-pub inline fn Device.is_shared_and_parked(self, offset: Size) -> Bool {
-  @forwarded(offset) is some(:frame(_)) and @sharers(offset) > 1
+pub inline fn Device.is_shared_and_parked(self, offset: Size, cache: Cache) -> Bool {
+  some(:frame(frame)) = @forwarded(offset) else return false
+
+  // One sharer may stand for several clean entries. A free slot's frame means nothing.
+  sharers = @sharers(offset)
+  sharers > 1 or (sharers == 1 and cache.entries(frame) > 1)
 }
 
 // Returns the batch of a shared, parked page. It ends at any page that isn't shared, since that one
 // will stay in memory.
-pub fn Device.parked_batch(self, offset: Size) -> Run {
+pub fn Device.parked_batch(self, offset: Size, cache: Cache) -> Run {
   var first = offset, end = offset + 1
-  while @joins_in_cluster(first) and @is_shared_and_parked(first - 1) { first -= 1 }
-  while @joins_in_cluster(end) and @is_shared_and_parked(end) { end += 1 }
+  while @joins_in_cluster(first) and @is_shared_and_parked(first - 1, cache) { first -= 1 }
+  while @joins_in_cluster(end) and @is_shared_and_parked(end, cache) { end += 1 }
   Run { first, size: end - first }
 }
 

@@ -161,9 +161,10 @@ pub fn SwapSpace.remove_device(edit self, number: u8) fails SwapError {
 // Brings some entries up to date after a retirement, so that its records and frames can be let go.
 // Pass it a table, or a piece of one, at any time. It returns how many pages it made resident.
 //
-// A parked page becomes resident, in the frame that it already has, unless it's shared. A shared
+// A parked page becomes private, in the frame that it already has, unless it's shared. A shared
 // one goes back to a device if there's room by now, and otherwise stays parked. The shared pages
-// of its batch go with it, even if their entries aren't among these.
+// of its batch go with it, even if their entries aren't among these. Clean entries stay in their
+// frames.
 pub fn SwapSpace.relink(
   edit self,
   edit memory: any Memory,
@@ -175,7 +176,7 @@ pub fn SwapSpace.relink(
   }
 
   @follow_moves(edit entries)
-  if @parked == 0 { return 0 }
+  if @parked == 0 and @cache.is_empty() { return 0 }
 
   var resident = 0
   for at in 0..entries.size {
@@ -183,12 +184,17 @@ pub fn SwapSpace.relink(
       @names_besides(entries, named) == (old self).names_besides(old entries, named)
     }
 
-    slot = entries[at].slot() else continue
+    slot = @slot_of(entries[at]) else continue
     frame = @parked_in(slot) else continue
-    if not @devices[slot.device].is_shared_and_parked(slot.offset) {
-      _ = @leave_in_memory(slot)
+    if not @devices[slot.device].is_shared_and_parked(slot.offset, @cache) {
+      if entries[at].clean_frame() is some(own) {
+        _ = @leave_frame(own)
+      } else {
+        _ = @leave_in_memory(slot)
+        resident += 1
+      }
+
       entries[at] = Entry.resident(frame, entries[at].flags())
-      resident += 1
     } else if @room() > 0 {
       @write_parked(edit memory, slot.device, @parked_neighbors(entries[at..], slot))
     }
@@ -209,13 +215,13 @@ pub fn SwapSpace.forwarded_slots(self) -> Size {
 // name.
 fn SwapSpace.parked_neighbors(self, entries: [Entry], slot: Slot) -> Run {
   proved require @spare_slots() > 0, slot.device < @devices.size
-  proved require @devices[slot.device].is_shared_and_parked(slot.offset)
+  proved require @devices[slot.device].is_shared_and_parked(slot.offset, @cache)
   claim result.has(slot.offset) and result.size <= min(usable_gap(@devices), @spare_slots())
   claim @devices[slot.device].awaits_slots(result)
 
   device = @devices[slot.device]
   most = min(usable_gap(@devices), @room())
-  batch = device.parked_batch(slot.offset)
+  batch = device.parked_batch(slot.offset, @cache)
 
   // A batch that has to be parted still gives the largest piece that it can.
   if batch.size > most {
@@ -225,10 +231,10 @@ fn SwapSpace.parked_neighbors(self, entries: [Entry], slot: Slot) -> Run {
   var end = batch.end()
   for i, entry in entries.first_items(cluster_size - Int(slot.offset) % cluster_size) {
     next = slot.plus(i)
-    if entry.slot() != next { break }
+    if @slot_of(entry) != next { break }
     if next.offset < end { continue }
-    if not device.is_shared_and_parked(end) { break }
-    next_end = device.parked_batch(end).end()
+    if not device.is_shared_and_parked(end, @cache) { break }
+    next_end = device.parked_batch(end, @cache).end()
     if next_end - batch.first > most { break }
     end = next_end
   }
@@ -236,12 +242,12 @@ fn SwapSpace.parked_neighbors(self, entries: [Entry], slot: Slot) -> Run {
   Run { first: batch.first, size: end - batch.first }
 }
 
-// Moves a parked run to a device in one request, and releases its frames.
+// Moves a parked run to a device in one request, and releases the frames with no clean entries.
 fn SwapSpace.write_parked(edit self, edit memory: any Memory, number: u8, run: Run) {
   proved require number < @devices.size, @devices[number].awaits_slots(run)
   proved require 1 <= run.size <= min(usable_gap(@devices), @spare_slots())
   claim every offset in run.first..run.first + run.size {
-    @devices[number].forwarded(offset) is some(:slot(_))
+    @devices[number].forwarded(offset) is some(:slot(_)) or @devices[number].is_forgotten()
   }
 
   claim pages_to_move(@devices) == pages_to_move(old @devices)
@@ -249,9 +255,10 @@ fn SwapSpace.write_parked(edit self, edit memory: any Memory, number: u8, run: R
 
   (target_number, to) = allocate(edit @devices, run.size)
   first_slot = Slot { device: target_number, offset: u32(to.first) }
-  @devices.edit_two(number, target_number, (edit source, edit target) => {
-    empty_frames(edit memory, source, run, edit target.disk.write(to))
+  cached = @devices.edit_two(number, target_number, (edit source, edit target) => {
+    kept = empty_frames(edit memory, @cache, source, run, edit target.disk.write(to))
     hand_over(edit source, run, edit target, first_slot)
+    kept
   })
 
   // What the target gains is just what the source forwards to it.
@@ -263,16 +270,27 @@ fn SwapSpace.write_parked(edit self, edit memory: any Memory, number: u8, run: R
   }
 
   proof two_devices_change(old @devices, @devices, number, target_number)
-  @parked -= to.size
+  @parked -= to.size - cached.size
+  for frame in cached { @follow_cached(frame) }
 }
 
-// Copies out the pages of a parked run, and releases their frames.
-fn empty_frames(edit memory: any Memory, device: Device, run: Run, edit pages: [u8]) {
+// Copies out the pages of a parked run. It returns the frames that have clean entries, and releases
+// the rest.
+fn empty_frames(
+  edit memory: any Memory,
+  cache: Cache,
+  device: Device,
+  run: Run,
+  edit pages: [u8],
+) -> List<Frame> {
+  var kept = List<Frame>()
   for i in 0..run.size {
     some(:frame(frame)) = device.forwarded(run.first + i) else panic("the run is parked")
     pages.chunk(i, memory.page_size()).copy_from(memory.page(frame))
-    memory.release(frame)
+    if cache.entries(frame) > 0 { kept.push(frame) } else { memory.release(frame) }
   }
+
+  kept
 }
 
 // Moves a run to another device, in one request.

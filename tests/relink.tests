@@ -104,3 +104,76 @@ test "two batches that were parked end to end each come back in one read" {
   expect machine.fault(edit parent, 30, limit: 64) == 34
   expect machine.fault(edit parent, 64, limit: 64) == 64
 }
+
+test "shared pages that just fit in memory are read through a retirement, and then go back" {
+  var machine = Machine.new(64, [(256, 0)])
+  var parent = machine.swapped_table(64)
+  var child = machine.fork(parent)
+  machine.retire(0)
+  machine.step(0, budget: 32)
+  expect machine.read_all(edit parent) == numbers(0, 64)
+  expect machine.read_all(edit child) == numbers(0, 64)
+  while machine.step(0) > 0 {}
+  machine.space.remove_device(0)
+  expect machine.evict(edit parent) == 64 and machine.evict(edit child) == 64
+  expect machine.ram.free_frames() == 0
+
+  _ = machine.space.add_device(64, speed: 0)
+  machine.relink(edit parent)
+  machine.relink(edit child)
+  expect machine.ram.free_frames() == 64 and machine.space.forwarded_slots() == 0
+  expect machine.read_all(edit parent) == numbers(0, 64)
+  expect machine.read_all(edit child) == numbers(0, 64)
+}
+
+test "a clean entry becomes private if its page is unshared and on no device" {
+  var machine = Machine.new(1, [(1, 0)])
+  var pages = machine.swapped_table(1, first: 7)
+  pages[0].set_flags(5)
+  _ = machine.read(edit pages, 0)
+  machine.retire(0)
+  machine.relink(edit pages)
+  expect pages[0].is_clean() and machine.step(0) == 0
+  if each(true, false) { _ = machine.space.add_device(1, speed: 0) }
+  expect machine.relink(edit pages) == 0 and pages[0].is_private() and pages[0].flags() == 5
+  expect machine.load(edit pages, 0) == 7 and machine.space.forwarded_slots() == 0
+}
+
+test "a shared batch goes back whole from its clean entries' frames, which they keep" {
+  var machine = Machine.new(8, [(8, 0)])
+  var parent = machine.swapped_table(8)
+  var child = machine.fork(parent)
+  machine.read_fault(edit parent, 0, limit: each(1, 5, 8))
+  if each(true, false) {
+    _ = machine.read_all(edit parent) + machine.read_all(edit child)
+  }
+
+  clean = parent.count(page => page.is_clean())
+  frames = parent.map(page => page.frame())
+  machine.empty(0)
+  machine.space.remove_device(0)
+  expect machine.relink(edit parent) == 0 and parent.all(page => not page.is_private())
+
+  _ = machine.space.add_device(8, speed: 0)
+  machine.relink(edit parent[..1])
+  expect machine.traffic(1).writes == 1 and machine.space.info(1).pages == 8
+  expect parent.map(page => page.frame()) == frames and machine.ram.free_frames() == 8 - clean
+  machine.evict(edit parent)
+  machine.evict(edit child)
+  expect machine.ram.free_frames() == 8 and machine.traffic(1).writes == 1
+  expect machine.read_all(edit child) == numbers(0, 8) and machine.traffic(1).reads == 1
+}
+
+test "a freed slot doesn't join a batch through the frame that it once had" {
+  var machine = Machine.new(2, [(2, 0)])
+  var parent = machine.swapped_table(2)
+  _ = machine.fork(parent[..1])
+  machine.empty(0)
+  _ = machine.space.add_device(4, speed: 0)
+  machine.write(edit parent, 1, 9)
+  machine.evict(edit parent)
+  _ = machine.read(edit parent, 1)
+  _ = machine.fork(parent[1..])
+  machine.relink(edit parent)
+  expect machine.space.info(1).pages == 2 and machine.read_all(edit parent) == [0, 9]
+}
