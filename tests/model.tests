@@ -1,7 +1,7 @@
 // Runs random work on a SwapSpace, and compares it with a plain account of which page each entry
 // should lead to. It uses only what the package offers its users.
 import random
-import swapspace { DeviceInfo, Entry, Memory, Slot }
+import swapspace { DeviceInfo, Entry, Frame, Memory, Slot }
 import ./helpers { Machine }
 
 const processes = 4
@@ -12,8 +12,17 @@ table Scale | table_size: Int | least_frames: Int | more_frames: Int | most_slot
   cramped   | 4               | 3                 | 8                | 3
 }
 
-// A page gets a new identity each time that it's evicted, and its sharers have the same one.
-type Page = unmapped | resident(Int) | away(Int)
+// A page gets a new identity each time that it's written out, and its sharers have the same one.
+type Page = unmapped | resident(Int) | away(Int) | clean(Int)
+
+fn Page.identity(self) -> Int? {
+  match self {
+    :away(identity) | :clean(identity) => identity
+    :unmapped | :resident(_) => none
+  }
+}
+
+type Home = parked | on_disk(Slot)
 
 data World {
   scale: Scale,
@@ -25,10 +34,13 @@ data World {
   pages: List<Page>,
   // What each identity's page holds.
   values: List<Int>,
+  // Whether the kernel faults for reading. If it does, each identity's home is kept up to date.
+  has_reads: Bool,
+  homes: List<Home>,
   rng: random.Rng,
 }
 
-fn World.new(seed: u32, scale: Scale) -> World {
+fn World.new(seed: u32, scale: Scale, has_reads: Bool = false) -> World {
   var rng = random.new(seed)
   frames = scale.least_frames + rng.below(scale.more_frames)
   var world = World {
@@ -40,6 +52,8 @@ fn World.new(seed: u32, scale: Scale) -> World {
     entries: Entry.empty_table(processes * scale.table_size),
     pages: List.filled(processes * scale.table_size, Page.unmapped),
     values: [],
+    has_reads,
+    homes: [],
     rng,
   }
 
@@ -56,7 +70,7 @@ fn World.add_device(edit self) {
 fn World.act(edit self) {
   start = @rng.below(@entries.size)
   end = min(start + 1 + @rng.below(if @rng.below(2) == 0 { 6 } else { 90 }), @entries.size)
-  match @rng.below(16) {
+  match @rng.below(if @has_reads { 22 } else { 16 }) {
     0..=2 => @map(start, end)
     3..=5 => @evict(start, end)
     6..=7 => @fault(start)
@@ -65,7 +79,9 @@ fn World.act(edit self) {
     11 => if @devices.size - @retiring.size < 3 { @add_device() }
     12 => if @rng.choice(@devices) is some(device) { @retire(device) }
     13..=14 => if @rng.choice(@retiring.keys()) is some(device) { @advance(device, end - start) }
-    else => expect @machine.relink(edit @entries[start..end]) == @note_arrivals()
+    15 => @relink(start, end)
+    16..=19 => @read(start)
+    else => @write(start)
   }
 }
 
@@ -85,12 +101,21 @@ fn World.evict(edit self, start: Int, end: Int) {
     return
   }
 
-  @machine.evict(edit @entries[start..end])
+  private = @pages[start..end].count(page => page is :resident(_))
+  clean = @pages[start..end].count(page => page is :clean(_))
+  written = @pages_written()
+  reserved = @reserved()
+  expect @machine.evict(edit @entries[start..end]) == private + clean
+  expect @pages_written() == written + private
   for at in start..end {
+    if @pages[at] is :clean(identity) { @pages[at] = :away(identity) }
     :resident(value) = @pages[at] else continue
     @pages[at] = :away(@values.size)
     @values.push(value)
+    @homes.push(:on_disk(@entries[at].slot() else panic("the page was evicted")))
   }
+
+  expect @reserved() == max(reserved, @needed_frames())
 }
 
 fn World.fault(edit self, from: Int) {
@@ -98,24 +123,109 @@ fn World.fault(edit self, from: Int) {
   limit = 1 + @rng.below(20)
   reads = @reads()
   borrowed = @machine.space.borrowed_frames()
+  is_cached = @cached().has(@identity(at))
   reported = @machine.fault(edit @entries, at, limit) catch error {
     // A page that isn't shared can always have a frame that's reserved.
     expect error == :out_of_memory and @machine.ram.free_frames() == 0
-    expect @pages.count(page => page == @pages[at]) > 1 or @reserved() == 0
+    expect @is_shared(at) or @reserved() == 0
     return
   }
 
-  expect @entries[at].is_resident() and @reads() <= reads + 1
+  expect @entries[at].is_private() and @reads() <= reads + 1
+  if is_cached { expect reported == 1 and @reads() == reads }
   expect reported == @note_arrivals() and reported <= limit
   expect @machine.space.borrowed_frames() >= borrowed - limit - reported
 }
 
-// Marks the pages that have come back as resident, and counts them.
+fn World.read(edit self, from: Int) {
+  at = from + (@pages[from..].find_where(page => page is :away(_)) else return)
+  identity = @identity(at)
+  limit = 1 + @rng.below(20)
+  is_in_memory = @cached().has(identity) or @homes[identity] is :parked
+  has_frame = @machine.ram.free_frames() + @spare_frames() > 0
+  comes_clean = is_in_memory or has_frame or (@is_waiting(identity) and @reserved() > 0)
+  if not comes_clean and (@is_shared(at) or @reserved() == 0) {
+    expect @machine.read_fault(edit @entries, at, limit) fails :out_of_memory
+    return
+  }
+
+  reads = @reads()
+  private = @resident()
+  reported = @machine.read_fault(edit @entries, at, limit)
+  expect @entries[at].is_resident() and @entries[at].is_clean() == comes_clean
+  expect reported == @note_arrivals() and reported <= if is_in_memory { 1 } else { limit }
+  expect @reads() == reads + Int(not is_in_memory) and @resident() == private + Int(not comes_clean)
+}
+
+// Writes a new value through the next entry that's resident.
+fn World.write(edit self, from: Int) {
+  at = from + (@entries[from..].find_where(entry => entry.is_resident()) else return)
+  if @pages[at] is :clean(identity) {
+    needs_copy = @pages.count(page => page == :clean(identity)) > 1
+      or (@is_shared(at) and @retirement_needs_frame(identity))
+    if needs_copy and @machine.ram.free_frames() + @spare_frames() == 0 {
+      expect @machine.make_private(edit @entries[at]) fails :out_of_memory
+      return
+    }
+
+    frame = @entries[at].frame()
+    @machine.make_private(edit @entries[at])
+    expect (@entries[at].frame() != frame) == needs_copy
+    @pages[at] = :resident(@values[identity])
+    @check_entries()
+  }
+
+  value = @rng.below(1 << 32)
+  @machine.write(edit @entries, at, value)
+  @entries[at].set_flags(u16(value % 1024))
+  @pages[at] = :resident(value)
+}
+
+fn World.retirement_needs_frame(self, identity: Int) -> Bool {
+  @homes[identity] is :parked or (@is_waiting(identity) and @room() + @spare_frames() == 0)
+}
+
+fn World.relink(edit self, start: Int, end: Int) {
+  frames = @entries.map(entry => entry.frame())
+  sharers = @sharers()
+  expect @machine.relink(edit @entries[start..end]) == @note_arrivals()
+  if not @has_reads { return }
+
+  for at, frame in frames {
+    if frame is not none { expect @entries[at].frame() == frame }
+    :clean(identity) = @pages[at] else continue
+    if start <= at < end and sharers[identity] == 1 and @homes[identity] is :parked {
+      @pages[at] = :resident(@values[identity])
+    }
+  }
+
+  for identity, _ in @sharers() {
+    if @homes[identity] is :parked { @find_home(identity) }
+  }
+
+  for page in @pages[start..end] {
+    if page.identity() is some(identity) and @homes[identity] is :parked { expect @room() == 0 }
+  }
+}
+
+// Finds a page that's either parked or on an active device, by making a swapped entry for it.
+fn World.find_home(edit self, identity: Int) {
+  at = @pages.find_where(page => page.identity() == identity) else panic("the page has a sharer")
+  var probe = @machine.fork(@entries[at..at + 1])
+  @machine.evict(edit probe)
+  slot = probe[0].slot() else panic("the probe was evicted")
+  @machine.discard(edit probe)
+  is_active = @devices.has(slot.device) and not @retiring.has(slot.device)
+  @homes[identity] = if is_active { :on_disk(slot) } else { :parked }
+}
+
+// Marks the pages that have come back as resident or clean, and counts them.
 fn World.note_arrivals(edit self) -> Int {
   var arrivals = 0
   for at, entry in @entries {
     if entry.is_resident() and @pages[at] is :away(identity) {
-      @pages[at] = :resident(@values[identity])
+      is_clean = @has_reads and entry.is_clean()
+      @pages[at] = if is_clean { :clean(identity) } else { :resident(@values[identity]) }
       arrivals += 1
     }
   }
@@ -127,7 +237,7 @@ fn World.share(edit self, start: Int, end: Int) {
   distance = @scale.table_size * (1 + @rng.below(processes - 1))
   for at in start..end {
     other = (at + distance) % @entries.size
-    if @pages[at] is :away(_) and @pages[other] is :unmapped {
+    if @pages[at].identity() is not none and @pages[other] is :unmapped {
       @entries[other] = @machine.space.share(@entries[at])
       @pages[other] = @pages[at]
     }
@@ -144,7 +254,13 @@ fn World.discard(edit self, start: Int, end: Int) {
 fn World.retire(edit self, device: u8) {
   if @retiring.has(device) { return }
   remaining = @frames + @active_slots() - @machine.space.info(device).slots
-  if @resident() + @sharers().size > remaining {
+
+  // A cached page that stays on its device takes both a slot and a frame.
+  doubled = @cached().count(identity => {
+    @homes[identity] is :on_disk(slot) and slot.device != device and not @is_waiting(identity)
+  })
+
+  if @resident() + @sharers().size + doubled > remaining {
     expect @machine.retire(device) fails :pages_wont_fit
   } else {
     @machine.retire(device)
@@ -160,7 +276,12 @@ fn World.advance(edit self, device: u8, budget: Int) {
   left = @machine.step(device, budget)
   expect before - budget <= left <= before
   expect @machine.space.borrowed_frames() == borrowed - min(spare, budget)
-  expect @spare_frames() == max(spare - budget, 0)
+  if @has_reads {
+    @note_moves(device, before - left)
+  } else {
+    expect @spare_frames() == max(spare - budget, 0)
+  }
+
   if left == 0 {
     @machine.space.remove_device(device)
     @retiring.swap_remove(device)
@@ -168,11 +289,46 @@ fn World.advance(edit self, device: u8, budget: Int) {
   }
 }
 
+// Finds where a device's first pages went. Only a lack of room can have left one in memory.
+fn World.note_moves(edit self, device: u8, pages: Int) {
+  waiting = @sharers()
+    .keys()
+    .filter(identity => @homes[identity] is :on_disk(slot) and slot.device == device)
+    .sorted_by(identity => if @homes[identity] is :on_disk(slot) { slot.offset } else { 0 })
+  for identity in waiting[..pages] { @find_home(identity) }
+  cached = @cached()
+  is_full = @infos().all(info => info.is_retiring or info.pages == info.slots)
+  for identity in waiting[..pages] {
+    if @homes[identity] is :parked { expect is_full or (cached.has(identity) and @room() == 0) }
+  }
+}
+
+fn World.identity(self, at: Int) -> Int { @pages[at].identity() else panic("the page is a sharer") }
+
+fn World.is_shared(self, at: Int) -> Bool { @sharers()[@identity(at)] > 1 }
+
+// Returns the identities that have clean entries.
+fn World.cached(self) -> Set<Int> {
+  Set.of(@pages.filter_map(page => if page is :clean(identity) { identity } else { none }))
+}
+
+// Whether a page is still on a retiring device.
+fn World.is_waiting(self, identity: Int) -> Bool {
+  @homes[identity] is :on_disk(slot) and @retiring.has(slot.device)
+}
+
 fn World.infos(self) -> List<DeviceInfo> { @devices.map(device => @machine.space.info(device)) }
 
 fn World.reads(self) -> Int { @infos().sum(info => info.traffic.reads) }
 
+fn World.pages_written(self) -> Int { @infos().sum(info => info.traffic.pages_written) }
+
 fn World.on_devices(self) -> Int { @infos().sum(info => info.pages) }
+
+// The pages that are on active devices, or would have a slot on one held back for them.
+fn World.wanting_slots(self) -> Int {
+  @on_devices() - @cached().count(identity => @is_waiting(identity))
+}
 
 fn World.active_slots(self) -> Int {
   @devices.sum(device => if @retiring.has(device) { 0 } else { @machine.space.info(device).slots })
@@ -180,36 +336,47 @@ fn World.active_slots(self) -> Int {
 
 fn World.resident(self) -> Int { @pages.count(page => page is :resident(_)) }
 
-// A page that's away and on no device has to be in a borrowed frame. The other frames are reserved.
+// A page that's on no device and has no clean entry has to be in a borrowed frame. The other frames
+// are reserved.
 fn World.reserved(self) -> Int {
-  @machine.space.borrowed_frames() - (@sharers().size - @on_devices())
+  mapped = @cached().count(identity => @homes[identity] is :parked)
+  @machine.space.borrowed_frames() - (@sharers().size - @on_devices() - mapped)
 }
 
-fn World.needed_frames(self) -> Int { max(@on_devices() - @active_slots(), 0) }
+fn World.needed_frames(self) -> Int { max(@wanting_slots() - @active_slots(), 0) }
 
 fn World.spare_frames(self) -> Int { @reserved() - @needed_frames() }
 
-// Returns how many entries each page that's away has.
+// Returns how many entries each page has, other than a private one.
 fn World.sharers(self) -> Map<Int, Int> {
   var sharers = Map<Int, Int>()
   for page in @pages {
-    if page is :away(identity) { sharers.increment(identity) }
+    if page.identity() is some(identity) { sharers.increment(identity) }
   }
 
   sharers
 }
 
-fn World.room(self) -> Int { max(@active_slots() - @on_devices(), 0) }
+fn World.room(self) -> Int { max(@active_slots() - @wanting_slots(), 0) }
 
 fn World.check_entries(self) {
   sharers = @sharers()
-  var owners = Map<Slot, Int>()
+  var owners = Map<Slot, Int>(), frames = Map<Int, Frame>(), in_use = Set<Frame>()
   for at, entry in @entries {
     match @pages[at] {
       :unmapped => expect entry.bits == 0
       :resident(value) => {
         expect entry.frame() is some(frame) and @machine.ram.page(frame).load_le32(0) == value
-        expect entry.flags() == value % 1024
+        expect entry.flags() == value % 1024 and entry.is_private()
+        in_use.add(entry.frame() else 0)
+      }
+      :clean(identity) => {
+        frame = entry.frame() else panic("a clean entry is resident")
+        expect entry.is_clean() and frames.get_or_insert(identity, frame) == frame
+        expect @machine.ram.page(frame).load_le32(0) == @values[identity]
+        expect entry.flags() == @values[identity] % 1024
+        expect @machine.space.sharers(entry) == sharers[identity]
+        in_use.add(frame)
       }
       :away(identity) => {
         expect entry.slot() is some(slot) and owners.get_or_insert(slot, identity) == identity
@@ -217,14 +384,26 @@ fn World.check_entries(self) {
       }
     }
   }
+
+  expect in_use.size == @resident() + frames.size
+  if not @has_reads { return }
+
+  // The slots that are in use on an active device are just those that entries lead to.
+  homes = Set.of(sharers.keys().map(identity => @homes[identity]))
+  for device in @devices {
+    info = @machine.space.info(device)
+    pages = homes.count(home => home is :on_disk(slot) and slot.device == device)
+    expect info.pages == pages and (info.is_retiring or info.used_slots == pages)
+  }
 }
 
 fn World.check_totals(self) {
-  expect @machine.ram.free_frames() == @frames - @resident() - @machine.space.borrowed_frames()
+  mapped = @resident() + @cached().size
+  expect @machine.ram.free_frames() == @frames - mapped - @machine.space.borrowed_frames()
   expect @machine.space.room() == @room()
 
   // Every page has somewhere to be once the retiring devices are gone.
-  expect @reserved() >= 0 and @on_devices() <= @active_slots() + @reserved()
+  expect @reserved() >= 0 and @wanting_slots() <= @active_slots() + @reserved()
 
   // No frame stays reserved once they're empty.
   expect @reserved() <= @infos().sum(info => if info.is_retiring { info.pages } else { 0 })
@@ -253,12 +432,14 @@ fn World.step(edit self) {
 fn World.finish(edit self) {
   // No device has over 140 slots, which are in three clusters.
   for device in @retiring.keys() {
+    before = @machine.space.info(device).pages
     for _ in 0..143 { @machine.step(device, budget: 1) }
     expect @machine.space.info(device).pages == 0
+    if @has_reads { @note_moves(device, before) }
   }
 
   for at in 0..@pages.size {
-    if @pages[at] is :resident(_) { @discard(at, at + 1) }
+    if @entries[at].is_resident() { @discard(at, at + 1) }
   }
 
   for at in 0..@pages.size {
@@ -293,6 +474,20 @@ test "random work agrees with a plain account of the pages" (seed: u32) {
 test "so does random work on a few slots and frames" (seed: u32) {
   set_time_limit(120s)
   var world = World.new(seed, :cramped)
+  for _ in 0..1000 { world.step() }
+  world.finish()
+}
+
+test "so does a kernel that faults for reading" (seed: u32) {
+  set_time_limit(120s)
+  var world = World.new(seed, :roomy, has_reads: true)
+  for _ in 0..250 { world.step() }
+  world.finish()
+}
+
+test "even on a few slots and frames" (seed: u32) {
+  set_time_limit(120s)
+  var world = World.new(seed, :cramped, has_reads: true)
   for _ in 0..1000 { world.step() }
   world.finish()
 }
