@@ -19,11 +19,13 @@ data World {
   places: List<Place> = [],
   // Whether each page is in one batch with the page before it.
   is_joined: List<Bool> = [],
+  // Whether the child reads pages, and so has clean entries. The parent never does.
+  has_reads: Bool,
   rng: random.Rng,
 }
 
 fn World.act(edit self) {
-  match @rng.below(16) {
+  match @rng.below(if @has_reads { 19 } else { 16 }) {
     0..=4 => @evict(min(1 + @rng.below(40), @machine.space.room()))
     5..=7 => for page in @some_pages(most: 30) { @discard(page) }
     8..=9 => if @active.size < 3 {
@@ -31,7 +33,11 @@ fn World.act(edit self) {
     }
     10 => if not @active.is_empty() { @retire(@active.remove(@rng.below(@active.size))) }
     11..=13 => if @rng.choice(@retiring) is some(device) { @step(device, 1 + @rng.below(100)) }
-    else => @relink(@some_pages(most: 200))
+    14..=15 => @relink(@some_pages(most: 200))
+    16..=17 => for page in @some_pages(most: 30) {
+      if @child[page].is_swapped() { @machine.read_fault(edit @child, page, 1 + @rng.below(4)) }
+    }
+    else => for page in @some_pages(most: 30) { @machine.evict(edit @child[page..page + 1]) }
   }
 }
 
@@ -71,7 +77,11 @@ fn World.step(edit self, device: u8, budget: Size) {
     .filter(page => @places[page] is :on_disk(slot) and slot.device == device)
     .sorted_by(page => if @places[page] is :on_disk(slot) { slot.offset } else { 0 })
   left = @machine.step(device, budget)
-  @check_moves(waiting[..waiting.size - left], _ => budget)
+
+  // With no slot to spare, a page with a clean entry may be parted from neighbors that move.
+  may_stay = @machine.space.room() == 0 and @active.any(other => @has_gap(other, 1))
+  clean = Set.of(waiting.filter(page => may_stay and @child[page].is_clean()))
+  @check_moves(waiting[..waiting.size - left], clean, _ => budget)
   if left == 0 {
     @machine.space.remove_device(device)
     @retiring.retain(other => other != device)
@@ -81,13 +91,16 @@ fn World.step(edit self, device: u8, budget: Size) {
 // Relinks a new table of some pages, which may have them in any order.
 fn World.relink(edit self, take pages: List<Int>) {
   if @rng.below(2) == 0 { @rng.shuffle(edit pages) }
-  var entries = pages.map(page => @machine.space.share(@parent[page]))
+  var entries = pages.map(page => {
+    @machine.space.share(if @child[page].is_clean() { @child[page] } else { @parent[page] })
+  })
+
   room = @machine.space.room()
   @machine.relink(edit entries)
   @machine.discard(edit entries)
 
   parked = Set.of(pages + numbers(0, @places.size)).keys().filter(page => @places[page] is :parked)
-  @check_moves(parked.filter(page => @find(page) is :on_disk(_)), placed => room - placed)
+  @check_moves(parked.filter(page => @find(page) is :on_disk(_)), Set(), placed => room - placed)
   expect @machine.space.room() == 0 or pages.all(page => @places[page] is not :parked)
 }
 
@@ -100,18 +113,20 @@ fn World.find(edit self, page: Int) -> Place {
 }
 
 // Records the moves of one call, in the order that it came to their batches. `limit` gives the
-// largest batch that it has to keep whole, once it has placed some number of pages.
-fn World.check_moves(edit self, moved: [Int], limit: fn(Int) -> Int) {
+// largest batch that it has to keep whole, once it has placed some number of pages. A batch with
+// one of the `excused` pages needn't be.
+fn World.check_moves(edit self, moved: [Int], excused: Set<Int>, limit: fn(Int) -> Int) {
   var placed = 0
   for batch in Set.of(moved.map(page => @batch_of(page))) {
     pages = moved.filter(page => batch.first <= page < batch.end)
     size = batch.end - batch.first
-    fits = if @find(pages[0]) is :on_disk(slot) { @has_gap(slot.device, size) } else { true }
+    var fits = if @find(pages[0]) is :on_disk(slot) { @has_gap(slot.device, size) } else { true }
     for page in pages { @places[page] = @find(page) }
     for page in batch.first + 1..batch.end {
       @is_joined[page] = are_side_by_side(@places[page - 1], @places[page])
     }
 
+    if numbers(batch.first, batch.end).any(page => excused.has(page)) { fits = false }
     if fits and size <= limit(placed) { expect @batch_of(batch.first) == batch }
     placed += pages.size
   }
@@ -143,6 +158,7 @@ fn are_side_by_side(a: Place, b: Place) -> Bool {
 
 // Reads every page back. A batch that's on a device has to come in one fault.
 fn World.finish(edit self) {
+  @machine.evict(edit @child)
   for page, place in copy @places {
     if place is :gone or @is_joined[page] { continue }
     end = @batch_of(page).end
@@ -154,8 +170,8 @@ fn World.finish(edit self) {
   }
 }
 
-fn work_at_random(seed: u32) {
-  var world = World { machine: Machine.new(20_000, []), rng: random.new(seed) }
+fn work_at_random(seed: u32, has_reads: Bool = false) {
+  var world = World { machine: Machine.new(20_000, []), has_reads, rng: random.new(seed) }
   for _ in 0..200 { world.act() }
   world.finish()
 }
@@ -167,4 +183,9 @@ test "a batch is only parted if it's larger than the gap, the budget or the room
 
 test "that holds in two rare runs, which relink a shuffled table when there's little room" {
   work_at_random(each(656_167_039, 1_079_167_559))
+}
+
+test "clean pages keep their batches too, unless there's no slot to spare for one" (seed: u32) {
+  set_time_limit(120s)
+  work_at_random(seed, has_reads: true)
 }

@@ -68,3 +68,24 @@ test "a frame with one user is copied before it's released" {
   var entries: List<Entry> = [Entry.resident(memory.allocate())]
   expect space.evict(edit memory, edit entries) == 1 and memory.free_frames() == 1
 }
+
+test "clean entries are one user of their frame between them" {
+  var memory = CountedMemory.new(2), space = SwapSpace.new(page_size: 1)
+  device = space.add_device(1, speed: 0)
+  frame = memory.allocate()
+  memory.fill(frame, "x")
+  var entries: List<Entry> = [Entry.resident(frame)]
+  space.evict(edit memory, edit entries)
+  space.read_fault(edit memory, edit entries, 0)
+  for _ in 0..2 { entries.push(space.share(entries[0])) }
+  expect memory.users.sum() == 1
+
+  space.retire(edit memory, device)
+  expect space.retire_step(edit memory, device) == 0
+  _ = space.add_device(1, speed: 0)
+  space.relink(edit memory, edit entries)
+  space.make_private(edit memory, edit entries[1])
+  expect entries.all(entry => entry.frame() is some(own) and memory.page(own) == "x".bytes)
+  space.discard(edit memory, edit entries)
+  expect memory.users == [0, 0]
+}

@@ -7,13 +7,13 @@ const processes = 3
 const pages = 6
 
 // A SwapSpace has no lock of its own, so a kernel with tasks keeps it behind one.
-shared port Kernel = State { touch, drain, is_clean }
+shared port Kernel = State { touch, read, write, evict, drain, is_clean }
 
 type State { machine: Machine, tables: List<List<Entry>> }
 
 // Every process starts out sharing the pages of a device that's retiring.
-fn State.new() -> State {
-  var machine = Machine.new(8, [(pages, 9), (4, 1), (10, 0)])
+fn State.new(frames: u32 = 8) -> State {
+  var machine = Machine.new(frames, [(pages, 9), (4, 1), (10, 0)])
   var parent = machine.swapped_table(pages)
   tables = List.filled_by(processes, _ => machine.fork(parent))
   machine.discard(edit parent)
@@ -32,6 +32,18 @@ fn State.touch(edit self, process: Int, at: Int) -> Int {
   }
 
   value
+}
+
+fn State.read(edit self, process: Int, at: Int) -> Int {
+  @machine.read(edit @tables[process], at) catch error { panic("{error}") }
+}
+
+fn State.write(edit self, process: Int, at: Int, value: Int) {
+  @machine.write(edit @tables[process], at, value) catch error { panic("{error}") }
+}
+
+fn State.evict(edit self, process: Int) {
+  _ = @machine.evict(edit @tables[process]) catch error { panic("{error}") }
 }
 
 fn State.drain(edit self) -> Int {
@@ -62,4 +74,28 @@ test "processes read their shared pages while another task empties the device"
   })
 
   expect Kernel.is_clean()
+}
+
+test "each process sees its own writes and no others, while the device is emptied"
+    with Kernel = State.new(frames: 16) {
+  simulate(only: [], () => {
+    _ = tasks.map_index(processes + 1, task => {
+      if task == processes {
+        while Kernel.drain() > 0 { pause() }
+      } else {
+        for at in 0..2 {
+          expect Kernel.read(task, at) == at
+          pause()
+          Kernel.write(task, at, 100 + task)
+          pause()
+          if Sim.below(2) == 0 { Kernel.evict(task) }
+        }
+
+        for at in 0..pages {
+          pause()
+          expect Kernel.read(task, at) == if at < 2 { 100 + task } else { at }
+        }
+      }
+    })
+  })
 }
