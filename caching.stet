@@ -216,19 +216,15 @@ fn SwapSpace.follow_cached(edit self, frame: Frame) {
   @cache.move(frame, to)
 }
 
-// Makes the clean ones among some entries swapped, and returns how many there were.
-fn SwapSpace.evict_clean(edit self, edit memory: any Memory, edit entries: [Entry]) -> Size {
-  var evicted = 0
+// Makes the clean ones among some entries swapped.
+fn SwapSpace.evict_clean(edit self, edit memory: any Memory, edit entries: [Entry]) {
   for edit entry in entries {
     frame = entry.clean_frame() else continue
     slot = @cache.slot(frame)
     @devices[slot.device].share(slot.offset)
     entry = Entry.swapped(slot, entry.flags())
     if @leave_frame(frame) { memory.release(frame) }
-    evicted += 1
   }
-
-  evicted
 }
 
 // Returns the slot that an entry names if it's swapped, or that its page is in if it's clean.

@@ -69,10 +69,12 @@ internal fn Entry.swapped(slot: Slot, flags: Flags) -> Entry {
 pub fn Entry.is_resident(self) -> Bool { @bits & resident_bit != 0 }
 
 // Whether the entry is resident, and still shares its page. The kernel mustn't write through it.
-pub fn Entry.is_clean(self) -> Bool { @is_resident() and @bits & clean_bit != 0 }
+pub fn Entry.is_clean(self) -> Bool {
+  @bits & (resident_bit | clean_bit) == resident_bit | clean_bit
+}
 
 // Whether the entry is resident, and the kernel may write through it.
-pub fn Entry.is_private(self) -> Bool { @is_resident() and @bits & clean_bit == 0 }
+pub fn Entry.is_private(self) -> Bool { @bits & (resident_bit | clean_bit) == resident_bit }
 
 pub fn Entry.is_swapped(self) -> Bool { @bits & swapped_bit != 0 }
 

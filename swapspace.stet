@@ -174,6 +174,7 @@ pub fn SwapSpace.evict(edit self, edit memory: any Memory, edit entries: [Entry]
   }
 
   pages = entries.count(entry => entry.is_private())
+  clean = entries.count(entry => entry.is_clean())
   if pages > @room() { fail SwapError.swap_full }
 
   var at = 0
@@ -198,7 +199,8 @@ pub fn SwapSpace.evict(edit self, edit memory: any Memory, edit entries: [Entry]
   }
 
   // These go last, since a retirement may hold back slots for their pages.
-  pages + @evict_clean(edit memory, edit entries)
+  if clean > 0 { @evict_clean(edit memory, edit entries) }
+  pages + clean
 }
 
 // Evicts as many of some private neighbors as go in one request, and returns how many that was.
@@ -388,7 +390,8 @@ pub fn SwapSpace.share(edit self, entry: Entry) -> Entry {
     @names(named) == (old self).names(named) + Int(result.slot() == named)
   }
 
-  if entry.clean_frame() is some(frame) {
+  if not entry.is_swapped() {
+    frame = entry.frame() else panic("the entry is clean")
     @cache.join(frame)
     return Entry.clean(frame, entry.flags())
   }

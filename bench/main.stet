@@ -32,6 +32,28 @@ fn churn(edit space: SwapSpace, edit ram: Ram, edit entries: [Entry], limit: Siz
   pages
 }
 
+// Reads every page, one at a time in a random order or else with its neighbors, and evicts them
+// all.
+fn time_reads(pages: Size, page_size: Size, is_random: Bool) {
+  var ram = Ram.new(u32(pages), page_size), space = SwapSpace.new(page_size)
+  var entries = Entry.empty_table(pages), order = List.filled_by(pages, at => at)
+  var rng = random.new(1)
+  _ = space.add_device(pages, speed: 0)
+  fill(edit space, edit ram, edit entries)
+  if is_random { rng.shuffle(edit order) }
+
+  var start = Clock.monotonic()
+  for at in order {
+    if not entries[at].is_swapped() { continue }
+    space.read_fault(edit ram, edit entries, at, limit: if is_random { 1 } else { batch })
+  }
+
+  report(if is_random { "read at random, 1" } else { "read in order, 64 at a time" }, pages, start)
+  start = Clock.monotonic()
+  space.evict(edit ram, edit entries)
+  report("evict those clean pages", pages, start)
+}
+
 // Returns how long the slowest step took.
 fn empty(edit space: SwapSpace, edit ram: Ram, device: u8) -> Duration {
   var slowest = 0s
@@ -88,6 +110,7 @@ fn main() -> u8 {
 
   start = Clock.monotonic()
   report("random fault and evict, 1", churn(edit space, edit ram, edit entries, 1), start)
+  for is_random in [false, true] { time_reads(pages.ceil_div(16), page_size, is_random) }
   Console.print("The slowest step of the retirement took {slowest}.")
   0
 }

@@ -14,8 +14,8 @@ pub fn resident_bytes() -> Int {
   1024 * (line.words().get(1)?.to_int() else panic("VmRSS isn't a number"))
 }
 
-pub fn check_bookkeeping(stage: Str, bytes: Int, slots: Int, most: F64) {
-  each_slot = F64(bytes) / F64(slots)
-  Console.print("{stage}: {each_slot.to_fixed(2)} bytes a slot")
-  if each_slot > most { panic("the bookkeeping is too large") }
+pub fn check_bookkeeping(stage: Str, bytes: Int, units: Int, most: F64, unit: Str = "slot") {
+  bytes_each = F64(bytes) / F64(units)
+  Console.print("{stage}: {bytes_each.to_fixed(2)} bytes a {unit}")
+  if bytes_each > most { panic("the bookkeeping is too large") }
 }
