@@ -23,6 +23,10 @@ pub fn SwapSpace.read_fault(
 ) -> ignorable Size fails SwapError {
   require at < entries.size, entries[at].is_swapped(), limit > 0
   claim if succeeds { entries[at].is_resident() } else { memory.free_frames() == 0 }
+  claim old @reserved.size - @reserved.size <= 2 * min(limit, cluster_size)
+  claim every named: Name {
+    @names_besides(entries, named) == (old self).names_besides(old entries, named)
+  }
 
   @begin_fault(edit memory, edit entries, at, limit)
   slot = swapped_slot(entries[at])
@@ -43,7 +47,9 @@ pub fn SwapSpace.read_fault(
 
   run = @neighbors_to_read(entries, at, min(limit, cluster_size), memory.free_frames())
   start = at - (Int(slot.offset) - run.first)
+  spec before = entries
   pages = @read_clean(edit memory, edit entries[start..start + run.size], slot.device, run)
+  proof piece_changes(before, entries, start, start + run.size)
   @return_spare_frames(edit memory, most: pages)
   pages
 }
@@ -52,6 +58,16 @@ pub fn SwapSpace.read_fault(
 // page then needs nowhere else to go.
 fn SwapSpace.cache_in_reserved(edit self, edit memory: any Memory, edit entry: Entry)
     fails SwapError {
+  proved require entry.slot() is some(named)
+    and named.device < @devices.size
+    and @devices[named.device].state is :retiring
+  claim if succeeds { entry.is_clean() }
+  claim @reserved.size == old @reserved.size - Int(succeeds)
+  claim pages_to_move(@devices) == pages_to_move(old @devices) - Int(succeeds)
+  claim every named: Name {
+    @names_but(entry, named) == (old self).names_but(old entry, named)
+  }
+
   slot = swapped_slot(entry)
   frame = @reserved.last() else fail SwapError.out_of_memory
   memory.fill(frame, @devices[slot.device].disk.read(Run { first: slot.offset, size: 1 }))
@@ -62,6 +78,11 @@ fn SwapSpace.cache_in_reserved(edit self, edit memory: any Memory, edit entry: E
 // Returns the run to read for `entries[at]`. It has up to `limit` pages, of which up to `frames`
 // aren't in memory yet.
 fn SwapSpace.neighbors_to_read(self, entries: [Entry], at: Size, limit: Size, frames: Size) -> Run {
+  proved require at < entries.size, entries[at].slot() is some(named) and @is_on_disk(named)
+  proved require limit > 0, frames > 0
+  claim entries[at].slot() is some(named) and result.has(named.offset)
+  claim result.size <= limit
+
   slot = swapped_slot(entries[at])
   (earlier, later) = @possible_neighbors(entries, at, slot)
   (after, frames_left) = @reach(entries, at, step: 1, min(later, limit - 1), frames - 1)
@@ -79,6 +100,8 @@ fn SwapSpace.reach(
   most: Size,
   frames: Size,
 ) -> (Size, Size) {
+  claim result.0 <= most
+
   slot = swapped_slot(entries[at])
   var reach = 0, frames_left = frames
   for distance in 1..most + 1 {
@@ -105,8 +128,28 @@ fn SwapSpace.read_clean(
   number: u8,
   run: Run,
 ) -> Size {
+  claim result <= neighbors.size
+  claim every i, entry in old neighbors {
+    if entry.is_swapped() { neighbors[i].is_clean() }
+  }
+
+  claim pages_to_move(@devices) >= pages_to_move(old @devices) - result
+  claim identical(@reserved, old @reserved)
+  claim every named: Name {
+    @names_besides(neighbors, named) == (old self).names_besides(old neighbors, named)
+  }
+
   var arrivals = 0, new_frames: [Frame?; cluster_size] = [none; cluster_size]
   for i, edit entry in neighbors {
+    invariant arrivals <= i and pages_to_move(@devices) >= pages_to_move(old @devices) - arrivals
+    invariant every done in 0..i {
+      if (old neighbors)[done].is_swapped() { neighbors[done].is_clean() }
+    }
+
+    invariant every named: Name {
+      @names_besides(neighbors, named) == (old self).names_besides(old neighbors, named)
+    }
+
     slot = entry.slot() else continue
     if @cached_in(slot) is some(frame) {
       @map_frame(edit entry, frame)
@@ -132,6 +175,18 @@ fn SwapSpace.read_clean(
 pub fn SwapSpace.make_private(edit self, edit memory: any Memory, edit entry: Entry)
     fails SwapError {
   require entry.is_clean()
+  spec own = (old entry).frame() else 0
+  spec needs_copy = (old self).is_needed_by_others(own)
+  spec has_frame = (old memory).free_frames() > 0 or old @reserved.size > (old self).needed_frames()
+  claim fails == (needs_copy and not has_frame)
+  claim if fails { identical(self, old self) and identical(entry, old entry) }
+  claim if succeeds { entry.is_private() and entry.flags() == (old entry).flags() }
+
+  // It only keeps a frame that's then no other clean entry's.
+  claim if not needs_copy { entry.frame() == own and @names(:frame(own)) == 0 }
+  claim every named: Name {
+    @names_but(entry, named) == (old self).names_but(old entry, named)
+  }
 
   shared = entry.frame() else panic("the entry is clean")
   var frame = shared
@@ -158,6 +213,12 @@ fn SwapSpace.is_needed_by_others(self, frame: Frame) -> Bool {
 
 // Takes a free frame, or else a reserved one that no retirement needs any more.
 fn SwapSpace.frame_for_copy(edit self, edit memory: any Memory) -> Frame fails SwapError {
+  claim fails
+    == ((old memory).free_frames() == 0 and old @reserved.size <= (old self).needed_frames())
+  claim identical(self, SwapSpace { ..old self, reserved: @reserved })
+  claim if fails { identical(self, old self) }
+  claim @reserved.size <= old @reserved.size
+
   if memory.free_frames() > 0 { return memory.allocate() }
   if @reserved.size <= max(@shortfall(), 0) { fail SwapError.out_of_memory }
   take_frames(edit @reserved, 1)[0]
@@ -167,10 +228,32 @@ fn SwapSpace.frame_for_copy(edit self, edit memory: any Memory) -> Frame fails S
 fn SwapSpace.frame_of(self, slot: Slot) -> Frame? { @parked_in(slot) else @cached_in(slot) }
 
 // Returns the frame of a page that's on a device and has clean entries.
-fn SwapSpace.cached_in(self, slot: Slot) -> Frame? { @devices[slot.device].cached_in(slot.offset) }
+fn SwapSpace.cached_in(self, slot: Slot) -> Frame? { @devices[slot.device].cached.get(slot.offset) }
+
+// Returns the slot that a frame's clean entries lead to.
+fn SwapSpace.cached_slot(self, frame: Frame) -> Slot {
+  claim @cache.slot_for(frame) == result and result.device < @devices.size
+  claim @next_of(result) is none
+
+  slot = @cache.slot(frame)
+  if @devices[slot.device].forwarded(slot.offset) is some(:slot(_)) {
+    panic("a page was moved without its clean entries")
+  }
+
+  slot
+}
 
 // Makes a swapped entry clean, in a frame that's new for its page.
 fn SwapSpace.cache_page(edit self, edit entry: Entry, frame: Frame) {
+  claim entry.is_clean() and total_room(@devices) == total_room(old @devices)
+  claim (old entry).slot() is some(named)
+    and named.device < @devices.size
+    and pages_to_move(@devices)
+      == pages_to_move(old @devices) - Int((old @devices)[named.device].state is :retiring)
+  claim every named: Name {
+    @names_but(entry, named) == (old self).names_but(old entry, named)
+  }
+
   slot = swapped_slot(entry)
   @cache.add(frame, slot)
   @devices[slot.device].cache(slot.offset, frame)
@@ -179,10 +262,19 @@ fn SwapSpace.cache_page(edit self, edit entry: Entry, frame: Frame) {
 
 // Makes a swapped entry clean, in the frame that already holds its page.
 fn SwapSpace.map_frame(edit self, edit entry: Entry, frame: Frame) {
+  proved require entry.slot() is some(named)
+    and named.device < @devices.size
+    and @frame_of(named) is not none
+  claim entry.is_clean() and pages_to_move(@devices) == pages_to_move(old @devices)
+  claim every named: Name {
+    @names_but(entry, named) == (old self).names_but(old entry, named)
+  }
+
   slot = swapped_slot(entry)
   if @cache.entries(frame) > 0 {
+    prove @next_of(slot) is none
     @cache.join(frame)
-    @devices[slot.device].release(Run { first: slot.offset, size: 1 })
+    release_one(edit @devices, slot)
   } else {
     @cache.add(frame, slot)
     @parked -= 1
@@ -194,37 +286,147 @@ fn SwapSpace.map_frame(edit self, edit entry: Entry, frame: Frame) {
 // Takes one of a frame's clean entries from its page's sharers. If nothing else needs the frame, it
 // returns true, and the frame is now the caller's.
 fn SwapSpace.leave_frame(edit self, frame: Frame) -> Bool {
-  slot = @cache.slot(frame)
+  claim result == not (old self).is_needed_by_others(frame)
+  claim if result { @names(:frame(frame)) == 0 }
+  claim every named: Name {
+    @names(named) == (old self).names(named) - Int(named == :frame(frame))
+  }
+
+  claim @has_kept_needed_frames(old self, 1) and @spare_slots() >= (old self).spare_slots() - 1
+  claim if (old self).has_page_for_each_frame() { @has_page_for_each_frame() }
+  claim (old self).cache.slot_for(frame) is some(slot)
+    and (sharers_in(old @devices, slot) == 1 or @spare_slots() <= (old self).spare_slots())
+  claim pages_to_move(@devices) >= pages_to_move(old @devices)
+  claim every slot: Slot {
+    if (old self).next_of(slot) is none { @next_of(slot) is none }
+  }
+
+  slot = @cached_slot(frame)
+  is_parked = @parked_in(slot) is not none
   is_needed = @is_needed_by_others(frame)
   if not @cache.leave(frame) { return false }
-
-  edit device = @devices[slot.device]
-  run = Run { first: slot.offset, size: 1 }
-  is_parked = device.uncache(run).is_empty()
-  device.release(run)
+  if not is_parked { uncache_one(edit @devices, slot) }
+  release_one(edit @devices, slot)
   if not is_needed { return true }
   if is_parked { @parked += 1 } else { @reserved.push(frame) }
   false
 }
 
-// Takes a frame's clean entries along to the slot that their page has just been moved to.
-fn SwapSpace.follow_cached(edit self, frame: Frame) {
-  from = @cache.slot(frame)
-  some(:slot(to)) = @devices[from.device].forwarded(from.offset) else panic("the page was moved")
-  @devices[to.device].cache(to.offset, frame)
-  @devices[from.device].release(Run { first: from.offset, size: 1 })
-  @cache.move(frame, to)
+// Records that a page on a device has no clean entries any more.
+fn uncache_one(edit devices: [Device], slot: Slot) {
+  proved require slot.device < devices.size
+  spec before = (old devices)[slot.device]
+  claim before.has_page(slot.offset) and has_kept_moves(devices, old devices)
+  claim sharers_in(devices, slot) == sharers_in(old devices, slot)
+  claim every named: Slot { names_in(devices, named) == names_in(old devices, named) }
+  claim pages_to_move(devices) == pages_to_move(old devices) + Int(before.state is :retiring)
+  claim total_room(devices) == total_room(old devices)
+
+  if devices[slot.device].uncache(Run { first: slot.offset, size: 1 }).is_empty() {
+    panic("a device doesn't know of a clean page")
+  }
+
+  proof device_changes(old devices, devices, slot.device)
+}
+
+// Takes a sharer from the slot where a page is now.
+fn release_one(edit devices: [Device], slot: Slot) {
+  proved require slot.device < devices.size
+  proved require devices[slot.device].forwarded(slot.offset) is not some(:slot(_))
+  spec before = (old devices)[slot.device]
+  spec loses_page = before.has_page(slot.offset) and before.sharers_of(slot.offset) == 1
+  claim every named: Slot {
+    names_in(devices, named) == names_in(old devices, named) - Int(named == slot)
+  }
+
+  claim if before.cached.has(slot.offset) { not loses_page }
+  claim pages_to_move(devices)
+    == pages_to_move(old devices) - Int(loses_page and before.state is :retiring)
+  claim total_room(devices) == total_room(old devices) + Int(loses_page and before.state is :active)
+  claim has_kept_progress(devices, old devices)
+  claim every number, device in devices {
+    device.slots() == 0 or device.has_same_forwarding((old devices)[number])
+  }
+
+  devices[slot.device].release(Run { first: slot.offset, size: 1 })
+  proof device_changes(old devices, devices, slot.device)
+}
+
+// Takes the clean entries of some frames along to the slots that their pages have just been moved
+// to.
+fn SwapSpace.follow_cached(edit self, frames: [Frame]) {
+  claim every named: Name { @names(named) == (old self).names(named) }
+  claim pages_to_move(@devices) == pages_to_move(old @devices)
+  claim has_kept_moves(@devices, old @devices)
+
+  for frame in frames {
+    invariant every named: Name { @names(named) == (old self).names(named) }
+    invariant pages_to_move(@devices) == pages_to_move(old @devices)
+    invariant has_kept_moves(@devices, old @devices)
+
+    from = @cache.slot(frame)
+    some(:slot(to)) = @devices[from.device].forwarded(from.offset) else panic("the page was moved")
+    if @devices[to.device].state is not :active { panic("a page is moved to an active device") }
+    @devices[from.device].release(Run { first: from.offset, size: 1 })
+    @devices[to.device].cache(to.offset, frame)
+    @cache.move(frame, to)
+  }
+}
+
+// Whether each device has the state and the pages that it had, and the forwarding addresses too
+// unless it's been forgotten.
+spec fn has_kept_moves(devices: [Device], before: [Device]) -> Bool {
+  devices.size == before.size and every number, device in devices {
+    device.state == before[number].state
+      and device.pages == before[number].pages
+      and (device.is_forgotten() or device.has_same_forwarding(before[number]))
+  }
 }
 
 // Makes the clean ones among some entries swapped.
 fn SwapSpace.evict_clean(edit self, edit memory: any Memory, edit entries: [Entry]) {
-  for edit entry in entries {
-    frame = entry.clean_frame() else continue
-    slot = @cache.slot(frame)
-    @devices[slot.device].share(slot.offset)
-    entry = Entry.swapped(slot, entry.flags())
-    if @leave_frame(frame) { memory.release(frame) }
+  spec clean = (old entries).count(entry => entry.is_clean())
+  claim every at, entry in entries { entry.is_resident() == (old entries)[at].is_private() }
+  claim (old self).spare_slots() - clean <= @spare_slots() <= (old self).spare_slots()
+  claim if (old self).has_page_for_each_frame() { @has_page_for_each_frame() }
+  claim every named: Name {
+    @names_besides(entries, named) == (old self).names_besides(old entries, named)
   }
+
+  for at, edit entry in entries {
+    invariant every done in 0..at {
+      entries[done].is_resident() == (old entries)[done].is_private()
+    }
+
+    invariant @spare_slots() <= (old self).spare_slots()
+    invariant @spare_slots()
+      >= (old self).spare_slots() - (old entries)[..at].count(other => other.is_clean())
+    invariant if (old self).has_page_for_each_frame() { @has_page_for_each_frame() }
+    invariant every named: Name {
+      @names_besides(entries, named) == (old self).names_besides(old entries, named)
+    }
+
+    if entry.clean_frame() is some(frame) and @unmap_frame(edit entry, frame) {
+      memory.release(frame)
+    }
+  }
+}
+
+// Makes a clean entry swapped. It returns true if its frame is now the caller's.
+fn SwapSpace.unmap_frame(edit self, edit entry: Entry, frame: Frame) -> Bool {
+  proved require entry.clean_frame() == frame
+  claim entry.is_swapped()
+  claim (old self).spare_slots() - 1 <= @spare_slots() <= (old self).spare_slots()
+  claim if (old self).has_page_for_each_frame() { @has_page_for_each_frame() }
+  claim every named: Name {
+    @names_but(entry, named) == (old self).names_but(old entry, named)
+  }
+
+  slot = @cached_slot(frame)
+  @devices[slot.device].share(slot.offset)
+  proof device_changes(old @devices, @devices, slot.device)
+  entry = Entry.swapped(slot, entry.flags())
+  @leave_frame(frame)
 }
 
 // Returns the slot that an entry names if it's swapped, or that its page is in if it's clean.

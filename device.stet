@@ -2,12 +2,12 @@
 
 part device_terms, proofs/device
 
-import sorted { SortedMap }
 import ./batches { Batches }
 import ./cache { Cache }
 import ./disk { Disk }
 import ./entry { Frame, Slot, max_devices }
 import ./forwarding { Destination, Forwarding, fits }
+import ./frames { Frames, frames_fit }
 import ./free_space { FreeSpace, all_are_free, free_from_skips }
 import ./runs { Run, cluster_size, width_is_last_bit }
 import ./sharers { Sharers }
@@ -25,14 +25,18 @@ pub type Device {
   space: FreeSpace,
   counts: Sharers,
   forwarding: Forwarding,
-  // The frames of the pages that are on the disk and have clean entries, by their offsets.
-  cached: SortedMap<u32, Frame>,
+  pub readonly cached: Frames,
 }
   claim @counts.size() == @space.size and @forwarding.end() <= @space.size
   claim @batches.clusters() == @space.size.ceil_div(cluster_size)
   // The free slots are just those with no sharers.
   claim every offset in 0..@space.size { @space.is_free(offset) == (@counts.of(offset) == 0) }
   claim @pages == @space.size - @forwarding.end() - @space.free_from(@forwarding.end())
+  // Only a page that's on the disk is recorded as cached.
+  claim every offset: Int {
+    if @cached.has(offset) { offset >= @forwarding.end() and @counts.of(offset) > 0 }
+  }
+  claim @cached.size() <= @pages
   claim if @state is :active { @forwarding.end() == 0 }
   claim if @state is :removed { @pages == 0 }
   // A forgotten device keeps no records.
@@ -50,7 +54,7 @@ pub fn Device.new(slots: Size, speed: Int, page_size: Size) -> Device {
     space: FreeSpace.new(slots),
     counts: Sharers.new(slots),
     forwarding: Forwarding.new(),
-    cached: SortedMap.new(),
+    cached: Frames.new(),
   }
 }
 
@@ -214,6 +218,9 @@ pub fn Device.release(edit self, run: Run) {
 
   claim @work_left() <= (old self).work_left()
   claim @state == old @state and @pages <= old @pages and @room() >= (old self).room()
+  claim @cached.size() == (old @cached).size()
+  claim @room() - (old self).room() == if @state is :active { old @pages - @pages } else { 0 }
+  claim if (old self).sharers_of(run.first) > 1 and run.size == 1 { @pages == old @pages }
   claim @pages >= old @pages - if run.first >= (old self).passed() { run.size } else { 0 }
   claim @slots() == 0
     or (identical(@forwarding, old @forwarding) and @slots() == (old self).slots())
@@ -230,8 +237,10 @@ pub fn Device.release(edit self, run: Run) {
   }
 
   if unused == 0 { return }
+  check_cached_are_kept(@cached, @counts, run)
   @space.give_back(run.cluster(), unused)
   if run.first >= @forwarding.end() { @pages -= unused.count_ones() }
+  proof cached_are_pages(@cached, @space, @forwarding.end())
   if @state is :removed and @space.free_slots == @space.size {
     proof all_are_free(@space)
     proof no_sharers_no_flow(@counts, @forwarding)
@@ -239,50 +248,38 @@ pub fn Device.release(edit self, run: Run) {
   }
 }
 
-// Returns the frame of a page that's on the disk and has clean entries.
-pub inline fn Device.cached_in(self, offset: Size) -> Frame? {
-  if @cached.is_empty() { none } else { @cached.get(u32(offset)) }
-}
-
-pub fn Device.uncached_pages(self) -> Int { @pages - @cached.size }
-
-// Returns how many of a run's first pages can move, if there are only `spare` slots for cached
-// ones.
-pub fn Device.movable(self, run: Run, spare: Size) -> Size {
-  if @cached.is_empty() { return run.size }
-  var cached = 0
-  for i in 0..run.size {
-    if @cached_in(run.first + i) is none { continue }
-    if cached == spare { return i }
-    cached += 1
+fn check_cached_are_kept(cached: Frames, counts: Sharers, run: Run) {
+  claim every offset in run.first..run.first + run.size {
+    if cached.has(offset) { counts.of(offset) > 0 }
   }
 
-  run.size
+  if cached.size() == 0 { return }
+  for offset in run.first..run.end() {
+    if counts.count(offset) == 0 and cached.get(offset) is not none {
+      panic("a slot that a clean entry leads to was about to be freed")
+    }
+  }
 }
 
-// Returns how many of a run's first pages are cached.
-pub fn Device.cached_at_start(self, run: Run) -> Size {
-  var size = 0
-  while size < run.size and @cached_in(run.first + size) is not none { size += 1 }
-  size
-}
+pub fn Device.uncached_pages(self) -> Size { @pages - @cached.size() }
 
 // Records that a page on the disk now has clean entries.
 pub fn Device.cache(edit self, offset: Size, frame: Frame) {
   require offset >= @passed(), @sharers(offset) > 0
+  claim identical(self, Device { ..old self, cached: @cached }) and @has_same_sharers(old self)
+  claim @uncached_pages() == (old self).uncached_pages() - 1
 
-  if @cached.put(u32(offset), frame) is not none { panic("a page was given two frames") }
+  @cached.add(offset, frame)
+  proof cached_are_pages(@cached, @space, @forwarding.end())
 }
 
 // Forgets the frames of a run's cached pages, and returns them in order.
 pub fn Device.uncache(edit self, run: Run) -> List<Frame> {
-  var frames = List<Frame>()
-  if @cached.is_empty() { return frames }
-  for offset in run.first..run.end() {
-    if @cached.remove(u32(offset)) is some(frame) { frames.push(frame) }
-  }
+  claim identical(self, Device { ..old self, cached: @cached }) and @has_same_sharers(old self)
+  claim result.size == (old @cached).between(run.first, run.first + run.size)
+  claim @uncached_pages() == (old self).uncached_pages() + result.size and @is_uncached(run)
 
-  frames
+  @cached.remove(run)
 }
 
 pub fn Device.start_retiring(edit self) {
@@ -315,8 +312,8 @@ pub fn Device.pass_cluster(edit self) {
 
 // Passes a run whose pages have been copied. The caller then has to forward each of its slots.
 pub fn Device.mark_moved(edit self, run: Run) {
-  proved require @is_next(run)
-  claim @passed() == run.first + run.size
+  proved require @is_next(run), @is_uncached(run)
+  claim @passed() == run.first + run.size and identical(@cached, old @cached)
   claim @pages == old @pages - run.size and @state is :retiring and @has_same_sharers(old self)
   claim every offset in run.first..run.first + run.size { @forwarded(offset) is some(:frame(_)) }
 
@@ -330,6 +327,7 @@ pub fn Device.mark_moved(edit self, run: Run) {
 fn Device.pass_to(edit self, end: Size, moved: Size) {
   proved require @state is :retiring, @passed() < end <= @slots(), moved <= end - @passed()
   proved require every offset in @passed()..end { @has_page(offset) == (offset >= end - moved) }
+  proved require every offset in end - moved..end { not @cached.has(offset) }
   claim @passed() == end and @pages == old @pages - moved and @state is :retiring
   claim @has_same_sharers(old self)
   claim every offset in end - moved..end { @forwarded(offset) is some(:frame(_)) }
@@ -339,6 +337,7 @@ fn Device.pass_to(edit self, end: Size, moved: Size) {
   @forwarding.pass_to(end)
   proof one_flow_changes(@counts, old @forwarding, @counts, @forwarding, end)
   @pages -= moved
+  proof cached_are_pages(@cached, @space, end)
   if end % cluster_size == 0 { @disk.erase(end / cluster_size - 1) }
 }
 

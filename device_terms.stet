@@ -37,6 +37,10 @@ pub spec fn Device.has_same_sharers(self, before: Device) -> Bool {
     and every slot: Slot { @forwarded_to(slot) == before.forwarded_to(slot) }
 }
 
+pub spec fn Device.has_same_forwarding(self, before: Device) -> Bool {
+  @slots() == before.slots() and identical(@forwarding, before.forwarding)
+}
+
 // The same records with another disk, for saying that a write leaves them alone.
 pub spec fn Device.with_disk(self, disk: Disk) -> Device { Device { ..self, disk } }
 
@@ -48,6 +52,11 @@ pub spec fn Device.has_gap(self, first: Int, size: Int) -> Bool {
 // Whether a slot is in use, and its page is still on this device.
 pub spec fn Device.has_page(self, offset: Int) -> Bool {
   offset >= @passed() and @sharers_of(offset) > 0
+}
+
+// Whether none of a run's pages is recorded as cached.
+pub spec fn Device.is_uncached(self, run: Run) -> Bool {
+  every offset in run.first..run.first + run.size { not @cached.has(offset) }
 }
 
 // Whether a run has been passed but leads to no other slots, as when it's parked.

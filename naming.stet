@@ -3,11 +3,28 @@
 // A slot's sharers are the entries that name it, and the sharers of any slot that's forwarded to
 // it. So the records imply how many entries name each slot. Every call is proved to change that
 // number by just as much as it changes the entries that it's given.
+//
+// A clean entry names a frame. The Cache counts those, and is a sharer of each such frame's slot.
 
 part of swapspace
 
-// How many entries name a slot, going by the records.
-internal spec fn SwapSpace.names(self, slot: Slot) -> Int { names_in(@devices, slot) }
+internal spec type Name = slot(Slot) | frame(Frame)
+
+// Whether an entry is swapped to a slot, or is clean in a frame.
+internal spec fn has_name(entry: Entry, name: Name) -> Bool {
+  match name {
+    :slot(slot) => entry.slot() == slot
+    :frame(frame) => entry.clean_frame() == frame
+  }
+}
+
+// How many entries have a name, going by the records.
+internal spec fn SwapSpace.names(self, name: Name) -> Int {
+  match name {
+    :slot(slot) => names_in(@devices, slot) - @cache.shares_of(slot)
+    :frame(frame) => @cache.entries_in(frame)
+  }
+}
 
 spec fn names_in(devices: [Device], slot: Slot) -> Int {
   sharers_in(devices, slot) - devices.sum(device => device.forwarded_to(slot))
@@ -17,14 +34,26 @@ spec fn sharers_in(devices: [Device], slot: Slot) -> Int {
   if slot.device < devices.size { devices[slot.device].sharers_of(slot.offset) } else { 0 }
 }
 
-// How many of some entries really name it.
-internal spec fn naming(entries: [Entry], slot: Slot) -> Int {
-  entries.count(entry => entry.slot() == slot)
+// How many of some entries really have it.
+internal spec fn naming(entries: [Entry], name: Name) -> Int {
+  entries.count(entry => has_name(entry, name))
 }
 
 // How many other entries the records account for. No call changes this.
-internal spec fn SwapSpace.names_besides(self, entries: [Entry], slot: Slot) -> Int {
-  @names(slot) - naming(entries, slot)
+internal spec fn SwapSpace.names_besides(self, entries: [Entry], name: Name) -> Int {
+  @names(name) - naming(entries, name)
+}
+
+// The same, for a call that takes one entry.
+internal spec fn SwapSpace.names_but(self, entry: Entry, name: Name) -> Int {
+  @names(name) - Int(has_name(entry, name))
+}
+
+// Whether a frame has clean entries, and they lead to a slot.
+internal spec fn SwapSpace.caches(self, frame: Frame, slot: Slot) -> Bool {
+  claim if result { @names(:frame(frame)) > 0 }
+
+  @cache.slot_for(frame) == slot
 }
 
 // Whether a slot has any sharers. `allocate` never hands out one that has.
@@ -36,10 +65,13 @@ internal spec fn SwapSpace.forwards(self, from: Slot, to: Slot) -> Bool {
 }
 
 internal proof fn use_follows_names(space: SwapSpace, slot: Slot) {
-  require space.names(slot) >= 0
-  claim space.is_in_use(slot)
-    == (space.names(slot) > 0 or any from: Slot { space.forwards(from, slot) })
+  require space.names(:slot(slot)) >= 0
 
+  spec is_cached = any frame: Frame { space.caches(frame, slot) }
+  claim space.is_in_use(slot)
+    == (space.names(:slot(slot)) > 0 or is_cached or any from: Slot { space.forwards(from, slot) })
+
+  shares_are_frames(space.cache, slot)
   prove every from: Slot {
     if space.forwards(from, slot) { space.is_in_use(slot) }
   } by {

@@ -100,7 +100,7 @@ pub fn SwapSpace.retire_step(
     invariant @reserved.size + @parked == old @reserved.size + old @parked
     invariant @reserved.size <= old @reserved.size
     invariant pages_to_move(@devices) >= pages_to_move(old @devices) - (budget - left)
-    invariant every named: Slot { @names(named) == (old self).names(named) }
+    invariant every named: Name { @names(named) == (old self).names(named) }
     decreases left
 
     if @devices[number].next_to_move() is some(run) {
@@ -127,11 +127,11 @@ fn SwapSpace.move_or_park(
 ) -> Size {
   proved require number < @devices.size, @devices[number].is_next(run), most > 0
   claim 1 <= result <= min(run.size, most) and @has_moved(old self, number, run.first, result)
-  claim every named: Slot { @names(named) == (old self).names(named) }
+  claim every named: Name { @names(named) == (old self).names(named) }
 
   device = @devices[number]
   gap = usable_gap(@devices)
-  movable = if gap > 0 { device.movable(run, spare: @room()) } else { 0 }
+  movable = if gap > 0 { device.cached.longest_with(run, most: @room()) } else { 0 }
   if movable > 0 {
     piece = device.batches.fit(Run { first: run.first, size: movable }, min(gap, most))
     @move(number, piece)
@@ -139,7 +139,7 @@ fn SwapSpace.move_or_park(
   }
 
   // While there are free slots, only cached pages stay in memory.
-  staying = if gap > 0 { device.cached_at_start(run) } else { run.size }
+  staying = if gap > 0 { device.cached.leading(run) } else { run.size }
   piece = device.batches.fit(Run { first: run.first, size: staying }, most)
   @park(edit memory, number, piece)
   piece.size
@@ -171,7 +171,7 @@ pub fn SwapSpace.relink(
   edit entries: [Entry],
 ) -> ignorable Size {
   claim @are_up_to_date(entries)
-  claim every named: Slot {
+  claim every named: Name {
     @names_besides(entries, named) == (old self).names_besides(old entries, named)
   }
 
@@ -180,7 +180,7 @@ pub fn SwapSpace.relink(
 
   var resident = 0
   for at in 0..entries.size {
-    invariant every named: Slot {
+    invariant every named: Name {
       @names_besides(entries, named) == (old self).names_besides(old entries, named)
     }
 
@@ -251,7 +251,7 @@ fn SwapSpace.write_parked(edit self, edit memory: any Memory, number: u8, run: R
   }
 
   claim pages_to_move(@devices) == pages_to_move(old @devices)
-  claim every named: Slot { @names(named) == (old self).names(named) }
+  claim every named: Name { @names(named) == (old self).names(named) }
 
   (target_number, to) = allocate(edit @devices, run.size)
   first_slot = Slot { device: target_number, offset: u32(to.first) }
@@ -271,7 +271,7 @@ fn SwapSpace.write_parked(edit self, edit memory: any Memory, number: u8, run: R
 
   proof two_devices_change(old @devices, @devices, number, target_number)
   @parked -= to.size - cached.size
-  for frame in cached { @follow_cached(frame) }
+  @follow_cached(cached)
 }
 
 // Copies out the pages of a parked run. It returns the frames that have clean entries, and releases
@@ -297,13 +297,32 @@ fn empty_frames(
 fn SwapSpace.move(edit self, number: u8, run: Run) {
   proved require number < @devices.size, @devices[number].is_next(run)
   proved require run.size <= usable_gap(@devices)
+  proved require @devices[number].cached.between(run.first, run.first + run.size) <= @room()
   claim @has_moved(old self, number, run.first, run.size)
-  claim every named: Slot { @names(named) == (old self).names(named) }
+  claim every named: Name { @names(named) == (old self).names(named) }
 
   cached = @devices[number].uncache(run)
-  (target_number, to) = allocate(edit @devices, run.size)
+  proof device_changes(old @devices, @devices, number)
+  prove pages_to_move(@devices) == pages_to_move(old @devices) + cached.size
+  prove total_room(@devices) == total_room(old @devices)
+  prove usable_gap(@devices) == usable_gap(old @devices)
+  copy_run(edit @devices, number, run)
+  @follow_cached(cached)
+}
+
+// Copies a run to new slots, and forwards it to them.
+fn copy_run(edit devices: [Device], number: u8, run: Run) {
+  proved require number < devices.size <= max_devices, devices[number].is_next(run)
+  proved require devices[number].is_uncached(run), run.size <= usable_gap(devices)
+  claim has_passed(devices, old devices, number, run.first, run.size)
+  claim has_kept_progress(devices, old devices)
+  claim pages_to_move(devices) == pages_to_move(old devices) - run.size
+  claim total_room(devices) == total_room(old devices) - run.size
+  claim every named: Slot { names_in(devices, named) == names_in(old devices, named) }
+
+  (target_number, to) = allocate(edit devices, run.size)
   first_slot = Slot { device: target_number, offset: u32(to.first) }
-  @devices.edit_two(number, target_number, (edit source, edit target) => {
+  devices.edit_two(number, target_number, (edit source, edit target) => {
     target.disk.write(to).copy_from(source.disk.read(run))
     source.mark_moved(run)
     hand_over(edit source, run, edit target, first_slot)
@@ -311,14 +330,13 @@ fn SwapSpace.move(edit self, number: u8, run: Run) {
 
   // What the target gains is just what the source forwards to it.
   prove every named: Slot {
-    share_of(@devices[number], number, named)
-        + share_of(@devices[target_number], target_number, named)
-      == share_of((old @devices)[number], number, named)
-        + share_of((old @devices)[target_number], target_number, named)
+    share_of(devices[number], number, named)
+        + share_of(devices[target_number], target_number, named)
+      == share_of((old devices)[number], number, named)
+        + share_of((old devices)[target_number], target_number, named)
   }
 
-  proof two_devices_change(old @devices, @devices, number, target_number)
-  for frame in cached { @follow_cached(frame) }
+  proof two_devices_change(old devices, devices, number, target_number)
 }
 
 // Forwards a run to the slots that its pages were copied to, which each have one sharer so far.
@@ -327,7 +345,7 @@ fn hand_over(edit source: Device, from: Run, edit target: Device, first_slot: Sl
   proved require source.awaits_slots(from), target.state is :active, first_slot.device < max_devices
   claim source.state == old source.state and source.slots() == (old source).slots()
   claim source.passed() == (old source).passed() and source.pages == old source.pages
-  claim source.room() == (old source).room()
+  claim source.room() == (old source).room() and identical(source.cached, old source.cached)
   claim every offset in from.first..from.first + from.size {
     source.forwarded(offset) is some(:slot(_))
   }
@@ -383,11 +401,14 @@ spec fn has_handed_over(
 // Reads a run into reserved frames, except that its cached pages stay in their own.
 fn SwapSpace.park(edit self, edit memory: any Memory, number: u8, run: Run) {
   proved require number < @devices.size, @devices[number].is_next(run)
+  proved require total_room(@devices) == 0
+    or @devices[number].cached.between(run.first, run.first + run.size) == run.size
   claim @has_moved(old self, number, run.first, run.size)
-  claim every named: Slot { @names(named) == (old self).names(named) }
+  claim every named: Name { @names(named) == (old self).names(named) }
 
+  cached = @devices[number].uncache(run)
+  proof pages_are_counted(@devices, number, run)
   edit device = @devices[number]
-  cached = device.uncache(run)
   var frames = take_frames(edit @reserved, run.size - cached.size)
   @parked += frames.size
   for frame in cached {
@@ -423,13 +444,25 @@ fn take_frames(edit reserved: List<Frame>, count: Size) -> List<Frame> {
 
 // Whether a retirement has gone on as far as some pages, and has moved them.
 spec fn SwapSpace.has_moved(self, before: SwapSpace, number: u8, first: Int, pages: Int) -> Bool {
-  number < @devices.size
-    and @devices.size == before.devices.size
-    and @devices[number].state is :retiring
-    and @devices[number].passed() == first + pages
-    and @devices[number].pages == before.devices[number].pages - pages
-    and @devices[number].slots() == before.devices[number].slots()
-    and pages_to_move(@devices) == pages_to_move(before.devices) - pages
+  has_passed(@devices, before.devices, number, first, pages)
+    and pages_to_move(before.devices) - pages <= pages_to_move(@devices)
+    and @reserved.size + @parked == before.reserved.size + before.parked
+    and @reserved.size <= before.reserved.size
+}
+
+spec fn has_passed(
+  devices: [Device],
+  before: [Device],
+  number: u8,
+  first: Int,
+  pages: Int,
+) -> Bool {
+  number < devices.size
+    and devices.size == before.size
+    and devices[number].state is :retiring
+    and devices[number].passed() == first + pages
+    and devices[number].pages == before[number].pages - pages
+    and devices[number].slots() == before[number].slots()
 }
 
 // Whether no retirement has been called off, or has more to do than it had.
@@ -451,12 +484,17 @@ fn SwapSpace.parked_in(self, slot: Slot) -> Frame? {
 fn SwapSpace.leave_in_memory(edit self, slot: Slot) -> Bool {
   proved require slot.device < @devices.size, @frame_of(slot) is not none
   claim pages_to_move(@devices) == pages_to_move(old @devices)
-  claim every named: Slot {
-    @names(named) == (old self).names(named) - Int(named == slot)
+  claim total_room(@devices) == total_room(old @devices)
+  claim every other: Slot {
+    if (old self).next_of(other) is none { @next_of(other) is none }
+  }
+
+  claim every named: Name {
+    @names(named) == (old self).names(named) - Int(named == :slot(slot))
   }
 
   was_last = @devices[slot.device].sharers(slot.offset) == 1
-  @devices[slot.device].release(Run { first: slot.offset, size: 1 })
+  release_one(edit @devices, slot)
   if was_last { @parked -= 1 }
   was_last
 }
@@ -470,9 +508,8 @@ fn SwapSpace.take_from_memory(edit self, edit memory: any Memory, edit entry: En
     and @frame_of(slot) == shared
   claim pages_to_move(@devices) == pages_to_move(old @devices)
   claim if succeeds { entry.is_private() } else { memory.free_frames() == 0 }
-  claim every named: Slot {
-    @names(named) - Int(entry.slot() == named)
-      == (old self).names(named) - Int((old entry).slot() == named)
+  claim every named: Name {
+    @names_but(entry, named) == (old self).names_but(old entry, named)
   }
 
   slot = swapped_slot(entry)
@@ -493,18 +530,18 @@ fn SwapSpace.read_into_reserved(edit self, edit memory: any Memory, edit entry: 
     fails SwapError {
   proved require entry.slot() is some(named) and @is_on_disk(named)
   claim if succeeds { entry.is_private() }
-  claim every named: Slot {
-    @names(named) - Int(entry.slot() == named)
-      == (old self).names(named) - Int((old entry).slot() == named)
+  claim every named: Name {
+    @names_but(entry, named) == (old self).names_but(old entry, named)
   }
 
-  if @sharers(entry) > 1 or @reserved.is_empty() { fail SwapError.out_of_memory }
-  frame = take_frames(edit @reserved, 1)[0]
   slot = swapped_slot(entry)
+  is_shared = @devices[slot.device].sharers(slot.offset) > 1
+  if is_shared or @reserved.is_empty() { fail SwapError.out_of_memory }
+  frame = take_frames(edit @reserved, 1)[0]
   run = Run { first: slot.offset, size: 1 }
   memory.fill(frame, @devices[slot.device].disk.read(run))
-  prove @devices[slot.device].sharers_of(slot.offset) <= 1
   @devices[slot.device].release(run)
+  proof device_changes(old @devices, @devices, slot.device)
   entry = Entry.resident(frame, entry.flags())
 }
 
@@ -527,6 +564,14 @@ spec fn SwapSpace.needed_frames(self) -> Int { max(-@spare_slots(), 0) }
 // Whether there's a page still to move for each reserved frame.
 spec fn SwapSpace.has_page_for_each_frame(self) -> Bool {
   @reserved.size <= pages_to_move(@devices)
+}
+
+// Whether frames have only been reserved when they were needed, while some pages were let go. Each
+// of those pages can have made one spare since.
+spec fn SwapSpace.has_kept_needed_frames(self, before: SwapSpace, pages: Int) -> Bool {
+  @spare_slots() <= before.spare_slots() + pages
+    and before.reserved.size <= @reserved.size
+    and (@reserved.size == before.reserved.size or @reserved.size + @spare_slots() <= pages)
 }
 
 // Gives back up to `most` of the reserved frames that are no longer needed. A new device can make
@@ -553,8 +598,9 @@ fn SwapSpace.home(self, slot: Slot) -> Slot {
 // Makes each entry name the slot where its page is now, and lets go of those on the way there.
 fn SwapSpace.follow_moves(edit self, edit entries: [Entry]) {
   claim @are_up_to_date(entries) and pages_to_move(@devices) == pages_to_move(old @devices)
+  claim total_room(@devices) == total_room(old @devices)
   claim every at, entry in entries { entry.is_swapped() == (old entries)[at].is_swapped() }
-  claim every named: Slot {
+  claim every named: Name {
     @names_besides(entries, named) == (old self).names_besides(old entries, named)
   }
 
@@ -569,9 +615,9 @@ fn SwapSpace.follow_moves(edit self, edit entries: [Entry]) {
 inline fn SwapSpace.follow(edit self, edit entry: Entry) {
   claim entry.is_swapped() == (old entry).is_swapped()
   claim pages_to_move(@devices) == pages_to_move(old @devices)
-  claim every named: Slot {
-    @names(named) - Int(entry.slot() == named)
-      == (old self).names(named) - Int((old entry).slot() == named)
+  claim total_room(@devices) == total_room(old @devices)
+  claim every named: Name {
+    @names_but(entry, named) == (old self).names_but(old entry, named)
   }
 
   claim if entry.slot() is some(slot) { @next_of(slot) is none }

@@ -8,7 +8,7 @@ pub module
 
 part caching, naming, retirement, proofs/swapspace
 
-import ./cache { Cache }
+import ./cache { Cache, shares_are_frames }
 import ./device {
   Device, allocate, forwarded_to_counts_slots, pages_are_counted, pages_to_move, total_room,
   usable_gap,
@@ -50,8 +50,8 @@ pub unique type SwapSpace {
   claim every method except [add_device] { has_kept_progress(@devices, old @devices) }
   // The records keep an exact account of the entries that name each slot. The calls that are left
   // out here take entries, and each has its own claim.
-  claim every pub method except [evict, fault, share, discard, relink] {
-    every named: Slot { @names(named) == (old self).names(named) }
+  claim every pub method except [evict, fault, read_fault, make_private, share, discard, relink] {
+    every named: Name { @names(named) == (old self).names(named) }
   }
 
 // There's no way around the rules that are proved of `allocate`.
@@ -95,7 +95,7 @@ SwapError is Shown {
 
 pub fn SwapSpace.new(page_size: Size = 4096) -> SwapSpace {
   require page_size > 0
-  claim every slot: Slot { result.names(slot) == 0 }
+  claim every named: Name { result.names(named) == 0 }
   claim result.has_page_for_each_frame()
 
   SwapSpace { page_size, cache: Cache.new() }
@@ -160,7 +160,7 @@ pub fn SwapSpace.evict(edit self, edit memory: any Memory, edit entries: [Entry]
   require memory.page_size() == @page_size
   spec resident = (old entries).count(entry => entry.is_resident())
   spec private = (old entries).count(entry => entry.is_private())
-  claim every named: Slot {
+  claim every named: Name {
     @names_besides(entries, named) == (old self).names_besides(old entries, named)
   }
 
@@ -180,11 +180,13 @@ pub fn SwapSpace.evict(edit self, edit memory: any Memory, edit entries: [Entry]
   var at = 0
   while at < entries.size {
     invariant at <= entries.size and every entry in entries[..at] { not entry.is_private() }
-    invariant every named: Slot {
+    invariant every named: Name {
       @names_besides(entries, named) == (old self).names_besides(old entries, named)
     }
 
     invariant identical(entries[at..], (old entries)[at..])
+    invariant pages_to_move(@devices) == pages_to_move(old @devices)
+    invariant every i in 0..at { entries[i].is_clean() == (old entries)[i].is_clean() }
     invariant @spare_slots()
       == (old self).spare_slots() - (old entries)[..at].count(entry => entry.is_private())
 
@@ -199,17 +201,26 @@ pub fn SwapSpace.evict(edit self, edit memory: any Memory, edit entries: [Entry]
   }
 
   // These go last, since a retirement may hold back slots for their pages.
+  proof resident_is_private_or_clean(old entries)
+  proof as_many_are_clean(old entries, entries)
+  prove @spare_slots() == (old self).spare_slots() - pages
+  prove every entry in entries { not entry.is_private() }
+  proof count_range(entries, entry => entry.is_clean())
+  prove every entry in entries { entry.is_resident() == entry.is_clean() }
   if clean > 0 { @evict_clean(edit memory, edit entries) }
+  prove @spare_slots() >= (old self).spare_slots() - pages - clean
+  prove every entry in entries { not entry.is_resident() }
   pages + clean
 }
 
 // Evicts as many of some private neighbors as go in one request, and returns how many that was.
 fn SwapSpace.write_out(edit self, edit memory: any Memory, edit neighbors: [Entry]) -> Size {
   proved require 1 <= neighbors.size <= cluster_size, neighbors.size <= @spare_slots()
-  proved require every entry in neighbors { entry.slot() is none }
+  proved require every entry in neighbors { entry.is_private() }
   claim 1 <= result <= neighbors.size and @spare_slots() == (old self).spare_slots() - result
-  claim every entry in neighbors[..result] { not entry.is_resident() }
-  claim every named: Slot {
+  claim pages_to_move(@devices) == pages_to_move(old @devices)
+  claim every entry in neighbors[..result] { entry.is_swapped() }
+  claim every named: Name {
     @names_besides(neighbors, named) == (old self).names_besides(old neighbors, named)
   }
 
@@ -263,7 +274,7 @@ pub fn SwapSpace.fault(
   require at < entries.size, entries[at].is_swapped(), limit > 0
   claim if succeeds { entries[at].is_private() } else { memory.free_frames() == 0 }
   claim old @reserved.size - @reserved.size <= 2 * min(limit, cluster_size)
-  claim every named: Slot {
+  claim every named: Name {
     @names_besides(entries, named) == (old self).names_besides(old entries, named)
   }
 
@@ -312,7 +323,7 @@ fn SwapSpace.read_in(
   proved require limit > 0
   claim entries[at].is_private() and result <= min(limit, cluster_size)
   claim pages_to_move(@devices) >= pages_to_move(old @devices) - result
-  claim every named: Slot {
+  claim every named: Name {
     @names_besides(entries, named) == (old self).names_besides(old entries, named)
   }
 
@@ -386,8 +397,8 @@ pub fn SwapSpace.share(edit self, entry: Entry) -> Entry {
   require entry.is_swapped() or entry.is_clean()
   claim if entry.slot() is some(named) { result.slot() == (old self).home(named) }
   claim result.clean_frame() == entry.clean_frame() and result.flags() == entry.flags()
-  claim every named: Slot {
-    @names(named) == (old self).names(named) + Int(result.slot() == named)
+  claim every named: Name {
+    @names(named) == (old self).names(named) + Int(has_name(result, named))
   }
 
   if not entry.is_swapped() {
@@ -417,7 +428,7 @@ pub fn SwapSpace.sharers(self, entry: Entry) -> Size {
 pub fn SwapSpace.discard(edit self, edit memory: any Memory, edit entries: [Entry]) {
   claim every entry in entries { entry.bits == 0 }
   claim @reserved.size == max(@needed_frames(), old @reserved.size - entries.size)
-  claim every named: Slot {
+  claim every named: Name {
     @names_besides(entries, named) == (old self).names_besides(old entries, named)
   }
 
@@ -426,7 +437,8 @@ pub fn SwapSpace.discard(edit self, edit memory: any Memory, edit entries: [Entr
   while at < entries.size {
     invariant @are_up_to_date(entries[at..])
     invariant pages_to_move(@devices) >= pages_to_move(old @devices) - at
-    invariant every named: Slot {
+    invariant @has_kept_needed_frames(old self, at)
+    invariant every named: Name {
       @names_besides(entries[at..], named) == (old self).names_besides(old entries, named)
     }
 
@@ -443,15 +455,18 @@ fn SwapSpace.let_go(edit self, edit memory: any Memory, entries: [Entry]) -> Siz
   proved require @are_up_to_date(entries)
   claim 1 <= result <= entries.size and @are_up_to_date(entries)
   claim pages_to_move(@devices) >= pages_to_move(old @devices) - result
-  claim every named: Slot {
+  claim @has_kept_needed_frames(old self, result)
+  claim every named: Name {
     @names(named) == (old self).names(named) - naming(entries[..result], named)
   }
 
-  if entries[0].frame() is some(frame) {
-    if entries[0].is_private() or @leave_frame(frame) { memory.release(frame) }
+  if entries[0].clean_frame() is some(frame) {
+    proof one_is_clean(entries[..1], frame)
+    if @leave_frame(frame) { memory.release(frame) }
     return 1
   }
 
+  if entries[0].frame() is some(frame) { memory.release(frame) }
   slot = entries[0].slot() else return 1
   if @parked_in(slot) is some(frame) {
     if @leave_in_memory(slot) { memory.release(frame) }
@@ -459,9 +474,26 @@ fn SwapSpace.let_go(edit self, edit memory: any Memory, entries: [Entry]) -> Siz
   }
 
   run = @neighborhood(entries, 0, slot, cluster_size)
-  @devices[slot.device].release(run)
+  @release_run(slot.device, run)
   proof run_is_named_once(entries[..run.size], slot.device, run)
   run.size
+}
+
+// Takes a sharer from each slot of a run whose pages are on their device.
+fn SwapSpace.release_run(edit self, number: u8, run: Run) {
+  proved require number < @devices.size, run.size > 0, run.first >= @devices[number].passed()
+  claim pages_to_move(@devices) >= pages_to_move(old @devices) - run.size
+  claim @spare_slots() <= (old self).spare_slots() + run.size
+  claim every named: Name {
+    @names(named) == (old self).names(named) - Int(is_in_run(named, number, run))
+  }
+
+  claim every slot: Slot {
+    if (old self).next_of(slot) is none { @next_of(slot) is none }
+  }
+
+  @devices[number].release(run)
+  proof device_changes(old @devices, @devices, number)
 }
 
 fn swapped_slot(entry: Entry) -> Slot { entry.slot() else panic("the entry is swapped") }

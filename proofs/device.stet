@@ -9,12 +9,28 @@ proof fn used_or_free(device: Device, from: Int) {
     == offsets.size
 }
 
+proof fn cached_are_pages(cached: Frames, space: FreeSpace, from: Int) {
+  require 0 <= from <= space.size
+  require every offset: Int {
+    if cached.has(offset) { from <= offset < space.size and not space.is_free(offset) }
+  }
+
+  claim cached.size() <= space.size - from - space.free_from(from)
+
+  offsets = range_list(from, space.size)
+  used = offsets.filter(offset => not space.is_free(offset))
+  prove used.size + space.free_from(from) == offsets.size
+  prove every offset in from..space.size { offsets[offset - from] == offset }
+  frames_fit(cached, used)
+}
+
 pub proof fn pages_are_counted(devices: [Device], number: Int, run: Run) {
-  require 0 <= number < devices.size, devices[number].is_next(run)
+  require 0 <= number < devices.size, devices[number].is_next(run), devices[number].is_uncached(run)
   claim run.size <= pages_to_move(devices)
 
   device = devices[number]
   free_from_skips(device.space, device.passed(), run.first, run.first + run.size)
+  cached_are_pages(device.cached, device.space, run.first + run.size)
 }
 
 proof fn one_flow_changes(

@@ -8,6 +8,19 @@ proof fn private_between(entries: [Entry], from: Int, to: Int) {
   claim through <= entries.count(entry => entry.is_private())
 }
 
+proof fn resident_is_private_or_clean(entries: [Entry]) {
+  claim entries.count(entry => entry.is_resident())
+    == entries.count(entry => entry.is_private()) + entries.count(entry => entry.is_clean())
+}
+
+proof fn as_many_are_clean(before: [Entry], after: [Entry]) {
+  require before.size == after.size
+  require every at in 0..before.size { after[at].is_clean() == before[at].is_clean() }
+  claim after.count(entry => entry.is_clean()) == before.count(entry => entry.is_clean())
+
+  if before.size > 0 { as_many_are_clean(before[1..], after[1..]) }
+}
+
 // Whether some entries name the slots of a run, in order.
 spec fn name_run(entries: [Entry], device: u8, run: Run) -> Bool {
   entries.size == run.size and every i, entry in entries {
@@ -17,27 +30,33 @@ spec fn name_run(entries: [Entry], device: u8, run: Run) -> Bool {
 
 proof fn run_is_named_once(entries: [Entry], device: u8, run: Run) {
   require name_run(entries, device, run)
-  claim every slot: Slot {
-    naming(entries, slot) == Int(slot.device == device and run.has(slot.offset))
-  } by {
+  claim every named: Name { naming(entries, named) == Int(is_in_run(named, device, run)) } by {
     prove every end in 0..=entries.size {
-      naming(entries[..end], slot)
-        == Int(slot.device == device and run.first <= slot.offset < run.first + end)
+      naming(entries[..end], named) == Int(is_in_run(named, device, Run { ..run, size: end }))
     }
   }
 }
 
+spec fn is_in_run(name: Name, device: u8, run: Run) -> Bool {
+  name is :slot(slot) and slot.device == device and run.has(slot.offset)
+}
+
+proof fn one_is_clean(entries: [Entry], frame: Frame) {
+  require entries.size == 1, entries[0].clean_frame() == frame
+  claim every named: Name { naming(entries, named) == Int(named == :frame(frame)) }
+}
+
 proof fn none_are_named(entries: [Entry]) {
-  require every entry in entries { entry.slot() is none }
-  claim every slot: Slot { naming(entries, slot) == 0 }
+  require every entry in entries { entry.is_private() }
+  claim every named: Name { naming(entries, named) == 0 }
 }
 
 internal proof fn piece_changes(before: [Entry], after: [Entry], from: Int, to: Int) {
   require before.size == after.size, 0 <= from <= to <= before.size
   require every at in 0..before.size { from <= at < to or identical(after[at], before[at]) }
-  claim every slot: Slot {
-    naming(after, slot) - naming(after[from..to], slot)
-      == naming(before, slot) - naming(before[from..to], slot)
+  claim every named: Name {
+    naming(after, named) - naming(after[from..to], named)
+      == naming(before, named) - naming(before[from..to], named)
   }
 
   prove identical(after[..from], before[..from]) and identical(after[to..], before[to..])
