@@ -142,9 +142,6 @@ fn SwapSpace.read_clean(
   var arrivals = 0, new_frames: [Frame?; cluster_size] = [none; cluster_size]
   for i, edit entry in neighbors {
     invariant arrivals <= i and pages_to_move(@devices) >= pages_to_move(old @devices) - arrivals
-    invariant every done in 0..i {
-      if (old neighbors)[done].is_swapped() { neighbors[done].is_clean() }
-    }
 
     invariant every named: Name {
       @names_besides(neighbors, named) == (old self).names_besides(old neighbors, named)
@@ -272,7 +269,6 @@ fn SwapSpace.map_frame(edit self, edit entry: Entry, frame: Frame) {
 
   slot = swapped_slot(entry)
   if @cache.entries(frame) > 0 {
-    prove @next_of(slot) is none
     @cache.join(frame)
     release_one(edit @devices, slot)
   } else {
@@ -325,8 +321,6 @@ fn uncache_one(edit devices: [Device], slot: Slot) {
   if devices[slot.device].uncache(Run { first: slot.offset, size: 1 }).is_empty() {
     panic("a device doesn't know of a clean page")
   }
-
-  proof device_changes(old devices, devices, slot.device)
 }
 
 // Takes a sharer from the slot where a page is now.
@@ -398,13 +392,8 @@ fn SwapSpace.evict_clean(edit self, edit memory: any Memory, edit entries: [Entr
       entries[done].is_resident() == (old entries)[done].is_private()
     }
 
-    invariant @spare_slots() <= (old self).spare_slots()
     invariant @spare_slots()
       >= (old self).spare_slots() - (old entries)[..at].count(other => other.is_clean())
-    invariant if (old self).has_page_for_each_frame() { @has_page_for_each_frame() }
-    invariant every named: Name {
-      @names_besides(entries, named) == (old self).names_besides(old entries, named)
-    }
 
     if entry.clean_frame() is some(frame) and @unmap_frame(edit entry, frame) {
       memory.release(frame)

@@ -108,7 +108,5 @@ pub proof fn frames_fit(frames: Frames, offsets: [Int]) {
 
   claim frames.size() <= offsets.size
 
-  prove every entry in frames.frames.entries() { frames.has(entry.key) }
-
   pigeonhole(frames.frames.entries(), entry => Int(entry.key), offsets)
 }

@@ -40,6 +40,8 @@ pub fn Kernel.map(edit self, frame: Frame) { @entries.push(Entry.resident(frame)
 
 pub fn Kernel.share(edit self, at: Size) { @entries.push(@space.share(@entries[at])) }
 
+// Each call keeps the account for the entries that it's given, and `piece_changes` carries that
+// over to all of them.
 pub fn Kernel.evict(edit self, edit memory: any Memory, from: Size, to: Size) {
   _ = @space.evict(edit memory, edit @entries[from..to]) catch _ { 0 }
   proof piece_changes(old @entries, @entries, from, to)
