@@ -89,3 +89,16 @@ test "clean entries are one user of their frame between them" {
   space.discard(edit memory, edit entries)
   expect memory.users == [0, 0]
 }
+
+test "a step doesn't fill a frame that has clean entries" {
+  var memory = CountedMemory.new(2), space = SwapSpace.new(page_size: 1)
+  device = space.add_device(2, speed: 0)
+  var entries = List.filled_by(2, _ => Entry.resident(memory.allocate()))
+  space.evict(edit memory, edit entries)
+  space.read_fault(edit memory, edit entries, 0, limit: 1)
+
+  // The kernel has pinned it.
+  memory.users[entries[0].frame() else panic("the page was read")] += 1
+  space.retire(edit memory, device)
+  expect space.retire_step(edit memory, device) == 0
+}

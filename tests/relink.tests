@@ -177,3 +177,15 @@ test "a freed slot doesn't join a batch through the frame that it once had" {
   machine.relink(edit parent)
   expect machine.space.info(1).pages == 2 and machine.read_all(edit parent) == [0, 9]
 }
+
+test "batches whose clean entries are consecutive go back in one request" {
+  var machine = Machine.new(4, [(4, 0)])
+  var parent = machine.resident_table(4)
+  for at in 0..4 { machine.evict(edit parent[at..at + 1]) }
+  _ = machine.fork(parent)
+  _ = machine.read_all(edit parent)
+  machine.empty(0)
+  _ = machine.space.add_device(4, speed: 0)
+  machine.relink(edit parent)
+  expect machine.space.info(1).pages == 4 and machine.traffic(1).writes == 1
+}

@@ -155,3 +155,33 @@ test "a read gives back the frames that were reserved for the pages that it brin
   expect machine.read_fault(edit pages, 0, limit: 3) == 3
   expect machine.space.borrowed_frames() == 1 and machine.ram.free_frames() == 6
 }
+
+test "a retirement that has a spare frame doesn't need a clean entry's" {
+  var machine = Machine.new(2, [(2, 0)])
+  var parent = machine.swapped_table(2)
+  _ = machine.fork(parent)
+  machine.read_fault(edit parent, 0, limit: 1)
+  frame = parent[0].frame()
+  machine.retire(0)
+  _ = machine.space.add_device(1, speed: 0)
+  machine.make_private(edit parent[0])
+  expect parent[0].frame() == frame and machine.step(0) == 0
+}
+
+test "making a page private gives back the reserved frame that its slot replaces" {
+  var machine = Machine.new(2, [(1, 9), (1, 1)])
+  var pages = machine.swapped_table(2)
+  _ = machine.read(edit pages, 1)
+  machine.retire(0)
+  expect machine.space.borrowed_frames() == 1
+  machine.make_private(edit pages[1])
+  expect machine.space.borrowed_frames() == 0 and machine.ram.free_frames() == 1
+}
+
+test "a step reads nothing for pages that stay in their frames" {
+  var machine = Machine.new(8, [(8, 0)])
+  var pages = machine.swapped_table(8)
+  _ = machine.read_all(edit pages)
+  machine.empty(0)
+  expect machine.traffic(0).reads == 1
+}
