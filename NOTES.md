@@ -38,7 +38,8 @@
   needs it for the other sharers. Then it gets a copy, in a free frame or a reserved one that's spare.
 - Evicting a clean entry writes nothing and needs no room, but counts in the result. The frame goes back
   with the last clean entry, unless it holds the page's only copy or a retirement needs it.
-- A dropped entry, or one from another `SwapSpace`, is the kernel's mistake and needn't be caught.
+- A dropped entry, one from another `SwapSpace`, or a write through a clean one is the kernel's mistake
+  and needn't be caught.
 - Neighbors are consecutive entries of one table. A gap for them lies within one cluster of 64 slots.
 - A batch is the neighbors that one eviction wrote side by side in one request. If some of its pages
   have left, each stretch that remains is a batch, and pages that later take those slots are another.
@@ -65,6 +66,7 @@
   shared, `relink` puts it back on a device when there's room, and otherwise leaves it.
 - `relink` treats a clean entry like any other sharer, but leaves it in its frame. It becomes private
   only if its page is unshared and on no device, and isn't counted in the result, as it was resident.
+- A fault for writing reads its neighbors from the device, even those that are in memory.
 - With no free frame, a read from a retiring device may use a reserved one. Any other fault may only if
   its page is unshared, and the entry then comes back private. Neither brings neighbors.
 - A removed device's number goes to a new device only once no entry leads through it.

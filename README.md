@@ -1,7 +1,8 @@
 # swapspace
 A swap layer for a teaching kernel. It puts evicted pages on simulated devices, fastest first and
 with neighbors side by side. It packs each slot's address into the page's table entry, counts the
-entries that share it, and can empty a device in small steps while programs keep running.
+entries that share it, and can empty a device in small steps while programs keep running. A page
+that's only read stays shared, and keeps its slot, until it's written.
 
 Add it to a project with `stet add PATH/TO/THIS/FOLDER local/swapspace`.
 
@@ -21,8 +22,9 @@ fn main() {
   while space.retire_step(edit ram, ssd) > 0 {}  // Anything may run between steps.
   space.remove_device(ssd)
 
-  pages = space.fault(edit ram, edit child, 3)
+  pages = space.read_fault(edit ram, edit child, 3)
   Console.print("{pages} pages came back in one read")  // It prints 8.
+  space.make_private(edit ram, edit child[3])           // Now the child may write to it.
   space.discard(edit ram, edit parent)                  // An exit.
 }
 ```
@@ -35,12 +37,18 @@ type with the `Memory` trait. `Ram` is a simple one to start with. An `Entry` is
 with ten flag bits for the kernel. It can't be copied or forged, so a kernel can't name a slot without
 being counted.
 
+A resident entry is either *private* or *clean*. A clean one still shares its page, which keeps its
+slot, and a page's clean entries all use one frame. The kernel must never write through one, so it
+checks `is_clean()` and calls `make_private` first. The `Memory` sees one user of that frame.
+
 | Call | What it does |
 |-|-|
 | `add_device(slots, speed)` | Adds a device and returns its number. A higher speed is preferred. |
-| `evict(memory, entries)` | Writes out the resident pages and releases their frames, or fails with `:swap_full`. `room()` says how many fit. |
-| `fault(memory, entries, at, limit)` | Brings back a page, and up to 63 neighbors in the same read, or fails with `:out_of_memory`. |
-| `share(entry)`, `sharers(entry)` | Make another entry for a swapped page, and count them. |
+| `evict(memory, entries)` | Swaps out the resident entries, and releases the frames that nothing else needs. It writes only the private pages, or fails with `:swap_full`. `room()` says how many of those fit. |
+| `read_fault(memory, entries, at, limit)` | Brings back a page, and up to 63 neighbors in the same read, as clean entries, or fails with `:out_of_memory`. A page that's in memory comes alone, and takes no read or frame. |
+| `fault(memory, entries, at, limit)` | The same for writing, with private copies. A page that's in memory is copied alone, with no read. |
+| `make_private(memory, entry)` | Takes a clean entry from its page's sharers. It gets a copy if its frame is still needed, or fails with `:out_of_memory`. |
+| `share(entry)`, `sharers(entry)` | Make another entry like a swapped or clean one, and count a page's sharers. |
 | `discard(memory, entries)` | Lets go of their slots and frames. |
 | `retire(memory, device)` | Starts a retirement, or fails with `:pages_wont_fit`. |
 | `retire_step(memory, device, budget)` | Moves at most `budget` pages (64 by default), and returns how many are left. It may move fewer to keep a batch whole. |
@@ -53,16 +61,21 @@ still comes back in one read, if each device that took it had a gap for it and n
 smaller than it. `relink` puts a shared batch back from memory when it's given any of its entries,
 and keeps it whole if there's a gap and `room()` covers it. NOTES.md has the exact rules.
 
-To evict a frame that several entries map, evict one of them, and then discard each of the others and
+A page with a clean entry doesn't count against a retirement. A step moves it if there's a slot to
+spare, and otherwise leaves it in its frame, which may part it from its batch. When a retirement has
+the last frames, `read_fault` may bring back an unshared page of another device as private.
+
+To evict a frame that several private entries map, evict one of them, and then discard each of the others and
 replace it with a `share` of the first. That has the first one's flags, so restore its own with
 `set_flags`, as tests/own_memory.tests does.
 
-Always give a `SwapSpace` the same memory, and no swapped entries but its own. It has no lock, so a
-kernel with tasks keeps it behind one, as tests/tasks.tests does.
+Always give a `SwapSpace` the same memory, and no swapped or clean entries but its own. It has no
+lock, so a kernel with tasks keeps it behind one, as tests/tasks.tests does.
 
-Two of a kernel's mistakes aren't caught:
-- A swapped entry that's dropped, and not discarded, keeps its page's slot or frame for good. If its
-  device is removed, that device's records and number are kept too.
+Three of a kernel's mistakes aren't caught:
+- A write through a clean entry is seen by the page's other clean entries, and may be lost.
+- A swapped or clean entry that's dropped, and not discarded, keeps its page's slot or frame for good.
+  If its device is removed, that device's records and number are kept too.
 - An entry from another `SwapSpace` is taken to name this one's slot. It can bring back the wrong page,
   or free a slot that's still named, so that another page overwrites it. If that slot is free or
   doesn't exist, the call may panic.
@@ -79,22 +92,28 @@ There can be 255 devices of 2^32 slots each. It panics past about 2^32 sharers o
 A small part of that last row is only freed once no slot of the device has so many sharers. Each frame
 that's reserved for a retirement takes 4 bytes, until no frame is reserved any more.
 
+A frame with clean entries takes 38 bytes, however many entries or slots there are. That was measured
+on a million frames read in a random order, and it's 26 if they're read in order. That memory goes back
+more slowly than the frames do. With one in 16 of them left, 40% of it was still in use.
+
 Three calls aren't small steps. `retire` takes time for each frame that it reserves, and `add_device`
 and `remove_device` for each cluster. With 2^32 slots, those two took 1.2 s and 0.2 s.
 
 bench/main.stet times the calls on 16 million pages of 8 bytes, so that copying hardly counts. On one
 server core, a page took about 17 ns to evict, 8 to share, 7 to discard, 10 to move and 30 to relink.
 A random fault and its eviction took about 600 ns, mostly in cache misses, or 80 ns a page with
-neighbors. With 4 KiB pages, copying takes most of the time.
+neighbors. With 4 KiB pages, copying takes most of the time. With a million clean pages, one took
+about 100 ns to read and 250 to evict if they were read in order, and about 1,000 for each if at random.
 
 ## What's proved
 These hold for any order of calls, as long as they return or fail. They don't say that no call panics.
 
 **Slots**
-- A slot is never reused while any page table still names it. Only a slot with no sharers is handed
-  out, and a slot has sharers just when an entry names it, or a slot with sharers is forwarded to it.
-  proved.stet shows this for a kernel that makes the real calls on any part of its tables. It assumes
-  that the kernel gives a `SwapSpace` no swapped entries but its own.
+- A slot is never reused while any entry, clean or swapped, still leads to it. Only a slot with no
+  sharers is handed out, and a slot has sharers just when a swapped entry names it, it's recorded for
+  a clean entry's frame, or a slot with sharers is forwarded to it. A frame has that record just while
+  it has clean entries. proved.stet shows this for a kernel that makes the real calls on any part of
+  its tables. It assumes that the kernel gives a `SwapSpace` no swapped or clean entries but its own.
 - A device's free slots are just those with no sharers, and its tallies of pages and room are right.
   Counts are exact past 255.
 - An entry gives back exactly the frame or slot and the flags that were packed into it, and so does
@@ -111,14 +130,20 @@ These hold for any order of calls, as long as they return or fail. They don't sa
 - A run that's too long for a step is cut after the last batch that fits, and inside a batch only when
   that batch alone is too long. That's proved of the function that cuts it, for the batches as they're
   recorded. The slots for each piece that's moved or put back are side by side.
-- An eviction is refused just when its pages outnumber `room()`, and then changes no entry or slot.
-  Otherwise it leaves none of its entries resident.
-- A fault is refused only when the kernel has no free frame. Otherwise its entry becomes resident.
+- An eviction is refused just when its private pages outnumber `room()`, and then changes no entry or
+  slot. Otherwise it leaves none of its entries resident, and counts the clean ones too.
+- A fault is refused only when the kernel has no free frame. Otherwise its entry becomes resident, and
+  private if the fault is for writing.
+- `make_private` is refused only when no frame is free or spare, and then changes no entry or record.
+  Otherwise the entry is private, and is no longer counted. If it needs no copy, it keeps its frame,
+  and no clean entry has that any more. When a retirement needs the frame is only tested.
 
 **Retirement**
-- An active device's retirement is refused just when its pages, and those of other retirements,
-  outnumber the other devices' free slots and the frames that are free or reserved. A refusal changes
-  nothing in the `SwapSpace`.
+
+Here the pages that have to move are those on retiring devices that aren't recorded as having a frame.
+- An active device's retirement is refused just when the pages that would then have to move outnumber
+  the other devices' free slots and the frames that are free or reserved. A refusal changes nothing in
+  the `SwapSpace`.
 - After every later call, the free slots and reserved frames still cover every page that has to move.
 - Spare frames go back a few at a time: up to `budget` in a step, one for each entry in a discard, and
   at most twice its `limit` in a fault. None is still reserved once the retiring devices are empty.
@@ -128,26 +153,30 @@ These hold for any order of calls, as long as they return or fail. They don't sa
   adds to what's left.
 - A device can be removed just when it's retiring and has no pages.
 
-**Checked on every call:** that an entry which is shared or let go names a slot in use, and that no slot
-is freed twice.
+**Checked on every call:** that an entry which is shared or let go names a slot in use, that no slot is
+freed twice or while its device has a frame recorded for it, and that no frame is recorded for two pages.
 
 ## What's only tested
 - That an entry leads to its own page, with the same bytes and flags. The proofs count pages and
   sharers, and say nothing about what's on a disk or in a frame.
+- That a write through one entry is never lost or seen through another, and that a page's clean entries
+  use one frame, which is the one that its device has recorded.
+- Which reads leave an entry clean, that pages in memory take no device read, and that evicting a clean
+  entry writes nothing.
 - That forwarding addresses never form a loop. So following them ends, and a slot is freed once no
   entry leads through it.
 - That calls don't panic, except that finding and taking slots is proved not to.
 - That each frame goes back to the kernel exactly once, and that pages go to memory only when the
-  devices are full.
+  devices are full, or stay there only when there's no slot to spare.
 - That neighbors ask for their slots together and come back in one read, and which of two devices with
   one speed is chosen.
 - That the recorded batches are the real ones after any evictions and moves, that a step cuts a run to
   no less than the gap and its budget allow, and that `relink` picks whole batches.
 - What `info`, `sharers`, `borrowed_frames` and `forwarded_slots` report.
 - The memory that the bookkeeping takes. test/large.stet measures it for 16 million slots, through a
-  retirement and after it, and test/busy.stet with over 255 sharers in every cluster. swapspace.tests
-  checks that the list of reserved frames is freed.
+  retirement and after it, test/busy.stet with over 255 sharers in every cluster, and test/cached.stet
+  for a million frames with clean entries. swapspace.tests checks that the list of reserved frames is freed.
 
 tests/model.tests compares random work with a plain account of the pages, on roomy devices and on
-cramped ones. tests/batch_model.tests does that for batches, and test/worn.stet moves half a million
-of them.
+cramped ones, with and without faults for reading. tests/batch_model.tests does that for batches, and
+test/worn.stet moves half a million of them.

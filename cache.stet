@@ -8,7 +8,7 @@ import ./entry { Frame, Slot }
 
 data Page { slot: Slot, entries: u32 }
 
-// Unlike a Map, a SortedMap never stops to rehash, and gives its memory back as it shrinks.
+// Unlike a Map, a SortedMap never stops to rehash, so steps stay small. It also takes less memory.
 pub type Cache { pages: SortedMap<Frame, Page> }
   claim @pages.is_valid()
   claim every page in @pages.entries() { page.value.entries > 0 }
