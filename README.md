@@ -136,7 +136,7 @@ These hold for any order of calls, as long as they return or fail. They don't sa
   private if the fault is for writing.
 - `make_private` is refused only when no frame is free or spare, and then changes no entry or record.
   Otherwise the entry is private, and is no longer counted. If it needs no copy, it keeps its frame,
-  and no clean entry has that any more. When a retirement needs the frame is only tested.
+  and no clean entry has that any more. Whether it needs a copy is only tested.
 
 **Retirement**
 
