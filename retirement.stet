@@ -187,14 +187,8 @@ pub fn SwapSpace.relink(
     slot = @slot_of(entries[at]) else continue
     frame = @parked_in(slot) else continue
     if not @devices[slot.device].is_shared_and_parked(slot.offset, @cache) {
-      if entries[at].clean_frame() is some(own) {
-        _ = @leave_frame(own)
-      } else {
-        _ = @leave_in_memory(slot)
-        resident += 1
-      }
-
-      entries[at] = Entry.resident(frame, entries[at].flags())
+      resident += Int(entries[at].is_swapped())
+      @take_parked(edit entries[at], frame)
     } else if @room() > 0 {
       @write_parked(edit memory, slot.device, @parked_neighbors(entries[at..], slot))
     }
@@ -202,6 +196,26 @@ pub fn SwapSpace.relink(
 
   @follow_moves(edit entries)
   resident
+}
+
+// Gives a parked page's frame to its only sharer, which becomes private.
+fn SwapSpace.take_parked(edit self, edit entry: Entry, frame: Frame) {
+  proved require if entry.slot() is some(slot) {
+    slot.device < @devices.size and @parked_in(slot) is not none
+  }
+
+  claim if (old self).has_page_for_each_frame() { @has_page_for_each_frame() }
+  claim every named: Name {
+    @names_but(entry, named) == (old self).names_but(old entry, named)
+  }
+
+  if entry.clean_frame() is some(own) {
+    _ = @leave_frame(own)
+  } else {
+    _ = @leave_in_memory(swapped_slot(entry))
+  }
+
+  entry = Entry.resident(frame, entry.flags())
 }
 
 // Returns how many slots are in use though their pages have been moved. While there are any,

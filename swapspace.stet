@@ -334,6 +334,12 @@ fn SwapSpace.read_in(
   edit device = @devices[slot.device]
   edit pages = device.disk.read(run)
   for i, edit entry in entries[start..start + run.size] {
+    // Only the run's entries change. Saying so keeps the proof quick.
+    invariant every done in start..start + i { entries[done].is_private() }
+    invariant every other in 0..entries.size {
+      start <= other < start + i or identical(entries[other], (old entries)[other])
+    }
+
     frame = memory.allocate()
     memory.fill(frame, pages.chunk(i, @page_size))
     entry = Entry.resident(frame, entry.flags())
