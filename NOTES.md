@@ -1,9 +1,9 @@
 # Notes
 
 ## Open questions
-- **Should a frame that a retirement keeps back from a page's last clean entry still count as holding
-  that page?** Here it becomes a reserved frame like any other, so it can go back as soon as there's
-  room elsewhere. The cost is a device read if a sharer reads the page before a step has parked it.
+- **Should a retirement that's short of slots get the ones that a regrouping frees?** Here the eviction
+  keeps them, as the retirement has frames reserved for its pages. So a table can always be regrouped on
+  a device that it fills, but those frames stay borrowed. The other choice is to fail as swap full.
 
 ## Rules that always hold
 1. A page comes back with the bytes that it left with, wherever it has been moved since.
@@ -13,11 +13,12 @@
 4. Retirement is refused if the remaining memory and devices can't hold the pages. One that's
    accepted can always finish, in small steps of any budget, whatever is read, written or evicted
    meanwhile.
-5. Neighbors that were written together come back in one read, wherever they've been moved, if each
-   device that took them had a gap for them and no step's budget was smaller than they are. A page
-   that a step leaves in its clean entries' frame may be parted from neighbors that move.
+5. Neighbors that were written or regrouped together come back in one read, wherever they've been
+   moved, if each device that took them had a gap for them and no step's budget was smaller than they
+   are. A page that a step leaves in its clean entries' frame may be parted from neighbors that move.
 6. Bookkeeping stays near a few bytes for each slot, and a few dozen for each frame with clean entries.
 7. A write through one entry is never lost, and is never seen through another.
+8. An eviction that fails changes nothing, whether or not it regroups.
 
 ## Other rules
 - The kernel owns the page tables and the memory, and lends them to each call. A device is emptied
@@ -36,8 +37,16 @@
 - No read reaches back to a neighbor that a step has passed, even if that one is in memory.
 - A clean entry that's made private keeps its frame, unless another clean entry uses it or a retirement
   needs it for the other sharers. Then it gets a copy, in a free frame or a reserved one that's spare.
-- Evicting a clean entry writes nothing and needs no room, but counts in the result. The frame goes back
-  with the last clean entry, unless it holds the page's only copy or a retirement needs it.
+- Unless the eviction regroups, evicting a clean entry writes nothing and needs no room, but counts in
+  the result. Either way, the frame goes back with the last clean entry, unless it holds the page's only
+  copy or a retirement needs it. One that a retirement keeps is an ordinary reserved frame from then on.
+- An eviction that *regroups* writes its clean entries along with its private ones, and places them all
+  as private pages, even if they were side by side already. It needs no free frame. Swapped and empty
+  entries are left alone, and end a stretch of neighbors.
+- Each regrouped entry gets a slot of its own, and shares its page no longer, even with another entry of
+  the same eviction. The page's other sharers keep its old slot, and its frame if they're clean.
+- All of a regrouping's clean entries give up their places before any page is placed. It can use
+  `room()`, and each slot of an active device whose sharers are all clean entries that it was given.
 - A dropped entry, one from another `SwapSpace`, or a write through a clean one is the kernel's mistake
   and needn't be caught.
 - Neighbors are consecutive entries of one table. A gap for them lies within one cluster of 64 slots.
@@ -55,7 +64,8 @@
 - Speed comes before keeping neighbors together, so a faster device's last free slot splits a batch.
 - Among devices of one speed, pages go to the lowest-numbered that keeps the most of them together.
 - An eviction that doesn't all fit evicts nothing. It can't have the slots that a retirement needs.
-  Its private pages get their slots before any is held back for a page whose clean entries it evicts.
+  The pages that it writes get their slots before any is held back for a page whose clean entries it
+  evicts.
 - A retirement moves pages to other devices first, and to memory only when those are full. It takes
   the frames at the start, in one call that may be long. It can't be canceled. Several can run at once.
 - A page with a clean entry doesn't count against a retirement, and no slot is held back for it. A step
