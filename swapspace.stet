@@ -176,6 +176,34 @@ pub fn SwapSpace.evict(edit self, edit memory: any Memory, edit entries: [Entry]
   pages = entries.count(entry => entry.is_private())
   clean = entries.count(entry => entry.is_clean())
   if pages > @room() { fail SwapError.swap_full }
+  @write_private(edit memory, edit entries)
+
+  // These go last, since a retirement may hold back slots for their pages.
+  proof resident_is_private_or_clean(old entries)
+  proof as_many_are_clean(old entries, entries)
+  prove @spare_slots() == (old self).spare_slots() - pages
+  prove every entry in entries { not entry.is_private() }
+  proof count_range(entries, entry => entry.is_clean())
+  prove every entry in entries { entry.is_resident() == entry.is_clean() }
+  if clean > 0 { @evict_clean(edit memory, edit entries) }
+  prove @spare_slots() >= (old self).spare_slots() - pages - clean
+  prove every entry in entries { not entry.is_resident() }
+  pages + clean
+}
+
+// Makes the private ones among some entries swapped, with neighbors side by side.
+fn SwapSpace.write_private(edit self, edit memory: any Memory, edit entries: [Entry]) {
+  spec private = (old entries).count(entry => entry.is_private())
+  proved require entries.count(entry => entry.is_private()) <= @room()
+  claim @spare_slots() == (old self).spare_slots() - private
+  claim pages_to_move(@devices) == pages_to_move(old @devices)
+  claim every at, entry in entries {
+    not entry.is_private() and entry.is_clean() == (old entries)[at].is_clean()
+  }
+
+  claim every named: Name {
+    @names_besides(entries, named) == (old self).names_besides(old entries, named)
+  }
 
   var at = 0
   while at < entries.size {
@@ -199,18 +227,6 @@ pub fn SwapSpace.evict(edit self, edit memory: any Memory, edit entries: [Entry]
     proof piece_changes(before, entries, start, start + neighbors)
     proof if neighbors > 0 { private_between(old entries, start, at) }
   }
-
-  // These go last, since a retirement may hold back slots for their pages.
-  proof resident_is_private_or_clean(old entries)
-  proof as_many_are_clean(old entries, entries)
-  prove @spare_slots() == (old self).spare_slots() - pages
-  prove every entry in entries { not entry.is_private() }
-  proof count_range(entries, entry => entry.is_clean())
-  prove every entry in entries { entry.is_resident() == entry.is_clean() }
-  if clean > 0 { @evict_clean(edit memory, edit entries) }
-  prove @spare_slots() >= (old self).spare_slots() - pages - clean
-  prove every entry in entries { not entry.is_resident() }
-  pages + clean
 }
 
 // Evicts as many of some private neighbors as go in one request, and returns how many that was.
