@@ -6,7 +6,7 @@
 
 pub module
 
-part caching, naming, retirement, proofs/swapspace
+part caching, naming, regrouping, retirement, proofs/swapspace
 
 import ./cache { Cache, shares_are_frames }
 import ./device {
@@ -155,8 +155,15 @@ spec fn SwapSpace.spare_slots(self) -> Int { total_room(@devices) - pages_to_mov
 // Swaps out the resident ones among some entries, and returns how many there were. Private pages
 // are written, and if they don't all fit, it fails and changes nothing. Clean ones need no room.
 // It releases the frames that nothing else needs.
-pub fn SwapSpace.evict(edit self, edit memory: any Memory, edit entries: [Entry]) -> ignorable Size
-    fails SwapError {
+//
+// With `regroup`, clean entries give up their places and are written too, as private ones would be.
+// That puts scattered neighbors side by side again, and needs no free frame.
+pub fn SwapSpace.evict(
+  edit self,
+  edit memory: any Memory,
+  edit entries: [Entry],
+  regroup: Bool = false,
+) -> ignorable Size fails SwapError {
   require memory.page_size() == @page_size
   spec resident = (old entries).count(entry => entry.is_resident())
   spec private = (old entries).count(entry => entry.is_private())
@@ -173,10 +180,12 @@ pub fn SwapSpace.evict(edit self, edit memory: any Memory, edit entries: [Entry]
     identical(self, old self) and identical(entries, old entries)
   }
 
+  if regroup { return @evict_regrouped(edit memory, edit entries) }
+
   pages = entries.count(entry => entry.is_private())
   clean = entries.count(entry => entry.is_clean())
   if pages > @room() { fail SwapError.swap_full }
-  @write_private(edit memory, edit entries)
+  @write_private(edit memory, edit entries, releases_frames: true)
 
   // These go last, since a retirement may hold back slots for their pages.
   proof resident_is_private_or_clean(old entries)
@@ -192,7 +201,12 @@ pub fn SwapSpace.evict(edit self, edit memory: any Memory, edit entries: [Entry]
 }
 
 // Makes the private ones among some entries swapped, with neighbors side by side.
-fn SwapSpace.write_private(edit self, edit memory: any Memory, edit entries: [Entry]) {
+fn SwapSpace.write_private(
+  edit self,
+  edit memory: any Memory,
+  edit entries: [Entry],
+  releases_frames: Bool,
+) {
   spec private = (old entries).count(entry => entry.is_private())
   proved require entries.count(entry => entry.is_private()) <= @room()
   claim @spare_slots() == (old self).spare_slots() - private
@@ -223,14 +237,24 @@ fn SwapSpace.write_private(edit self, edit memory: any Memory, edit entries: [En
     proof private_between(old entries, at, at + neighbors)
     spec start = at
     spec before = entries
-    at += if neighbors == 0 { 1 } else { @write_out(edit memory, edit entries[at..at + neighbors]) }
+    at += if neighbors == 0 {
+      1
+    } else {
+      @write_out(edit memory, edit entries[at..at + neighbors], releases_frames)
+    }
+
     proof piece_changes(before, entries, start, start + neighbors)
     proof if neighbors > 0 { private_between(old entries, start, at) }
   }
 }
 
 // Evicts as many of some private neighbors as go in one request, and returns how many that was.
-fn SwapSpace.write_out(edit self, edit memory: any Memory, edit neighbors: [Entry]) -> Size {
+fn SwapSpace.write_out(
+  edit self,
+  edit memory: any Memory,
+  edit neighbors: [Entry],
+  releases_frames: Bool,
+) -> Size {
   proved require 1 <= neighbors.size <= cluster_size, neighbors.size <= @spare_slots()
   proved require every entry in neighbors { entry.is_private() }
   claim 1 <= result <= neighbors.size and @spare_slots() == (old self).spare_slots() - result
@@ -254,7 +278,7 @@ fn SwapSpace.write_out(edit self, edit memory: any Memory, edit neighbors: [Entr
 
     frame = neighbors[i].frame() else panic("the neighbors are resident")
     pages.chunk(i, @page_size).copy_from(memory.page(frame))
-    memory.release(frame)
+    if releases_frames { memory.release(frame) }
     slot = Slot { device: number, offset: u32(run.first + i) }
     neighbors[i] = Entry.swapped(slot, neighbors[i].flags())
   }

@@ -25,6 +25,10 @@ pub fn Machine.evict(edit self, edit entries: [Entry]) -> ignorable Size {
   @space.evict(edit @ram, edit entries)
 }
 
+pub fn Machine.regroup(edit self, edit entries: [Entry]) -> ignorable Size {
+  @space.evict(edit @ram, edit entries, regroup: true)
+}
+
 pub fn Machine.swapped_table(edit self, pages: Size, first: Int = 0) -> List<Entry> {
   var entries = @resident_table(pages, first)
   @evict(edit entries)
