@@ -1,8 +1,7 @@
 // Writes an eviction's clean pages again, so that neighbors end up side by side.
 //
 // There may be no frame for a copy, so a clean entry is made private in the frame that it has, even
-// if others use that too. The kernel never sees this, since the entry is swapped before the call
-// ends.
+// if others use that too. The kernel never sees this, as the entry is swapped before the call ends.
 
 part of swapspace
 
@@ -10,7 +9,7 @@ part of swapspace
 fn SwapSpace.evict_regrouped(edit self, edit memory: any Memory, edit entries: [Entry]) -> Size
     fails SwapError {
   pages = entries.count(entry => entry.is_resident())
-  if pages > @room() { fail SwapError.swap_full }
+  if pages > @room() and pages - @room() > @slots_freed_by(entries) { fail SwapError.swap_full }
 
   reserved = @reserved.size
   var unneeded = List<Frame>()
@@ -25,6 +24,29 @@ fn SwapSpace.evict_regrouped(edit self, edit memory: any Memory, edit entries: [
   // The slots that are left over can now stand in for the frames that were just reserved.
   @return_spare_frames(edit memory, most: @reserved.size - reserved)
   pages
+}
+
+// Counts the slots of active devices whose sharers are all among some entries, and are clean.
+fn SwapSpace.slots_freed_by(self, entries: [Entry]) -> Size {
+  var slots = 0, seen = Map<Frame, Int>()
+  for entry in entries {
+    frame = entry.clean_frame() else continue
+    if not @has_slot_to_itself(frame) { continue }
+
+    // Most frames have one clean entry, and needn't be remembered.
+    all = @cache.entries(frame)
+    if all > 1 { seen.increment(frame) }
+    if all == 1 or seen.get(frame) == all { slots += 1 }
+  }
+
+  slots
+}
+
+// Whether a frame's page is on an active device, and has no sharers but its clean entries.
+fn SwapSpace.has_slot_to_itself(self, frame: Frame) -> Bool {
+  slot = @cache.slot(frame)
+  device = @devices[slot.device]
+  device.state is :active and device.sharers(slot.offset) == 1
 }
 
 // Makes a clean entry private in its frame. It returns true if that frame is now the caller's.

@@ -157,7 +157,8 @@ spec fn SwapSpace.spare_slots(self) -> Int { total_room(@devices) - pages_to_mov
 // It releases the frames that nothing else needs.
 //
 // With `regroup`, clean entries give up their places and are written too, as private ones would be.
-// That puts scattered neighbors side by side again, and needs no free frame.
+// That puts scattered neighbors side by side again. It needs no free frame, and can use the slots
+// that it frees as well as `room()`.
 pub fn SwapSpace.evict(
   edit self,
   edit memory: any Memory,

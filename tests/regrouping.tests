@@ -127,3 +127,87 @@ test "regrouped neighbors are one batch, which a move keeps whole" {
   expect machine.step(0, budget: 9) == 2
   expect machine.read_all(edit pages) == latest and machine.traffic(other).reads == 1
 }
+
+test "a table is regrouped on a device that it fills, with no frame free" {
+  var machine = Machine.new(8, [(8, 0)])
+  var pages = clean_table(edit machine, 8)
+  expect machine.ram.free_frames() == 0 and machine.space.room() == 0
+  expect machine.regroup(edit pages) == 8 and machine.traffic(0).writes == 1 + 1
+  expect machine.read_all(edit pages) == numbers(0, 8) and machine.traffic(0).reads == 1 + 1
+}
+
+test "a regrouping that doesn't fit changes nothing" {
+  var machine = Machine.new(100, [(8, 0)])
+  var pages = clean_table(edit machine, 8)
+  pages.push(machine.new_page(8))
+  bits = pages.map(page => page.bits)
+  info = machine.space.info(0)
+  expect machine.regroup(edit pages) fails :swap_full
+  expect pages.map(page => page.bits) == bits and pages[..8].all(page => page.is_clean())
+  expect machine.space.info(0) == info and info.used_slots == 8
+  expect machine.ram.free_frames() == 100 - 9 and machine.read_all(edit pages) == numbers(0, 9)
+}
+
+test "with one more slot, the new page is written with its clean neighbors" {
+  var machine = Machine.new(100, [(9, 0)])
+  var pages = clean_table(edit machine, 8)
+  pages.push(machine.new_page(8))
+  expect machine.regroup(edit pages) == 9 and machine.traffic(0).writes == 1 + 1
+  expect machine.read_all(edit pages) == numbers(0, 9) and machine.traffic(0).reads == 1 + 1
+}
+
+test "every place is given up before any page is placed" {
+  var machine = Machine.new(128, [(128, 0)])
+  var pages = machine.swapped_table(128)
+
+  // Each half of the table now has slots in both clusters.
+  for at in 0..64 by 2 { pages.swap(at, at + 64) }
+  values = machine.read_all(edit pages)
+  before = machine.traffic(0)
+  expect machine.regroup(edit pages) == 128 and machine.traffic(0).writes == before.writes + 2
+  expect machine.read_all(edit pages) == values and machine.traffic(0).reads == before.reads + 2
+}
+
+test "a slot that another sharer keeps isn't freed" {
+  var machine = Machine.new(100, [(8, 0)])
+  var pages = clean_table(edit machine, 8)
+  var other = machine.fork(pages[3..4])
+  if each(true, false) { machine.evict(edit other) }
+  expect machine.regroup(edit pages) fails :swap_full
+  machine.discard(edit other)
+  expect machine.regroup(edit pages) == 8
+}
+
+test "entries of one page each get a slot, and free their old one if they're all regrouped" {
+  var machine = Machine.new(1, [(3, 0)])
+  var pages = clean_table(edit machine, 1)
+  for _ in 0..3 { pages.append(machine.fork(pages[..1])) }
+  expect machine.regroup(edit pages) fails :swap_full
+  expect machine.regroup(edit pages[..3]) fails :swap_full
+  machine.discard(edit pages[3..])
+  expect machine.regroup(edit pages) == 3 and machine.ram.free_frames() == 1
+  for at in 0..3 {
+    expect machine.space.sharers(pages[at]) == 1 and machine.load(edit pages, at) == 0
+    machine.discard(edit pages[at..at + 1])
+  }
+}
+
+test "a slot on a retiring device makes no room" {
+  var machine = Machine.new(100, [(8, 9), (7, 1)])
+  var pages = clean_table(edit machine, 8)
+  machine.retire(0)
+  expect machine.regroup(edit pages) fails :swap_full
+  expect machine.regroup(edit pages[1..]) == 7 and machine.space.info(0).pages == 1
+}
+
+test "a regrouping can have the slots that it frees, and none that a retirement holds back" {
+  held_back = each(0..=4)
+  var machine = Machine.new(100, [(4, 9), (8 + held_back, 1)])
+  var leaving = machine.swapped_table(4, first: 50), pages = clean_table(edit machine, 8)
+  machine.retire(0)
+  pages.push(machine.new_page(8))
+  expect machine.regroup(edit pages) fails :swap_full
+  expect machine.regroup(edit pages[..8]) == 8 and machine.space.borrowed_frames() == 4 - held_back
+  expect machine.step(0) == 0 and machine.load_all(edit leaving) == numbers(50, 54)
+  expect machine.read_all(edit pages) == numbers(0, 9)
+}
