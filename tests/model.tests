@@ -37,10 +37,12 @@ data World {
   // Whether the kernel faults for reading. If it does, each identity's home is kept up to date.
   has_reads: Bool,
   homes: List<Home>,
+  // Whether half of its evictions regroup. It then has to fault for reading too.
+  regroups: Bool,
   rng: random.Rng,
 }
 
-fn World.new(seed: u32, scale: Scale, has_reads: Bool = false) -> World {
+fn World.new(seed: u32, scale: Scale, has_reads: Bool = false, regroups: Bool = false) -> World {
   var rng = random.new(seed)
   frames = scale.least_frames + rng.below(scale.more_frames)
   var world = World {
@@ -54,6 +56,7 @@ fn World.new(seed: u32, scale: Scale, has_reads: Bool = false) -> World {
     values: [],
     has_reads,
     homes: [],
+    regroups,
     rng,
   }
 
@@ -72,7 +75,11 @@ fn World.act(edit self) {
   end = min(start + 1 + @rng.below(if @rng.below(2) == 0 { 6 } else { 90 }), @entries.size)
   match @rng.below(if @has_reads { 22 } else { 16 }) {
     0..=2 => @map(start, end)
-    3..=5 => @evict(start, end)
+    3..=5 => if @regroups and @rng.below(2) == 0 {
+      @regroup(start, end)
+    } else {
+      @evict(start, end)
+    }
     6..=7 => @fault(start)
     8..=9 => @share(start, end)
     10 => @discard(start, end)
@@ -107,6 +114,83 @@ fn World.evict(edit self, start: Int, end: Int) {
   reserved = @reserved()
   expect @machine.evict(edit @entries[start..end]) == private + clean
   expect @pages_written() == written + private
+  @note_departures(start, end)
+  expect @reserved() == max(reserved, @needed_frames())
+}
+
+fn World.regroup(edit self, start: Int, end: Int) {
+  // These are the pages as they'd be if the clean entries had given up their places.
+  var pages = copy @pages
+  for edit page in pages[start..end] {
+    if page is :clean(identity) { page = :resident(@values[identity]) }
+  }
+
+  kept = Set.of(pages.filter_map(page => page.identity()))
+  freed = @sharers().count((identity, _) => {
+    not kept.has(identity) and @homes[identity] is :on_disk(_) and not @is_waiting(identity)
+  })
+
+  resident = pages[start..end].count(page => page is :resident(_))
+  if resident > @room() + freed {
+    before = @appearance()
+    expect @machine.regroup(edit @entries[start..end]) fails :swap_full
+    expect @appearance() == before
+    return
+  }
+
+  swapped = @entries.map(entry => entry.slot())
+  written = @pages_written()
+  writes = @writes()
+  reserved = @reserved()
+  expect @machine.regroup(edit @entries[start..end]) == resident
+  expect @pages_written() == written + resident
+  for at, slot in swapped {
+    if slot is not none { expect @entries[at].slot() == slot }
+  }
+
+  @pages = pages
+  expect @writes() == writes + @check_placement(start, end)
+  @note_departures(start, end)
+  expect @reserved() == max(reserved, @needed_frames())
+}
+
+// Checks that the resident pages that were just evicted were only parted where their device had no
+// gap for them. Returns how many pieces they're in.
+fn World.check_placement(self, start: Int, end: Int) -> Int {
+  var used = Set.of(@sharers().keys().map(identity => @homes[identity]))
+  var pieces = 0, at = start
+  while at < end {
+    neighbors = @pages[at..end].find_where(page => page is not :resident(_)) else end - at
+    if neighbors == 0 {
+      at += 1
+      continue
+    }
+
+    first = @entries[at].slot() else panic("the page was evicted")
+    slots = List.filled_by(@machine.space.info(first.device).slots, offset => {
+      Slot { ..first, offset: u32(offset) }
+    })
+
+    gaps = slots.chunks(64).list().flat_map(cluster => {
+      cluster.split_where(slot => used.has(:on_disk(slot))).map(gap => gap.size)
+    })
+
+    size = min(neighbors, gaps.max() else 0)
+    expect size > 0 and first.offset % 64 + size <= 64
+    for slot in slots[first.offset..][..size] {
+      expect @entries[at].slot() == slot and not used.has(:on_disk(slot))
+      used.add(:on_disk(slot))
+      at += 1
+    }
+
+    pieces += 1
+  }
+
+  pieces
+}
+
+// Marks some pages as away, and gives each that was written a new identity.
+fn World.note_departures(edit self, start: Int, end: Int) {
   for at in start..end {
     if @pages[at] is :clean(identity) { @pages[at] = :away(identity) }
     :resident(value) = @pages[at] else continue
@@ -114,8 +198,6 @@ fn World.evict(edit self, start: Int, end: Int) {
     @values.push(value)
     @homes.push(:on_disk(@entries[at].slot() else panic("the page was evicted")))
   }
-
-  expect @reserved() == max(reserved, @needed_frames())
 }
 
 fn World.fault(edit self, from: Int) {
@@ -319,7 +401,14 @@ fn World.is_waiting(self, identity: Int) -> Bool {
 
 fn World.infos(self) -> List<DeviceInfo> { @devices.map(device => @machine.space.info(device)) }
 
+// Returns what a kernel can see of its entries, devices and frames.
+fn World.appearance(self) -> (List<u64>, List<DeviceInfo>, Int) {
+  (@entries.map(entry => entry.bits), @infos(), @machine.ram.free_frames())
+}
+
 fn World.reads(self) -> Int { @infos().sum(info => info.traffic.reads) }
+
+fn World.writes(self) -> Int { @infos().sum(info => info.traffic.writes) }
 
 fn World.pages_written(self) -> Int { @infos().sum(info => info.traffic.pages_written) }
 
@@ -488,6 +577,20 @@ test "so does a kernel that faults for reading" (seed: u32) {
 test "even on a few slots and frames" (seed: u32) {
   set_time_limit(120s)
   var world = World.new(seed, :cramped, has_reads: true)
+  for _ in 0..1000 { world.step() }
+  world.finish()
+}
+
+test "so does a kernel that regroups" (seed: u32) {
+  set_time_limit(120s)
+  var world = World.new(seed, :roomy, has_reads: true, regroups: true)
+  for _ in 0..250 { world.step() }
+  world.finish()
+}
+
+test "and one that regroups on a few slots and frames" (seed: u32) {
+  set_time_limit(120s)
+  var world = World.new(seed, :cramped, has_reads: true, regroups: true)
   for _ in 0..1000 { world.step() }
   world.finish()
 }

@@ -102,3 +102,18 @@ test "a step doesn't fill a frame that has clean entries" {
   space.retire(edit memory, device)
   expect space.retire_step(edit memory, device) == 0
 }
+
+test "a regrouping writes a frame for each of its entries before it gives up their use of it" {
+  var memory = CountedMemory.new(2), space = SwapSpace.new(page_size: 1)
+  _ = space.add_device(4, speed: 0)
+  var entries: List<Entry> = [Entry.resident(memory.allocate())]
+  space.evict(edit memory, edit entries)
+  space.read_fault(edit memory, edit entries, 0)
+  entries.push(space.share(entries[0]))
+
+  // Two private entries map the other frame.
+  mapped = memory.allocate()
+  memory.users[mapped] = 2
+  for _ in 0..2 { entries.push(Entry.resident(mapped)) }
+  expect space.evict(edit memory, edit entries, regroup: true) == 4 and memory.users == [0, 0]
+}

@@ -12,8 +12,8 @@ shared port Kernel = State { touch, read, write, evict, drain, is_clean }
 type State { machine: Machine, tables: List<List<Entry>> }
 
 // Every process starts out sharing the pages of a device that's retiring.
-fn State.new(frames: u32 = 8) -> State {
-  var machine = Machine.new(frames, [(pages, 9), (4, 1), (10, 0)])
+fn State.new(frames: u32 = 8, slow_slots: Int = 10) -> State {
+  var machine = Machine.new(frames, [(pages, 9), (4, 1), (slow_slots, 0)])
   var parent = machine.swapped_table(pages)
   tables = List.filled_by(processes, _ => machine.fork(parent))
   machine.discard(edit parent)
@@ -42,8 +42,10 @@ fn State.write(edit self, process: Int, at: Int, value: Int) {
   @machine.write(edit @tables[process], at, value) catch error { panic("{error}") }
 }
 
-fn State.evict(edit self, process: Int) {
-  _ = @machine.evict(edit @tables[process]) catch error { panic("{error}") }
+fn State.evict(edit self, process: Int, regroup: Bool) {
+  _ = @machine.space.evict(edit @machine.ram, edit @tables[process], regroup) catch error {
+    panic("{error}")
+  }
 }
 
 fn State.drain(edit self) -> Int {
@@ -88,12 +90,35 @@ test "each process sees its own writes and no others, while the device is emptie
           pause()
           Kernel.write(task, at, 100 + task)
           pause()
-          if Sim.below(2) == 0 { Kernel.evict(task) }
+          if Sim.below(2) == 0 { Kernel.evict(task, regroup: false) }
         }
 
         for at in 0..pages {
           pause()
           expect Kernel.read(task, at) == if at < 2 { 100 + task } else { at }
+        }
+      }
+    })
+  })
+}
+
+test "processes regroup the pages that they share, while the device is emptied"
+    with Kernel = State.new(frames: processes * pages, slow_slots: processes * pages) {
+  simulate(only: [], () => {
+    _ = tasks.map_index(processes + 1, task => {
+      if task == processes {
+        while Kernel.drain() > 0 { pause() }
+      } else {
+        for round in 0..3 {
+          for at in 0..pages {
+            expect Kernel.read(task, at) == if at < round { 100 + task } else { at }
+          }
+
+          pause()
+          Kernel.write(task, round, 100 + task)
+          pause()
+          Kernel.evict(task, regroup: true)
+          pause()
         }
       }
     })
