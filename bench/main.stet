@@ -34,7 +34,7 @@ fn churn(edit space: SwapSpace, edit ram: Ram, edit entries: [Entry], limit: Siz
 
 // Reads every page, one at a time in a random order or else with its neighbors, and evicts them
 // all.
-fn time_reads(pages: Size, page_size: Size, is_random: Bool) {
+fn time_reads(pages: Size, page_size: Size, is_random: Bool, regroup: Bool) {
   var ram = Ram.new(u32(pages), page_size), space = SwapSpace.new(page_size)
   var entries = Entry.empty_table(pages), order = List.filled_by(pages, at => at)
   var rng = random.new(1)
@@ -50,8 +50,12 @@ fn time_reads(pages: Size, page_size: Size, is_random: Bool) {
 
   report(if is_random { "read at random, 1" } else { "read in order, 64 at a time" }, pages, start)
   start = Clock.monotonic()
-  space.evict(edit ram, edit entries)
-  report("evict those clean pages", pages, start)
+  space.evict(edit ram, edit entries, regroup)
+  report(
+    if regroup { "regroup those clean pages" } else { "evict those clean pages" },
+    pages,
+    start,
+  )
 }
 
 // Returns how long the slowest step took.
@@ -110,7 +114,12 @@ fn main() -> u8 {
 
   start = Clock.monotonic()
   report("random fault and evict, 1", churn(edit space, edit ram, edit entries, 1), start)
-  for is_random in [false, true] { time_reads(pages.ceil_div(16), page_size, is_random) }
+  for regroup in [false, true] {
+    for is_random in [false, true] {
+      time_reads(pages.ceil_div(16), page_size, is_random, regroup)
+    }
+  }
+
   Console.print("The slowest step of the retirement took {slowest}.")
   0
 }

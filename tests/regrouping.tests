@@ -1,3 +1,4 @@
+import random
 import swapspace { Entry, Memory }
 import ./helpers { Machine, devices_of, numbers }
 
@@ -210,4 +211,25 @@ test "a regrouping can have the slots that it frees, and none that a retirement 
   expect machine.regroup(edit pages[..8]) == 8 and machine.space.borrowed_frames() == 4 - held_back
   expect machine.step(0) == 0 and machine.load_all(edit leaving) == numbers(50, 54)
   expect machine.read_all(edit pages) == numbers(0, 9)
+}
+
+test "a table that's been scattered by ten rounds of writes comes back in 4 reads again" (
+  seed: u32,
+) {
+  var machine = Machine.new(256, [(each(256, 1024), 0)]), rng = random.new(seed)
+  var pages = clean_table(edit machine, 256), values = numbers(0, 256)
+  for _ in 0..10 {
+    for _ in 0..26 {
+      at = rng.below(256)
+      values[at] += 1000
+      machine.write(edit pages, at, values[at])
+    }
+
+    machine.evict(edit pages)
+    expect machine.read_all(edit pages) == values
+  }
+
+  reads = machine.traffic(0).reads
+  expect machine.regroup(edit pages) == 256
+  expect machine.read_all(edit pages) == values and machine.traffic(0).reads == reads + 4
 }
