@@ -100,6 +100,10 @@ pub fn Cache.join(edit self, frame: Frame) {
 // Takes a clean entry from a frame, and returns true if that was the last.
 pub fn Cache.leave(edit self, frame: Frame) -> Bool {
   claim @has_gained(old self, frame, -1) and result == (@entries_in(frame) == 0)
+  claim every other: Frame {
+    @slot_for(other) is none or @slot_for(other) == (old self).slot_for(other)
+  }
+
   claim every slot: Slot {
     @shares_of(slot)
       == (old self).shares_of(slot) - Int(result and (old self).slot_for(frame) == slot)

@@ -42,8 +42,8 @@ pub fn Kernel.share(edit self, at: Size) { @entries.push(@space.share(@entries[a
 
 // Each call keeps the account for the entries that it's given, and `piece_changes` carries that
 // over to all of them.
-pub fn Kernel.evict(edit self, edit memory: any Memory, from: Size, to: Size) {
-  _ = @space.evict(edit memory, edit @entries[from..to]) catch _ { 0 }
+pub fn Kernel.evict(edit self, edit memory: any Memory, from: Size, to: Size, regroup: Bool) {
+  _ = @space.evict(edit memory, edit @entries[from..to], regroup) catch _ { 0 }
   proof piece_changes(old @entries, @entries, from, to)
 }
 

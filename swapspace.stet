@@ -152,6 +152,11 @@ pub fn SwapSpace.room(self) -> Size {
 // The free slots that no retirement needs. It's negative if they need frames as well.
 spec fn SwapSpace.spare_slots(self) -> Int { total_room(@devices) - pages_to_move(@devices) }
 
+// The free slots that can be filled, if retirements use all of their reserved frames.
+spec fn SwapSpace.usable_slots(self) -> Int {
+  min(total_room(@devices), @spare_slots() + @reserved.size)
+}
+
 // Swaps out the resident ones among some entries, and returns how many there were. Private pages
 // are written, and if they don't all fit, it fails and changes nothing. Clean ones need no room.
 // It releases the frames that nothing else needs.
@@ -172,13 +177,16 @@ pub fn SwapSpace.evict(
     @names_besides(entries, named) == (old self).names_besides(old entries, named)
   }
 
-  claim fails == (private > (old self).room())
+  spec freed = (old self).freed_by_first(old entries, entries.size)
+  claim fails
+    == if regroup { resident > (old self).room() + freed } else { private > (old self).room() }
   claim if succeeds {
     result == resident
-      and (old self).room() - resident <= @room() <= (old self).room() - private
+      and @room() <= (old self).room() - private
+      and (regroup or @room() >= (old self).room() - resident)
       and entries.all(entry => not entry.is_resident())
   } else {
-    identical(self, old self) and identical(entries, old entries)
+    identical(self, old self) and identical(entries, old entries) and identical(memory, old memory)
   }
 
   if regroup { return @evict_regrouped(edit memory, edit entries) }
@@ -209,7 +217,7 @@ fn SwapSpace.write_private(
   releases_frames: Bool,
 ) {
   spec private = (old entries).count(entry => entry.is_private())
-  proved require entries.count(entry => entry.is_private()) <= @room()
+  proved require entries.count(entry => entry.is_private()) <= @usable_slots()
   claim @spare_slots() == (old self).spare_slots() - private
   claim pages_to_move(@devices) == pages_to_move(old @devices)
   claim every at, entry in entries {
@@ -256,7 +264,7 @@ fn SwapSpace.write_out(
   edit neighbors: [Entry],
   releases_frames: Bool,
 ) -> Size {
-  proved require 1 <= neighbors.size <= cluster_size, neighbors.size <= @spare_slots()
+  proved require 1 <= neighbors.size <= cluster_size, neighbors.size <= @usable_slots()
   proved require every entry in neighbors { entry.is_private() }
   claim 1 <= result <= neighbors.size and @spare_slots() == (old self).spare_slots() - result
   claim pages_to_move(@devices) == pages_to_move(old @devices)
