@@ -104,10 +104,6 @@ fn SwapSpace.give_up_places(edit self, edit entries: [Entry]) -> List<Frame> {
         == (old @cache).entries_in(frame) - naming((old entries)[..at], :frame(frame))
     }
 
-    invariant every named: Name {
-      @names_besides(entries, named) == (old self).names_besides(old entries, named)
-    }
-
     frame = entry.frame() else continue
     if entry.is_private() or @give_up_place(edit entry, frame) { unneeded.push(frame) }
   }

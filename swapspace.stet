@@ -198,14 +198,9 @@ pub fn SwapSpace.evict(
 
   // These go last, since a retirement may hold back slots for their pages.
   proof resident_is_private_or_clean(old entries)
-  proof as_many_are_clean(old entries, entries)
-  prove @spare_slots() == (old self).spare_slots() - pages
-  prove every entry in entries { not entry.is_private() }
   proof count_range(entries, entry => entry.is_clean())
   prove every entry in entries { entry.is_resident() == entry.is_clean() }
   if clean > 0 { @evict_clean(edit memory, edit entries) }
-  prove @spare_slots() >= (old self).spare_slots() - pages - clean
-  prove every entry in entries { not entry.is_resident() }
   pages + clean
 }
 

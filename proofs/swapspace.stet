@@ -13,14 +13,6 @@ proof fn resident_is_private_or_clean(entries: [Entry]) {
     == entries.count(entry => entry.is_private()) + entries.count(entry => entry.is_clean())
 }
 
-proof fn as_many_are_clean(before: [Entry], after: [Entry]) {
-  require before.size == after.size
-  require every at in 0..before.size { after[at].is_clean() == before[at].is_clean() }
-  claim after.count(entry => entry.is_clean()) == before.count(entry => entry.is_clean())
-
-  if before.size > 0 { as_many_are_clean(before[1..], after[1..]) }
-}
-
 // Whether some entries name the slots of a run, in order.
 spec fn name_run(entries: [Entry], device: u8, run: Run) -> Bool {
   entries.size == run.size and every i, entry in entries {
