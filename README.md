@@ -45,6 +45,7 @@ checks `is_clean()` and calls `make_private` first. The `Memory` sees one user o
 |-|-|
 | `add_device(slots, speed)` | Adds a device and returns its number. A higher speed is preferred. |
 | `evict(memory, entries)` | Swaps out the resident entries, and releases the frames that nothing else needs. It writes only the private pages, or fails with `:swap_full`. `room()` says how many of those fit. |
+| `evict(memory, entries, regroup: true)` | The same, but it writes the clean pages too, to put neighbors side by side again. See Regrouping, below. |
 | `read_fault(memory, entries, at, limit)` | Brings back a page, and up to 63 neighbors in the same read, as clean entries, or fails with `:out_of_memory`. A page that's in memory comes alone, and takes no read or frame. |
 | `fault(memory, entries, at, limit)` | The same for writing, with private copies. A page that's in memory is copied alone, with no read. |
 | `make_private(memory, entry)` | Takes a clean entry from its page's sharers. It gets a copy if its frame is still needed, or fails with `:out_of_memory`. |
@@ -81,6 +82,29 @@ Three of a kernel's mistakes aren't caught:
   doesn't exist, the call may panic.
 
 There can be 255 devices of 2^32 slots each. It panics past about 2^32 sharers of one page.
+
+## Regrouping
+Clean pages keep their slots and written ones get new slots, so a table that's partly written gets
+scattered. After ten trips in and out, with a tenth changed each time, 256 neighbors can take over 200
+reads to come back. An eviction with `regroup: true` makes that 4 again. Its clean entries give up their
+places, and are written with the private ones as new batches. It needs no free frame, and can use the
+slots that it frees, so it works on a device that the table fills.
+
+Use it when a table's faults bring back few pages each, and the table is likely to be read in order
+again. The pages go to the fastest device that has room by now, wherever they were. Swapped and empty
+entries are left alone and end a stretch of neighbors, so regroup while most of the table is resident.
+
+It has a price, and the kernel decides when that's worth paying:
+- **Writes.** Every resident page is written, even one that was already beside its neighbors. That's one
+  request for each 64 neighbors, or more if the device has no gaps that long.
+- **Sharing.** Each entry gets a slot of its own, while the page's other sharers keep the old one. So a
+  table that was just forked then takes twice the slots, and twice the frames once both copies are read.
+- **Room.** It fails with `:swap_full`, and changes nothing, if its pages outnumber `room()` and the slots
+  that it frees. A slot that another sharer keeps, or that's on a retiring device, makes no room. An
+  ordinary eviction may still fit, so try that next.
+- **Time and memory.** A clean page takes up to twice as long as it does to evict, before any copying.
+  The call keeps a list of 4 bytes for each frame. If the pages outnumber `room()`, it also counts the
+  entries of frames that have several clean ones, which takes up to about 50 bytes a frame.
 
 ## What it costs
 | Bytes for each slot | When |
@@ -130,8 +154,11 @@ These hold for any order of calls, as long as they return or fail. They don't sa
 - A run that's too long for a step is cut after the last batch that fits, and inside a batch only when
   that batch alone is too long. That's proved of the function that cuts it, for the batches as they're
   recorded. The slots for each piece that's moved or put back are side by side.
-- An eviction is refused just when its private pages outnumber `room()`, and then changes no entry or
-  slot. Otherwise it leaves none of its entries resident, and counts the clean ones too.
+- An ordinary eviction is refused just when its private pages outnumber `room()`. One that regroups is
+  refused just when its resident entries outnumber `room()` and the slots of active devices whose only
+  sharers are clean entries among them. Those slots really are freed, so its pages all find slots.
+- An eviction that's refused changes no entry, slot or frame, whether or not it regroups. Otherwise it
+  leaves none of its entries resident, and counts the clean ones too.
 - A fault is refused only when the kernel has no free frame. Otherwise its entry becomes resident, and
   private if the fault is for writing.
 - `make_private` is refused only when no frame is free or spare, and then changes no entry or record.
@@ -162,14 +189,16 @@ freed twice or while its device has a frame recorded for it, and that no frame i
 - That a write through one entry is never lost or seen through another, and that a page's clean entries
   use one frame, which is the one that its device has recorded.
 - Which reads leave an entry clean, that pages in memory take no device read, and that evicting a clean
-  entry writes nothing.
+  entry writes nothing unless it's regrouped.
+- That a regrouping writes each resident page before its frame goes back, and leaves the other entries
+  alone.
 - That forwarding addresses never form a loop. So following them ends, and a slot is freed once no
   entry leads through it.
 - That calls don't panic, except that finding and taking slots is proved not to.
 - That each frame goes back to the kernel exactly once, and that pages go to memory only when the
   devices are full, or stay there only when there's no slot to spare.
-- That neighbors ask for their slots together and come back in one read, and which of two devices with
-  one speed is chosen.
+- That neighbors ask for their slots together and come back in one read, whether or not they were
+  regrouped, and which of two devices with one speed is chosen.
 - That the recorded batches are the real ones after any evictions and moves, that a step cuts a run to
   no less than the gap and its budget allow, and that `relink` picks whole batches.
 - What `info`, `sharers`, `borrowed_frames` and `forwarded_slots` report.
@@ -178,5 +207,5 @@ freed twice or while its device has a frame recorded for it, and that no frame i
   for a million frames with clean entries. swapspace.tests checks that the list of reserved frames is freed.
 
 tests/model.tests compares random work with a plain account of the pages, on roomy devices and on
-cramped ones, with and without faults for reading. tests/batch_model.tests does that for batches, and
-test/worn.stet moves half a million of them.
+cramped ones, with and without faults for reading and regrouping. tests/batch_model.tests does that for
+batches, and test/worn.stet moves half a million of them. test/regrouped.stet regroups a million pages.
