@@ -2,7 +2,7 @@
 
 ## Open questions
 - **Should a retirement that's short of slots get the ones that a regrouping frees?** Here the eviction
-  keeps them, as the retirement has frames reserved for its pages. So a table can always be regrouped on
+  keeps them, as the retirement has frames reserved for its pages. So a table can still be regrouped on
   a device that it fills, but those frames stay borrowed. The other choice is to fail as swap full.
 
 ## Rules that always hold
