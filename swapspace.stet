@@ -204,8 +204,9 @@ pub fn SwapSpace.evict(
   pages + clean
 }
 
-// Makes the private ones among some entries swapped, with neighbors side by side.
-fn SwapSpace.write_private(
+// Makes the private ones among some entries swapped, with neighbors side by side. This and
+// `write_out` are inline so that an ordinary eviction doesn't test `releases_frames` for each page.
+inline fn SwapSpace.write_private(
   edit self,
   edit memory: any Memory,
   edit entries: [Entry],
@@ -253,7 +254,7 @@ fn SwapSpace.write_private(
 }
 
 // Evicts as many of some private neighbors as go in one request, and returns how many that was.
-fn SwapSpace.write_out(
+inline fn SwapSpace.write_out(
   edit self,
   edit memory: any Memory,
   edit neighbors: [Entry],
