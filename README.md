@@ -131,32 +131,39 @@ about 100 ns to read and 250 to evict if they were read in order, and about 1,00
 
 ## What's proved
 These hold for any order of calls, as long as they return or fail. They don't say that no call panics.
+They're about the records that a `SwapSpace` keeps. That pages keep their bytes, and that the frames which
+it lets go of really reach the kernel, is only tested. They're proved here with `Ram` as the memory, so
+run `stet prove` on a kernel that has its own.
 
 **Slots**
 - A slot is never reused while any entry, clean or swapped, still leads to it. Only a slot with no
-  sharers is handed out, and a slot has sharers just when a swapped entry names it, it's recorded for
-  a clean entry's frame, or a slot with sharers is forwarded to it. A frame has that record just while
-  it has clean entries. proved.stet shows this for a kernel that makes the real calls on any part of
-  its tables. It assumes that the kernel gives a `SwapSpace` no swapped or clean entries but its own.
+  sharers is handed out. A slot has sharers just when a swapped entry names it, it's recorded for a
+  clean entry's frame, or a slot with sharers is *forwarded* to it, because a retirement moved the page.
+  A frame has that record just while it has clean entries. proved.stet shows this for a kernel that
+  makes the real calls on any part of its tables, with no swapped or clean entries but this space's own.
 - A device's free slots are just those with no sharers, and its tallies of pages and room are right.
-  Counts are exact past 255.
-- An entry gives back exactly the frame or slot and the flags that were packed into it, and so does
-  a forwarding address, for its frame or slot.
-- A device's number only goes to another once it's removed and has no slot in use. By then its
-  counts, free lists and forwarding addresses cover no slots. A new device is refused just when no
-  number is free.
+  A slot's count of sharers is exact, even past 255.
+- An entry gives back exactly the frame or slot and the flags that were packed into it. A forwarding
+  address gives back exactly its frame or slot.
+- A device's number only goes to another once it's removed and has no slot in use. By then nothing is
+  recorded about its slots. A new device is refused just when no number is free.
 
 **Placement**
+
+A *gap* is free slots that lie side by side within one cluster of 64.
 - A slower device is chosen only when every faster one is full or retiring. That's proved of the one
   function that hands out slots. That its callers show it every device is only tested.
-- The free lists lose no gap. A request for up to 64 slots gets them side by side, or else the longest
-  gap on the chosen device.
-- A run that's too long for a step is cut after the last batch that fits, and inside a batch only when
-  that batch alone is too long. That's proved of the function that cuts it, for the batches as they're
-  recorded. The slots for each piece that's moved or put back are side by side.
+- A request for up to 64 slots gets them side by side if the chosen device has such a gap at that moment,
+  and otherwise gets its longest gap. Nothing is proved about which gap it takes, so one stretch of
+  neighbors can spoil the gap that the same eviction's next one needed.
+- When a step can't take all of the pages that lie side by side, it stops after the last batch that fits
+  the budget and the gap, and only parts a batch that's too long by itself. That's proved of the function
+  that picks where to stop, for the batches as they're recorded. The exception is a clean page with no
+  slot to spare, where a step parts a batch of any size.
+- Each piece that a step moves, or that `relink` puts back, gets slots that are side by side.
 - An ordinary eviction is refused just when its private pages outnumber `room()`. One that regroups is
   refused just when its resident entries outnumber `room()` and the slots of active devices whose only
-  sharers are clean entries among them. Those slots really are freed, so its pages all find slots.
+  sharers are clean entries among them. Otherwise its pages all find slots.
 - An eviction that's refused changes no entry, slot or frame, whether or not it regroups. Otherwise it
   leaves none of its entries resident, and counts the clean ones too.
 - A fault is refused only when the kernel has no free frame. Otherwise its entry becomes resident, and
@@ -181,7 +188,8 @@ Here the pages that have to move are those on retiring devices that aren't recor
 - A device can be removed just when it's retiring and has no pages.
 
 **Checked on every call:** that an entry which is shared or let go names a slot in use, that no slot is
-freed twice or while its device has a frame recorded for it, and that no frame is recorded for two pages.
+freed twice or while its device has a frame recorded for it, and that no frame has clean entries for two
+pages.
 
 ## What's only tested
 - That an entry leads to its own page, with the same bytes and flags. The proofs count pages and
