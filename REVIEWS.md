@@ -52,3 +52,39 @@ to slots 2 to 25, and the 40 were parted between slots 26 to 63 and slots 0 and 
   regrouped to 4 reads.
 - A page with 70,001 sharers moved through 255 devices, and the retirement of a device of 2^32 slots.
 - Eight ways to copy or forge an `Entry`, none of which compiles.
+
+## 2027-01-07, a second review, at 538a65b
+I found no new bug. The code is as it was at 88706dc, so the bug above is still there.
+
+### For the owner to decide
+- **A step can move one page of its budget, with no batch to keep whole.** Take a slow device of 8192 slots
+  with every other one free. Evict 4096 pages one at a time to a faster device, and retire that with a budget
+  of 16. It takes 3136 steps, where 256 would do, and the first moves 1 page. If the free half is chosen at
+  random, it takes 1634. A budget of 32 takes 2112 and 1115, and the default of 64 takes just 64. So a kernel
+  that takes one step for each timer tick waits up to 16 times as long. README.md only says that a step "may
+  move fewer to keep a batch whole". I don't count it as a bug, since the budget is a limit and the steps finish.
+- **One entry that's never relinked keeps the records of every device that its page has been on.** Fill a device
+  of a million slots, and replace it again and again, relinking all but one entry each time. The bookkeeping was
+  67 bytes a slot after 10 replacements and 1631 after 254, and then `add_device` failed as `:too_many_devices`
+  with one device plugged in. Relinking that entry mended it, and relinking them all each time stayed at 6 bytes.
+  README.md gives the cost for one device, and rule 6 of NOTES.md makes no exception.
+- **The memory for clean frames stays near its peak.** Read a million pages, and evict all but one in 1024. The
+  process still held 21 MB for them, as it did with one in 16 left. Reading 8 million pages, 4096 at a time, and
+  keeping from all of them down to one in 1024 took 26 to 112 bytes a frame, so it doesn't grow with the slots.
+
+### What I tried
+- The first review's random runs checked bytes, flags and frames, so mine checked placement and traffic. There
+  were 100,000 runs of 600 steps, which mixed regrouping, partly shared tables, both kinds of fault, overlapping
+  retirements and `relink`. A separate account, written from NOTES.md, predicted each evicted piece's device and
+  size, the writes, and just which neighbors each fault brings. It also said which batches, and which runs of
+  batches, a step had to keep whole, and which batches `relink` had to. Nothing differed. It ran on a copy with
+  three read-only calls added to see where pages are, and it caught a slip that I planted there.
+- The time of the slowest call, through random reads, parking, relinking, moving and discarding, with 1 and 8
+  million shared clean pages, and with 250 more devices. None took over 6 ms. The fault that frees the records of
+  a removed device of 2^28 slots took 17 ms.
+- A new project that gets the package by `stet add`. README.md's example prints 8 there. With a `Memory` of its
+  own, `stet prove` and `stet prove deps` both pass, in 2 minutes each.
+- Fifteen ways to copy, decode or forge an `Entry` or a `SwapSpace` from that project, such as `Frozen`, a
+  constant, JSON and the private module. None compiles.
+- The demo, the bench, and pages of 2 and 4 MiB. The bench's times in order are near README.md's, and its
+  random ones were about two to three times as long here.
