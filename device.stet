@@ -120,6 +120,9 @@ pub fn allocate(edit devices: [Device], wanted: Size) -> (u8, Run) {
   claim run.size == wanted
     or every first: Size { not (old devices)[number].has_gap(first, run.size + 1) }
 
+  // Pages go at the start of a gap, and so never cut one in two.
+  claim run.first % cluster_size == 0 or (old devices)[number].sharers_of(run.first - 1) > 0
+
   // A slower device is chosen only when every faster one is full or retiring.
   claim every device in old devices {
     if device.speed > devices[number].speed { device.room() == 0 }
@@ -171,6 +174,7 @@ fn Device.allocate(edit self, wanted: Size) -> Run {
   claim result.size == min(wanted, (old @space).longest_gap())
   claim result.size == wanted
     or every first: Size { not (old self).has_gap(first, result.size + 1) }
+  claim result.first % cluster_size == 0 or (old self).sharers_of(result.first - 1) > 0
   claim never panics
 
   run = @space.take_run(wanted)

@@ -36,6 +36,11 @@ pub spec fn FreeSpace.has_gap(self, first: Int, size: Int) -> Bool {
     and every offset in first..first + size { @is_free(offset) }
 }
 
+// Whether a slot has no free one just before it in its cluster.
+pub spec fn FreeSpace.starts_gap(self, offset: Int) -> Bool {
+  offset % cluster_size == 0 or not @is_free(offset - 1)
+}
+
 pub fn FreeSpace.new(size: Size) -> FreeSpace {
   require size <= max_slots
   claim result.size == size and result.free_slots == size
@@ -69,6 +74,7 @@ pub fn FreeSpace.take_run(edit self, wanted: Size) -> Run {
   require 1 <= wanted <= cluster_size, @longest_gap() > 0
   claim result.size == min(wanted, (old self).longest_gap())
   claim (old self).has_gap(result.first, result.size) and result.first + result.size <= @size
+  claim (old self).starts_gap(result.first)
   claim @size == old @size and @free_slots == old @free_slots - result.size
   claim every offset in 0..@size {
     @is_free(offset) == ((old self).is_free(offset) and not result.has(offset))

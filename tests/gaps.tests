@@ -1,3 +1,4 @@
+import random
 import swapspace { Entry }
 import ./helpers { Machine, numbers }
 
@@ -55,4 +56,33 @@ test "nor does a retirement" {
   expect machine.step(fast, budget: 40) == 40 and machine.step(fast, budget: 40) == 0
   expect machine.read_all(edit a) == numbers(0, 8) and machine.traffic(0).reads == 1
   expect machine.read_all(edit b) == numbers(100, 140) and machine.traffic(0).reads == 2
+}
+
+test "an empty device takes a table as a new one does, whatever it held before" (seed: u32) {
+  var rng = random.new(seed), stretches = List<Int>()
+  slots = 1 + rng.below(300)
+  var used = Machine.new(600, [(slots, 0)]), earlier = List<Entry>()
+  for _ in 0..1 + rng.below(12) {
+    earlier.append(used.swapped_table(min(1 + rng.below(70), used.space.room())))
+    used.discard(edit earlier[rng.below(earlier.size)..].first_items(rng.below(70)))
+  }
+
+  rng.shuffle(edit earlier)
+  used.discard(edit earlier)
+  while stretches.sum() < slots {
+    stretches.push(min(1 + rng.below(90), slots - stretches.sum()))
+  }
+
+  var new = Machine.new(600, [(slots, 0)])
+  var on_new = new.table_of(stretches), on_used = used.table_of(stretches)
+  requests = new.round_trip(edit on_new)
+  expect used.round_trip(edit on_used) == requests
+
+  // A regrouping empties the device too.
+  for edit entry in on_used {
+    if entry.is_clean() and rng.below(20) == 0 { used.make_private(edit entry) }
+  }
+
+  _ = used.round_trip(edit on_used)
+  expect used.round_trip(edit on_used, regroup: true) == requests
 }
