@@ -19,6 +19,8 @@
 6. Bookkeeping stays near a few bytes for each slot, and a few dozen for each frame with clean entries.
 7. A write through one entry is never lost, and is never seen through another.
 8. An eviction that fails changes nothing, whether or not it regroups.
+9. An empty device takes a table in as few writes and reads as a new one of its size, whatever it held
+   before.
 
 ## Other rules
 - The kernel owns the page tables and the memory, and lends them to each call. A device is emptied
@@ -50,6 +52,10 @@
 - A dropped entry, one from another `SwapSpace`, or a write through a clean one is the kernel's mistake
   and needn't be caught.
 - Neighbors are consecutive entries of one table. A gap for them lies within one cluster of 64 slots.
+- Pages always go at the start of a gap, and so never cut one in two. Those that are evicted one at a
+  time still end up side by side.
+- Whether a device had a gap for a stretch of neighbors is judged as that stretch is placed, in table
+  order. No placement looks ahead.
 - A batch is the neighbors that one eviction wrote side by side in one request. If some of its pages
   have left, each stretch that remains is a batch, and pages that later take those slots are another.
   It stays a batch through any number of moves. One that had to be parted is a batch for each piece.

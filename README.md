@@ -62,6 +62,10 @@ still comes back in one read, if each device that took it had a gap for it and n
 smaller than it. `relink` puts a shared batch back from memory when it's given any of its entries,
 and keeps it whole if there's a gap and `room()` covers it. NOTES.md has the exact rules.
 
+Pages always go at the start of a gap, so an empty device takes a table just as a new one would. But no
+placement looks ahead. Whether a device "had a gap" is judged as each stretch of neighbors is placed, in
+table order, so an earlier stretch may use up part of the only gap that would have held a later one.
+
 A page with a clean entry doesn't count against a retirement. A step moves it if there's a slot to
 spare, and otherwise leaves it in its frame, which may part it from its batch. When a retirement has
 the last frames, `read_fault` may bring back an unshared page of another device as private.
@@ -154,8 +158,8 @@ A *gap* is free slots that lie side by side within one cluster of 64.
 - A slower device is chosen only when every faster one is full or retiring. That's proved of the one
   function that hands out slots. That its callers show it every device is only tested.
 - A request for up to 64 slots gets them side by side if the chosen device has such a gap at that moment,
-  and otherwise gets its longest gap. Nothing is proved about which gap it takes, so one stretch of
-  neighbors can spoil the gap that the same eviction's next one needed.
+  and otherwise gets its longest gap. They're always at the start of a gap, so none is cut in two.
+  Nothing is proved about which gap it takes.
 - When a step can't take all of the pages that lie side by side, it stops after the last batch that fits
   the budget and the gap, and only parts a batch that's too long by itself. That's proved of the function
   that picks where to stop, for the batches as they're recorded. The exception is a clean page with no
@@ -207,6 +211,8 @@ pages.
   devices are full, or stay there only when there's no slot to spare.
 - That neighbors ask for their slots together and come back in one read, whether or not they were
   regrouped, and which of two devices with one speed is chosen.
+- That an empty device takes a table in as few writes and reads as a new one, and that pages which are
+  evicted one at a time end up side by side.
 - That the recorded batches are the real ones after any evictions and moves, that a step cuts a run to
   no less than the gap and its budget allow, and that `relink` picks whole batches.
 - What `info`, `sharers`, `borrowed_frames` and `forwarded_slots` report.

@@ -69,7 +69,7 @@ pub fn FreeSpace.longest_gap(self) -> Size {
   @clusters.longest_gap()
 }
 
-// Takes a run of `wanted` slots, or the longest that there is if none is that long.
+// Takes a run of `wanted` slots from the start of a gap, or the longest gap if none is that long.
 pub fn FreeSpace.take_run(edit self, wanted: Size) -> Run {
   require 1 <= wanted <= cluster_size, @longest_gap() > 0
   claim result.size == min(wanted, (old self).longest_gap())
@@ -84,6 +84,7 @@ pub fn FreeSpace.take_run(edit self, wanted: Size) -> Run {
 
   spec before = @clusters
   run = @run_at_cursor(wanted) else @run_in_best_gap(wanted)
+  prove @is_free(run.first + run.size - 1) and run.first + run.size <= @size
   free = @clusters.items[run.cluster()].free
   proof gap_is_a_span(self, run.first, run.size)
   proof span_has_bits(free, run.first % cluster_size, run.size)
@@ -161,25 +162,32 @@ pub fn FreeSpace.used_run_from(self, from: Size) -> Run? {
   Run { first: from + skipped, size: (~(used >> skipped)).trailing_zeros() }
 }
 
+// Returns the slots that follow the last run, if they're free and its last slot is still in use.
 fn FreeSpace.run_at_cursor(self, wanted: Size) -> Run? {
   proved require 1 <= wanted <= cluster_size
-  claim if result is some(run) { run.size == wanted and @has_gap(run.first, run.size) }
+  claim if result is some(run) {
+    run.size == wanted and @has_gap(run.first, run.size) and @starts_gap(run.first)
+  }
+
   claim never panics
 
   position = @cursor % cluster_size
   if position == 0 or position + wanted > cluster_size { return none }
   run = Run { first: @cursor, size: wanted }
-  if @clusters.items[run.cluster()].free & run.bits() == run.bits() { run } else { none }
+  free = @clusters.items[run.cluster()].free
+  if free & run.bits() == run.bits() and (free >> (position - 1)) & 1 == 0 { run } else { none }
 }
 
 // The best gap is the smallest one that's roomy and long enough, or failing that the longest.
 fn FreeSpace.run_in_best_gap(self, wanted: Size) -> Run {
   proved require 1 <= wanted <= cluster_size, @longest_gap() > 0
   claim result.size == min(wanted, @longest_gap()) and @has_gap(result.first, result.size)
+  claim @starts_gap(result.first)
   claim never panics
 
   least = min(max(wanted, roomy_gap), @longest_gap())
   index = @clusters.best_fit(least)
   gap = @clusters.items[index].gap
+  proof longest_span_starts_gap(self, index)
   Run { first: index * cluster_size + gap.start, size: min(wanted, Int(gap.size)) }
 }

@@ -17,6 +17,13 @@ test "a single slot doesn't go in a small hole while there's a roomy gap" {
   expect space.take_run(1).first == 64 and space.take_run(1).first == 65
 }
 
+test "a run doesn't follow one whose last slot has been freed" {
+  var space = FreeSpace.new(64)
+  _ = space.take_run(8)
+  space.give_back(0, 0b1110_0001)
+  expect space.take_run(1).first == 5 and space.take_run(1).first == 6
+}
+
 test "a device can end partway through a cluster" {
   var space = FreeSpace.new(70)
   expect space.take_run(64).size == 64

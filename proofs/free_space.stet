@@ -18,6 +18,17 @@ proof fn span_is_a_gap(space: FreeSpace, cluster: Int, start: Int, size: Int) {
   claim size <= 0 or space.has_gap(cluster * cluster_size + start, size)
 }
 
+// If the slot before a cluster's longest span were free, there would be a longer one.
+proof fn longest_span_starts_gap(space: FreeSpace, index: Int) {
+  require 0 <= index < space.clusters.items.size
+
+  spec cluster = space.clusters.items[index]
+  claim space.starts_gap(index * cluster_size + cluster.gap.start)
+
+  prove cluster.gap.start == 0
+    or not has_span(cluster.free, Int(cluster.gap.start) - 1, cluster.gap.size + 1)
+}
+
 // Freeing some slots of one cluster adds their number to the count of any range that has them all.
 proof fn freeing_adds(
   before: Clusters,
