@@ -1,0 +1,64 @@
+import swapspace { Entry }
+import ./helpers { Machine, numbers }
+
+// Returns a machine whose one device has every other slot free.
+fn fragmented_machine(slots: Size) -> Machine {
+  var machine = Machine.new(u32(slots), [(slots, 0)])
+  var others = machine.swapped_table(slots)
+  for at in 0..slots by 2 { machine.discard(edit others[at..at + 1]) }
+  machine
+}
+
+// Returns a table whose pages were evicted in batches of these sizes.
+fn Machine.batched_table(edit self, batches: [Int]) -> List<Entry> {
+  var entries = List<Entry>()
+  for size in batches { entries.append(@swapped_table(size, first: entries.size)) }
+  entries
+}
+
+// Retires a device, and returns what each step does.
+fn Machine.steps_to_empty(edit self, device: u8, budget: Size) -> List<Int> {
+  @retire(device)
+  var results = List<Int>()
+  while results.last() != 0 { results.push(@step(device, budget)) }
+  results
+}
+
+test "a step uses its whole budget on single pages that go to single slots" {
+  var machine = fragmented_machine(8192)
+  fast = machine.space.add_device(4096, speed: 1)
+  var pages = machine.batched_table(List.filled(4096, 1))
+  expect machine.steps_to_empty(fast, budget: 16) == List.filled_by(256, i => 4080 - 16 * i)
+  expect machine.load_all(edit pages) == numbers(0, 4096)
+}
+
+test "so it does on a batch that no gap holds" {
+  (size, results) = each((64, [48, 32, 16, 0][..]), (17, [1, 0][..]))
+  var machine = fragmented_machine(128)
+  fast = machine.space.add_device(64, speed: 1)
+  var pages = machine.swapped_table(size)
+  expect machine.steps_to_empty(fast, budget: 16) == results
+  expect machine.load_all(edit pages) == numbers(0, size)
+}
+
+test "and on batches that no budget holds" {
+  var machine = Machine.new(128, [(128, 9), (128, 1)])
+  _ = machine.swapped_table(128)
+  expect machine.steps_to_empty(0, budget: 40) == [88, 48, 8, 0]
+}
+
+test "and on single pages that stay in their frames, which take no request" {
+  var machine = Machine.new(12, [(64, 0)])
+  var pages = machine.batched_table(List.filled(12, 1))
+  machine.discard(edit pages[3..4])
+  _ = machine.read_all(edit pages[..3]) + machine.read_all(edit pages[4..])
+  expect machine.steps_to_empty(0, budget: 8) == [3, 0]
+}
+
+test "a step stops short for single pages that the next can move in one request" {
+  var machine =
+    Machine.new(12, if each(true, false) { [(64, 9), (64, 1)][..] } else { [(64, 9)][..] })
+  var pages = machine.batched_table(List.filled(12, 1))
+  machine.discard(edit pages[3..4])
+  expect machine.steps_to_empty(0, budget: 8) == [8, 0] and machine.traffic(0).reads == 2
+}
