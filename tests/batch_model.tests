@@ -1,5 +1,6 @@
 // Moves random batches between worn devices, and keeps a plain account of which pages belong
-// together. Whenever a batch is parted, there has to be a reason that the rules allow.
+// together. Whenever a batch is parted or a step stops short, there has to be a reason that the
+// rules allow.
 import random
 import swapspace { Entry, Slot }
 import ./helpers { Machine, numbers }
@@ -14,6 +15,8 @@ data World {
   machine: Machine,
   active: List<u8> = [],
   retiring: List<u8> = [],
+  // The first slot of each retiring device that its steps haven't passed.
+  passed: Map<u8, Int> = Map(),
   parent: List<Entry> = [],
   child: List<Entry> = [],
   places: List<Place> = [],
@@ -70,22 +73,83 @@ fn World.discard(edit self, page: Int) {
 fn World.retire(edit self, device: u8) {
   @machine.retire(device)
   @retiring.push(device)
+  @passed[device] = 0
 }
 
 fn World.step(edit self, device: u8, budget: Size) {
   waiting = numbers(0, @places.size)
     .filter(page => @places[page] is :on_disk(slot) and slot.device == device)
-    .sorted_by(page => if @places[page] is :on_disk(slot) { slot.offset } else { 0 })
+    .sorted_by(page => @offset_of(page))
   left = @machine.step(device, budget)
+  moved = waiting.size - left
+  rest = @spend(device, budget, waiting.first_items(moved + 1), moved)
 
   // With no slot to spare, a page with a clean entry may be parted from neighbors that move.
-  may_stay = @machine.space.room() == 0 and @active.any(other => @has_gap(other, 1))
+  may_stay = @machine.space.room() == 0 and @fastest_gap() > 0
   clean = Set.of(waiting.filter(page => may_stay and @child[page].is_clean()))
-  @check_moves(waiting[..waiting.size - left], clean, _ => budget)
+  @check_moves(waiting[..moved], clean, _ => budget)
   if left == 0 {
     @machine.space.remove_device(device)
     @retiring.retain(other => other != device)
+  } else if rest > 0 {
+    expect @whole_sizes(waiting[moved..]).any(size => rest < size <= budget)
   }
+}
+
+fn World.offset_of(self, page: Int) -> Int {
+  if @places[page] is :on_disk(slot) { slot.offset } else { panic("the page is on a device") }
+}
+
+// Returns what's left of a step's budget, once it has moved the first of some pages and gone on
+// toward the next.
+fn World.spend(edit self, device: u8, budget: Int, pages: [Int], moved: Int) -> Int {
+  var rest = budget, passed = @passed[device]
+  for i, page in pages {
+    while rest > 0 and passed / 64 < @offset_of(page) / 64 {
+      passed = (passed + 1).round_up(64)
+      rest -= 1
+    }
+
+    if i < moved {
+      passed = @offset_of(page) + 1
+      rest -= 1
+    }
+  }
+
+  expect rest >= 0
+  @passed[device] = passed
+  rest
+}
+
+// Returns the sizes of whatever a step could keep whole, at the start of the pages that wait.
+fn World.whole_sizes(self, waiting: [Int]) -> List<Int> {
+  var run = [waiting[0]].list()
+  while waiting.get(run.size) is some(next)
+      and are_side_by_side(@places[waiting[run.size - 1]], @places[next]) {
+    run.push(next)
+  }
+
+  batch = @batch_of(run[0]).end - run[0]
+  clean = numbers(0, run.size).filter(i => @child[run[i]].is_clean())
+  gap = @fastest_gap()
+
+  // With no free slot, one read takes the run to memory, unless it's all there already.
+  if gap == 0 {
+    return if clean.size < run.size { [batch, run.size] } else { [batch] }
+  }
+
+  // A request ends at a clean page with no slot to spare, or else with the last batch that fits.
+  movable = clean.get(@machine.space.room()) else run.size
+  ends = numbers(1, movable + 1).filter(size => size == movable or not @is_joined[run[size]])
+  request = ends.last_where(size => size <= gap) else min(gap, movable)
+  if gap >= min(batch, movable) { [batch, request] } else { [request] }
+}
+
+// Returns the longest gap of the fastest devices that have room.
+fn World.fastest_gap(self) -> Int {
+  open = @active.filter(device => @longest_gap(device) > 0)
+  ranks = open.map(device => (@machine.space.info(device).speed, @longest_gap(device)))
+  (ranks.max() else (0, 0)).1
 }
 
 // Relinks a new table of some pages, which may have them in any order.
@@ -120,7 +184,7 @@ fn World.check_moves(edit self, moved: [Int], excused: Set<Int>, limit: fn(Int) 
   for batch in Set.of(moved.map(page => @batch_of(page))) {
     pages = moved.filter(page => batch.first <= page < batch.end)
     size = batch.end - batch.first
-    var fits = if @find(pages[0]) is :on_disk(slot) { @has_gap(slot.device, size) } else { true }
+    var fits = @find(pages[0]) is not :on_disk(slot) or size <= @longest_gap(slot.device)
     for page in pages { @places[page] = @find(page) }
     for page in batch.first + 1..batch.end {
       @is_joined[page] = are_side_by_side(@places[page - 1], @places[page])
@@ -139,13 +203,17 @@ fn World.batch_of(self, page: Int) -> Batch {
   Batch { first, end }
 }
 
-fn World.has_gap(self, device: u8, size: Int) -> Bool {
+fn World.longest_gap(self, device: u8) -> Int {
   var is_used = List.filled(@machine.space.info(device).slots, false)
   for place in @places {
     if place is :on_disk(slot) and slot.device == device { is_used[slot.offset] = true }
   }
 
-  is_used.chunks(64).any(cluster => cluster.split_where(used => used).any(gap => gap.size >= size))
+  gaps = is_used.chunks(64)
+    .list()
+    .flat_map(cluster => { cluster.split_where(used => used).map(gap => gap.size) })
+
+  gaps.max() else 0
 }
 
 fn are_side_by_side(a: Place, b: Place) -> Bool {
@@ -188,4 +256,42 @@ test "that holds in two rare runs, which relink a shuffled table when there's li
 test "clean pages keep their batches too, unless there's no slot to spare for one" (seed: u32) {
   set_time_limit(120s)
   work_at_random(seed, has_reads: true)
+}
+
+// Retires a device of small batches and clean pages, onto one with small gaps and hardly any room.
+fn retire_with_little_room(seed: u32) {
+  var world = World { machine: Machine.new(2000, []), has_reads: true, rng: random.new(seed) }
+  world.active.push(world.machine.space.add_device(200, speed: 0))
+  world.evict(200)
+  most = [1, 4, 12, 64][world.rng.below(4)]
+  for first in 0..200 by most + 1 {
+    for page in first..min(first + 1 + world.rng.below(most), 200) { world.discard(page) }
+  }
+
+  source = world.machine.space.add_device(300, speed: 1)
+  pages = max(world.machine.space.room() - 300 - 5 + world.rng.below(15), 1)
+  longest = [1, 6, 20][world.rng.below(3)]
+  while world.places.size < 200 + pages { world.evict(1 + world.rng.below(longest)) }
+  for _ in 0..world.rng.below(8) {
+    page = 200 + world.rng.below(pages)
+    if world.child[page].is_swapped() {
+      world.machine.read_fault(edit world.child, page, 1 + world.rng.below(4))
+    }
+  }
+
+  world.retire(source)
+  budget = 1 + world.rng.below(24)
+  while not world.retiring.is_empty() {
+    world.step(source, budget)
+    if world.rng.below(20) == 0 {
+      world.active.push(world.machine.space.add_device(1 + world.rng.below(20), speed: 2))
+    }
+  }
+
+  world.finish()
+}
+
+test "small steps onto a worn device only stop short to leave something whole" (seed: u32) {
+  set_time_limit(120s)
+  retire_with_little_room(seed)
 }
