@@ -21,6 +21,8 @@
 8. An eviction that fails changes nothing, whether or not it regroups.
 9. An empty device takes a table in as few writes and reads as a new one of its size, whatever it held
    before.
+10. A step stops short of its budget only when the device is empty, or to leave something whole for the
+    next step.
 
 ## Other rules
 - The kernel owns the page tables and the memory, and lends them to each call. A device is emptied
@@ -64,7 +66,10 @@
 - So does `relink`, for a shared batch in memory that `room()` covers. Any one of its entries brings
   the whole batch back. A page that isn't shared stays in memory, and counts as having left. If
   `room()` covers only part of a batch, `relink` puts back what fits.
-- A step's budget only parts a batch that's larger than the whole budget, so a step may stop short.
+- A step's budget only parts a batch that's larger than the whole budget. What a step leaves whole is a
+  batch, or pages that would go in one request, that fit a whole budget but not the rest of this one.
+  It doesn't stop for a batch that the gap would part anyway. One read into memory is a request too.
+- Passing a cluster's free end, or leaving a page in its frame, costs one page of a step's budget.
 - Batches that lie side by side in a cluster move in one request, and stay side by side, when the
   budget and one gap hold them all. For `relink`, their entries have to be consecutive too.
 - Speed comes before keeping neighbors together, so a faster device's last free slot splits a batch.

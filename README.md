@@ -52,7 +52,7 @@ checks `is_clean()` and calls `make_private` first. The `Memory` sees one user o
 | `share(entry)`, `sharers(entry)` | Make another entry like a swapped or clean one, and count a page's sharers. |
 | `discard(memory, entries)` | Lets go of their slots and frames. |
 | `retire(memory, device)` | Starts a retirement, or fails with `:pages_wont_fit`. |
-| `retire_step(memory, device, budget)` | Moves at most `budget` pages (64 by default), and returns how many are left. It may move fewer to keep a batch whole. |
+| `retire_step(memory, device, budget)` | Moves at most `budget` pages (64 by default), and returns how many are left. Passing a cluster's free end, or leaving a page in its frame, counts as one. It only stops short to leave something whole for the next step: a batch, or pages that would go in one request, that fit a whole budget but not the rest of this one. |
 | `remove_device(device)` | Unplugs a device once it's empty. |
 | `relink(memory, entries)` | Points entries at where their pages went, so that a retirement's records can be freed. |
 | `info(device)`, `borrowed_frames()`, `forwarded_slots()` | Report use and traffic. |
@@ -213,6 +213,7 @@ pages.
   regrouped, and which of two devices with one speed is chosen.
 - That an empty device takes a table in as few writes and reads as a new one, and that pages which are
   evicted one at a time end up side by side.
+- That a step only stops short to leave something whole for the next.
 - That the recorded batches are the real ones after any evictions and moves, that a step cuts a run to
   no less than the gap and its budget allow, and that `relink` picks whole batches.
 - What `info`, `sharers`, `borrowed_frames` and `forwarded_slots` report.

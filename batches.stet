@@ -58,6 +58,18 @@ pub fn Batches.divide_like(edit self, run: Run, source: Batches, from: Size) {
   @joins[run.cluster()] &= ~((cuts <<% (run.first % cluster_size)) & run.bits())
 }
 
+// Returns how many of a run's slots are in one batch with its first.
+pub fn Batches.first_size(self, run: Run) -> Size {
+  proved require run.size > 0, run.first + run.size <= @clusters() * cluster_size
+  claim 1 <= result <= run.size and every size in 1..result { @is_joined(run.first + size) }
+  claim result == run.size or not @is_joined(run.first + result)
+  claim terminates
+
+  var size = 1
+  while size < run.size and @is_joined(run.first + size) { size += 1 }
+  size
+}
+
 // Shortens a run to as many of its batches as fit in `most` slots. If the first is too large by
 // itself, the result is `most` slots of that one.
 pub fn Batches.fit(self, run: Run, most: Size) -> Run {

@@ -54,9 +54,9 @@ pub fn SwapSpace.retire(edit self, edit memory: any Memory, number: u8) fails Sw
 pub fn SwapSpace.borrowed_frames(self) -> Size { @reserved.size + @parked }
 
 // Moves at most `budget` pages off a retiring device, and returns how many are left on it. Passing
-// over the free end of a cluster costs as much as one page. A step may stop short to keep a batch
-// whole, and its budget only parts one that's larger than all of it. It also gives back up to
-// `budget` reserved frames that are no longer needed.
+// over the free end of a cluster costs as much as one page. A step only stops short to leave a
+// batch or a request whole for the next, and its budget only parts a batch that's larger than all
+// of it. It also gives back up to `budget` reserved frames that are no longer needed.
 pub fn SwapSpace.retire_step(
   edit self,
   edit memory: any Memory,
@@ -104,8 +104,7 @@ pub fn SwapSpace.retire_step(
     decreases left
 
     if @devices[number].next_to_move() is some(run) {
-      // A run that's too long waits for the next step, which may be able to move it whole.
-      if run.size > left and left < budget { break }
+      if @waits_for_next_step(number, run, left, budget) { break }
       left -= @move_or_park(edit memory, number, run, most: left)
     } else {
       @devices[number].pass_cluster()
@@ -115,6 +114,39 @@ pub fn SwapSpace.retire_step(
 
   @return_spare_frames(edit memory, most: budget)
   @devices[number].pages
+}
+
+// Whether a run starts with a batch, or with pages that would go in one request, that fit a whole
+// budget but not what's `left` of it.
+fn SwapSpace.waits_for_next_step(self, number: u8, run: Run, left: Size, budget: Size) -> Bool {
+  proved require number < @devices.size, @devices[number].is_next(run), 0 < left <= budget
+  claim if result { left < min(run.size, budget) }
+  claim terminates
+
+  if run.size <= left { return false }
+  device = @devices[number]
+  gap = usable_gap(@devices)
+  movable = @movable(number, run, gap)
+
+  // There's no use in waiting for a batch that the gap would part.
+  batch = device.batches.first_size(run)
+  if left < batch <= budget and gap >= min(batch, movable) { return true }
+
+  request = if movable > 0 {
+    device.batches.fit(Run { first: run.first, size: movable }, gap).size
+  } else if gap == 0 and device.cached.leading(run) < run.size {
+    run.size
+  } else {
+    0  // Pages that stay in their frames take no request.
+  }
+
+  left < request <= budget
+}
+
+// Returns how many of a run's first pages can go to other devices, whose longest usable gap is
+// given.
+fn SwapSpace.movable(self, number: u8, run: Run, gap: Size) -> Size {
+  if gap > 0 { @devices[number].cached.longest_with(run, most: @room()) } else { 0 }
 }
 
 // Takes up to `most` pages off a device, from the start of a run, and returns how many that was.
@@ -131,7 +163,7 @@ fn SwapSpace.move_or_park(
 
   device = @devices[number]
   gap = usable_gap(@devices)
-  movable = if gap > 0 { device.cached.longest_with(run, most: @room()) } else { 0 }
+  movable = @movable(number, run, gap)
   if movable > 0 {
     piece = device.batches.fit(Run { first: run.first, size: movable }, min(gap, most))
     @move(number, piece)
