@@ -62,3 +62,44 @@ test "a step stops short for single pages that the next can move in one request"
   machine.discard(edit pages[3..4])
   expect machine.steps_to_empty(0, budget: 8) == [8, 0] and machine.traffic(0).reads == 2
 }
+
+// Returns a table in these batches, on a retiring device. One page is clean, and the only other
+// device has a slot for each of the rest.
+fn retiring_table(edit machine: Machine, batches: [Int], clean: Size) -> List<Entry> {
+  source = machine.space.add_device(64, speed: 5)
+  var pages = machine.batched_table(batches)
+  machine.read_fault(edit pages, clean, limit: 1)
+  _ = machine.space.add_device(pages.size - 1, speed: 1)
+  machine.retire(source)
+  pages
+}
+
+test "a step that parts a batch at a clean page leaves that page in its frame" {
+  (batches, budget, left) = each(([8, 8][..], 8, 8), ([16][..], 12, 11))
+  var machine = Machine.new(100, [])
+  var pages = retiring_table(edit machine, batches, clean: 4)
+  frame = pages[4].frame()
+  expect machine.step(0, budget) == left and machine.space.info(1).pages == 15 - left
+  expect pages[4].is_clean() and pages[4].frame() == frame
+
+  fastest = machine.space.add_device(64, speed: 9)
+  expect machine.step(0, budget) == 0 and machine.space.info(fastest).pages == left
+  expect machine.read_all(edit pages) == numbers(0, 16)
+}
+
+test "if it couldn't also finish that batch, it leaves it whole" {
+  var machine = Machine.new(100, [])
+  var pages = retiring_table(edit machine, [4, 8], clean: 8)
+  expect machine.step(0, budget: 8) == 8
+  fastest = machine.space.add_device(64, speed: 9)
+  expect machine.step(0, budget: 8) == 0
+  machine.evict(edit pages)
+  expect machine.read_all(edit pages[4..]) == numbers(4, 12) and machine.traffic(fastest).reads == 1
+  expect machine.traffic(1).reads == 0
+}
+
+test "if it could, the pages before the clean one go in one request" {
+  var machine = Machine.new(100, [])
+  _ = retiring_table(edit machine, [4, 8], clean: 8)
+  expect machine.step(0, budget: 12) == 0 and machine.traffic(1).writes == 2
+}
