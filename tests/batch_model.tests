@@ -84,10 +84,20 @@ fn World.step(edit self, device: u8, budget: Size) {
   moved = waiting.size - left
   rest = @spend(device, budget, waiting.first_items(moved + 1), moved)
 
-  // With no slot to spare, a page with a clean entry may be parted from neighbors that move.
-  may_stay = @machine.space.room() == 0 and @fastest_gap() > 0
-  clean = Set.of(waiting.filter(page => may_stay and @child[page].is_clean()))
-  @check_moves(waiting[..moved], clean, _ => budget)
+  // A step only ends inside a batch at a page that would stay in its frame if its budget runs out.
+  has_no_room = @machine.space.room() == 0
+  if moved > 0 and left > 0 and has_no_room and @child[waiting[moved]].is_clean() {
+    batch = @batch_of(waiting[moved])
+    expect batch.first == waiting[moved] or (rest == 0 and batch.end - batch.first > budget)
+  }
+
+  // A page that's left in its frame may be parted from neighbors that move.
+  may_stay = has_no_room and @fastest_gap() > 0
+  stayed = waiting[..moved].filter(page => {
+    may_stay and @child[page].is_clean() and @find(page) is :parked
+  })
+
+  @check_moves(waiting[..moved], Set.of(stayed), _ => budget)
   if left == 0 {
     @machine.space.remove_device(device)
     @retiring.retain(other => other != device)
@@ -253,7 +263,7 @@ test "that holds in two rare runs, which relink a shuffled table when there's li
   work_at_random(each(656_167_039, 1_079_167_559))
 }
 
-test "clean pages keep their batches too, unless there's no slot to spare for one" (seed: u32) {
+test "clean pages keep their batches too, unless one is left in its frame" (seed: u32) {
   set_time_limit(120s)
   work_at_random(seed, has_reads: true)
 }
@@ -291,7 +301,9 @@ fn retire_with_little_room(seed: u32) {
   world.finish()
 }
 
-test "small steps onto a worn device only stop short to leave something whole" (seed: u32) {
+test "small steps onto a worn device have a reason for each stop and each batch they part" (
+  seed: u32,
+) {
   set_time_limit(120s)
   retire_with_little_room(seed)
 }
