@@ -15,7 +15,7 @@
    meanwhile.
 5. Neighbors that were written or regrouped together come back in one read, wherever they've been
    moved, if each device that took them had a gap for them and no step's budget was smaller than they
-   are. A page that a step leaves in its clean entries' frame may be parted from neighbors that move.
+   are. A clean page parts them only if it's left in its frame.
 6. Bookkeeping stays near a few bytes for each slot, and a few dozen for each frame with clean entries.
 7. A write through one entry is never lost, and is never seen through another.
 8. An eviction that fails changes nothing, whether or not it regroups.
@@ -81,6 +81,8 @@
   the frames at the start, in one call that may be long. It can't be canceled. Several can run at once.
 - A page with a clean entry doesn't count against a retirement, and no slot is held back for it. A step
   moves it if there's a slot to spare, and otherwise leaves it in its frame. Its entries keep the frame.
+- A step that parts a batch at such a page leaves that page in its frame. If the batch fits a whole
+  budget but not the rest of this one, it waits for the next step, which may have a slot to spare.
 - Frames that a retirement stops needing go back a few at a time, with each step, fault and discard, and
   each entry that's made private. A frame with clean entries never counts as borrowed.
 - A page that was moved to memory keeps a swapped entry until it faults or is relinked. If it's

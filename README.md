@@ -67,8 +67,8 @@ placement looks ahead. Whether a device "had a gap" is judged as each stretch of
 table order, so an earlier stretch may use up part of the only gap that would have held a later one.
 
 A page with a clean entry doesn't count against a retirement. A step moves it if there's a slot to
-spare, and otherwise leaves it in its frame, which may part it from its batch. When a retirement has
-the last frames, `read_fault` may bring back an unshared page of another device as private.
+spare, and otherwise leaves it in its frame. Only a page that's left there parts its batch. When a
+retirement has the last frames, `read_fault` may bring back an unshared page of another device as private.
 
 To evict a frame that several private entries map, evict one of them, and then discard each of the others and
 replace it with a `share` of the first. That has the first one's flags, so restore its own with

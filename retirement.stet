@@ -87,7 +87,7 @@ pub fn SwapSpace.retire_step(
   claim terminates
 
   if @device(number).state is not :retiring { fail SwapError.not_retiring }
-  var left = budget
+  var left = budget, must_go_on = false
   while left > 0 and @devices[number].pages > 0 {
     invariant number < @devices.size and @devices[number].state is :retiring
 
@@ -104,8 +104,13 @@ pub fn SwapSpace.retire_step(
     decreases left
 
     if @devices[number].next_to_move() is some(run) {
-      if @waits_for_next_step(number, run, left, budget) { break }
-      left -= @move_or_park(edit memory, number, run, most: left)
+      if not must_go_on and @waits_for_next_step(number, run, left, budget) { break }
+      affordable = @devices[number].batches.fit(run, left)
+      pages = @move_or_park(edit memory, number, affordable)
+      left -= pages
+
+      // A clean page that has parted a batch has to be left now, or a later step might move it.
+      must_go_on = pages < affordable.size and @stays_in_frame(number, run.first + pages)
     } else {
       @devices[number].pass_cluster()
       left -= 1
@@ -128,7 +133,7 @@ fn SwapSpace.waits_for_next_step(self, number: u8, run: Run, left: Size, budget:
   gap = usable_gap(@devices)
   movable = @movable(number, run, gap)
 
-  // There's no use in waiting for a batch that the gap would part.
+  // There's no use in waiting for a batch that the gap would part before a clean page did.
   batch = device.batches.first_size(run)
   if left < batch <= budget and gap >= min(batch, movable) { return true }
 
@@ -140,41 +145,39 @@ fn SwapSpace.waits_for_next_step(self, number: u8, run: Run, left: Size, budget:
     0  // Pages that stay in their frames take no request.
   }
 
-  left < request <= budget
+  // A request can end inside a batch, which the next step won't begin unless it can finish it.
+  left < request <= device.batches.fit(run, budget).size
 }
 
-// Returns how many of a run's first pages can go to other devices, whose longest usable gap is
-// given.
+// Whether a page that's still on a retiring device is cached, and has no slot to spare for it.
+fn SwapSpace.stays_in_frame(self, number: u8, offset: Size) -> Bool {
+  @devices[number].cached.get(offset) is not none and @room() == 0
+}
+
+// Returns how many of a run's first pages can go to other devices, given their `usable_gap`.
 fn SwapSpace.movable(self, number: u8, run: Run, gap: Size) -> Size {
   if gap > 0 { @devices[number].cached.longest_with(run, most: @room()) } else { 0 }
 }
 
-// Takes up to `most` pages off a device, from the start of a run, and returns how many that was.
-fn SwapSpace.move_or_park(
-  edit self,
-  edit memory: any Memory,
-  number: u8,
-  run: Run,
-  most: Size,
-) -> Size {
-  proved require number < @devices.size, @devices[number].is_next(run), most > 0
-  claim 1 <= result <= min(run.size, most) and @has_moved(old self, number, run.first, result)
+// Takes as many of a run's first pages off their device as can go together, and returns how many.
+fn SwapSpace.move_or_park(edit self, edit memory: any Memory, number: u8, run: Run) -> Size {
+  proved require number < @devices.size, @devices[number].is_next(run)
+  claim 1 <= result <= run.size and @has_moved(old self, number, run.first, result)
   claim every named: Name { @names(named) == (old self).names(named) }
 
   device = @devices[number]
   gap = usable_gap(@devices)
   movable = @movable(number, run, gap)
   if movable > 0 {
-    piece = device.batches.fit(Run { first: run.first, size: movable }, min(gap, most))
+    piece = device.batches.fit(Run { first: run.first, size: movable }, gap)
     @move(number, piece)
     return piece.size
   }
 
   // While there are free slots, only cached pages stay in memory.
   staying = if gap > 0 { device.cached.leading(run) } else { run.size }
-  piece = device.batches.fit(Run { first: run.first, size: staying }, most)
-  @park(edit memory, number, piece)
-  piece.size
+  @park(edit memory, number, Run { first: run.first, size: staying })
+  staying
 }
 
 // Unplugs a retiring device that has no pages left. Entries that name it still lead to their pages,

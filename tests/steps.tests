@@ -103,3 +103,11 @@ test "if it could, the pages before the clean one go in one request" {
   _ = retiring_table(edit machine, [4, 8], clean: 8)
   expect machine.step(0, budget: 12) == 0 and machine.traffic(1).writes == 2
 }
+
+test "a step doesn't wait for such a request if the next couldn't finish the batch either" {
+  var machine = Machine.new(100, [])
+  var pages = retiring_table(edit machine, [4, 4, 8], clean: 12)
+  machine.fault(edit pages, 3, limit: 1)
+  machine.evict(edit pages[3..4])
+  expect machine.step(0, budget: 8) == 8
+}
