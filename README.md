@@ -160,10 +160,11 @@ A *gap* is free slots that lie side by side within one cluster of 64.
 - A request for up to 64 slots gets them side by side if the chosen device has such a gap at that moment,
   and otherwise gets its longest gap. They're always at the start of a gap, so none is cut in two.
   Nothing is proved about which gap it takes.
-- When a step can't take all of the pages that lie side by side, it stops after the last batch that fits
-  the budget and the gap, and only parts a batch that's too long by itself. That's proved of the function
-  that picks where to stop, for the batches as they're recorded. The exception is a clean page with no
-  slot to spare, where a step parts a batch of any size.
+- When a step can't take all of the pages that lie side by side, it cuts them after the last batch that
+  fits the gap and the rest of its budget, and only parts a batch that's too long by itself. It waits for
+  the next step if a whole budget and the gap would hold that batch. That's proved of the two functions
+  that decide, for the batches as they're recorded. A clean page with no slot to spare can still part a
+  batch of any size.
 - Each piece that a step moves, or that `relink` puts back, gets slots that are side by side.
 - An ordinary eviction is refused just when its private pages outnumber `room()`. One that regroups is
   refused just when its resident entries outnumber `room()` and the slots of active devices whose only
@@ -213,7 +214,8 @@ pages.
   regrouped, and which of two devices with one speed is chosen.
 - That an empty device takes a table in as few writes and reads as a new one, and that pages which are
   evicted one at a time end up side by side.
-- That a step only stops short to leave something whole for the next.
+- That a step only stops short to leave something whole for the next, and that one which parts a batch
+  at a clean page leaves that page in its frame.
 - That the recorded batches are the real ones after any evictions and moves, that a step cuts a run to
   no less than the gap and its budget allow, and that `relink` picks whole batches.
 - What `info`, `sharers`, `borrowed_frames` and `forwarded_slots` report.

@@ -126,6 +126,10 @@ pub fn SwapSpace.retire_step(
 fn SwapSpace.waits_for_next_step(self, number: u8, run: Run, left: Size, budget: Size) -> Bool {
   proved require number < @devices.size, @devices[number].is_next(run), 0 < left <= budget
   claim if result { left < min(run.size, budget) }
+
+  // A step that goes on can finish the run's first batch, if a whole budget and the gap hold that.
+  spec first = @devices[number].batches.first_size(run)
+  claim if not result and first <= min(budget, usable_gap(@devices)) { first <= left }
   claim terminates
 
   if run.size <= left { return false }
