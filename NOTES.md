@@ -1,9 +1,7 @@
 # Notes
 
 ## Open questions
-- **Should a retirement that's short of slots get the ones that a regrouping frees?** Here the eviction
-  keeps them, as the retirement has frames reserved for its pages. So a table can still be regrouped on
-  a device that it fills, but those frames stay borrowed. The other choice is to fail as swap full.
+None.
 
 ## Rules that always hold
 1. A page comes back with the bytes that it left with, wherever it has been moved since.
@@ -16,7 +14,9 @@
 5. Neighbors that were written or regrouped together come back in one read, wherever they've been
    moved, if each device that took them had a gap for them and no step's budget was smaller than they
    are. A clean page parts them only if it's left in its frame.
-6. Bookkeeping stays near a few bytes for each slot, and a few dozen for each frame with clean entries.
+6. Bookkeeping stays near a few bytes for each slot, counting those of removed devices that an entry
+   still leads through. It takes a few dozen for each frame with clean entries, and that part can stay
+   near its peak.
 7. A write through one entry is never lost, and is never seen through another.
 8. An eviction that fails changes nothing, whether or not it regroups.
 9. An empty device takes a table in as few writes and reads as a new one of its size, whatever it held
@@ -44,6 +44,7 @@
 - Unless the eviction regroups, evicting a clean entry writes nothing and needs no room, but counts in
   the result. Either way, the frame goes back with the last clean entry, unless it holds the page's only
   copy or a retirement needs it. One that a retirement keeps is an ordinary reserved frame from then on.
+  So evicting a clean page that's on no device frees no frame, even if a device has room.
 - An eviction that *regroups* writes its clean entries along with its private ones, and places them all
   as private pages, even if they were side by side already. It needs no free frame. Swapped and empty
   entries are left alone, and end a stretch of neighbors.
@@ -51,6 +52,7 @@
   the same eviction. The page's other sharers keep its old slot, and its frame if they're clean.
 - All of a regrouping's clean entries give up their places before any page is placed. It can use
   `room()`, and each slot of an active device whose sharers are all clean entries that it was given.
+  It keeps the slots that it frees even when a retirement is short of slots, whose frames stay borrowed.
 - A dropped entry, one from another `SwapSpace`, or a write through a clean one is the kernel's mistake
   and needn't be caught.
 - Neighbors are consecutive entries of one table. A gap for them lies within one cluster of 64 slots.
@@ -89,8 +91,10 @@
   shared, `relink` puts it back on a device when there's room, and otherwise leaves it.
 - `relink` treats a clean entry like any other sharer, but leaves it in its frame. It becomes private
   only if its page is unshared and on no device, and isn't counted in the result, as it was resident.
-- A fault for writing reads its neighbors from the device, even those that are in memory.
+- A fault for writing reads its neighbors from the device, even those that are in memory. It stops at
+  any neighbor whose entry is resident, clean or private.
 - With no free frame, a read from a retiring device may use a reserved one. Any other fault may only if
   its page is unshared, and the entry then comes back private. Neither brings neighbors.
-- A removed device's number goes to a new device only once no entry leads through it.
+- A removed device's number goes to a new device only once no entry leads through it. One entry that's
+  never relinked keeps the records and the number of every removed device that it leads through.
 - Simulated devices never fail.

@@ -47,7 +47,7 @@ checks `is_clean()` and calls `make_private` first. The `Memory` sees one user o
 | `evict(memory, entries)` | Swaps out the resident entries, and releases the frames that nothing else needs. It writes only the private pages, or fails with `:swap_full`. `room()` says how many of those fit. |
 | `evict(memory, entries, regroup: true)` | The same, but it writes the clean pages too, to put neighbors side by side again. See Regrouping, below. |
 | `read_fault(memory, entries, at, limit)` | Brings back a page, and up to 63 neighbors in the same read, as clean entries, or fails with `:out_of_memory`. A page that's in memory comes alone, and takes no read or frame. |
-| `fault(memory, entries, at, limit)` | The same for writing, with private copies. A page that's in memory is copied alone, with no read. |
+| `fault(memory, entries, at, limit)` | The same for writing, with private copies. A page that's in memory is copied alone, with no read. The read stops at any resident neighbor, clean or private. |
 | `make_private(memory, entry)` | Takes a clean entry from its page's sharers. It gets a copy if its frame is still needed, or fails with `:out_of_memory`. |
 | `share(entry)`, `sharers(entry)` | Make another entry like a swapped or clean one, and count a page's sharers. |
 | `discard(memory, entries)` | Lets go of their slots and frames. |
@@ -69,6 +69,11 @@ table order, so an earlier stretch may use up part of the only gap that would ha
 A page with a clean entry doesn't count against a retirement. A step moves it if there's a slot to
 spare, and otherwise leaves it in its frame. Only a page that's left there parts its batch. When a
 retirement has the last frames, `read_fault` may bring back an unshared page of another device as private.
+
+A page that was left in its frame is on no device, so evicting its clean entries frees no frame, even
+if a device has room by then. A kernel that's short of memory should `relink` those entries and `evict`
+them again, which frees the frame if `room()` covers the page and no other clean entry uses it. While
+they're still clean and have no other sharers, evicting them with `regroup: true` does that in one call.
 
 To evict a frame that several private entries map, evict one of them, and then discard each of the others and
 replace it with a `share` of the first. That has the first one's flags, so restore its own with
@@ -120,9 +125,13 @@ It has a price, and the kernel decides when that's worth paying:
 A small part of that last row is only freed once no slot of the device has so many sharers. Each frame
 that's reserved for a retirement takes 4 bytes, until no frame is reserved any more.
 
+Removed devices count too. One entry that's never relinked keeps the records and the number of every
+removed device that it leads through. Replacing a device 10 times then took 67 bytes for each slot of the
+one that was left, and after 254 times `add_device` fails. So `relink` every table after a retirement.
+
 A frame with clean entries takes 38 bytes, however many entries or slots there are. That was measured
-on a million frames read in a random order, and it's 26 if they're read in order. That memory goes back
-more slowly than the frames do. With one in 16 of them left, 40% of it was still in use.
+on a million frames read in a random order, and it's 26 if they're read in order. That memory can stay
+near its peak after the frames have gone back. The time for each frame also grows with their number.
 
 Three calls aren't small steps. `retire` takes time for each frame that it reserves, and `add_device`
 and `remove_device` for each cluster. With 2^32 slots, those two took 1.2 s and 0.2 s.

@@ -185,3 +185,18 @@ test "a step reads nothing for pages that stay in their frames" {
   machine.empty(0)
   expect machine.traffic(0).reads == 1
 }
+
+test "evicting clean pages that are on no device frees no frame until they're relinked" {
+  var machine = Machine.new(8, [(8, 0)])
+  var pages = machine.swapped_table(8)
+  if each(true, false) { _ = machine.fork(pages) }
+  _ = machine.read_all(edit pages)
+  machine.empty(0)
+  machine.space.remove_device(0)
+  _ = machine.space.add_device(64, speed: 0)
+  expect machine.evict(edit pages) == 8 and machine.ram.free_frames() == 0
+
+  machine.relink(edit pages)
+  machine.evict(edit pages)
+  expect machine.ram.free_frames() == 8 and machine.read_all(edit pages) == numbers(0, 8)
+}

@@ -71,3 +71,11 @@ test "its neighbors get private copies too, even those that are in memory" {
   expect machine.fault(edit parent, 0, limit: 64) == 4 and parent.all(page => page.is_private())
   expect machine.load_all(edit parent) == numbers(0, 4) and parent[2].frame() != child[2].frame()
 }
+
+test "a fault for writing stops at a resident neighbor, clean or private" {
+  var machine = Machine.new(100, [(64, 0)])
+  var pages = machine.swapped_table(16)
+  machine.read_fault(edit pages, 8, limit: 1)
+  if each(false, true) { machine.make_private(edit pages[8]) }
+  expect machine.fault(edit pages, 0, limit: 64) == 8
+}
