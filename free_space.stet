@@ -87,7 +87,6 @@ pub fn FreeSpace.take_run(edit self, wanted: Size) -> Run {
   prove @is_free(run.first + run.size - 1) and run.first + run.size <= @size
   free = @clusters.items[run.cluster()].free
   proof gap_is_a_span(self, run.first, run.size)
-  proof span_has_bits(free, run.first % cluster_size, run.size)
   if free & run.bits() != run.bits() { panic("a slot that's in use was about to be reused") }
   @clusters.set_free(run.cluster(), free & ~run.bits())
   proof freeing_adds(@clusters, before, run.cluster(), run.bits(), 0, @size)

@@ -93,11 +93,6 @@ proof fn free_slot_is_counted(clusters: Clusters, offset: Int, end: Int) {
   claim clusters.free_between(0, end) > 0
 }
 
-proof fn span_has_bits(word: u64, start: Size, size: Size) {
-  require has_span(word, start, size)
-  claim word & bit_range(start, size) == bit_range(start, size)
-}
-
 proof fn first_span(word: u64) {
   require word != 0
 
