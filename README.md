@@ -67,7 +67,7 @@ placement looks ahead. Whether a device "had a gap" is judged as each stretch of
 table order, so an earlier stretch may use up part of the only gap that would have held a later one.
 
 A page with a clean entry doesn't count against a retirement. A step moves it if there's a slot to
-spare, and otherwise leaves it in its frame. Only a page that's left there parts its batch. When a
+spare, and otherwise leaves it in its frame. It parts its batch only if it's left there. When a
 retirement has the last frames, `read_fault` may bring back an unshared page of another device as private.
 
 A page that was left in its frame is on no device, so evicting its clean entries frees no frame, even
