@@ -161,3 +161,11 @@ test "a parked batch that fits no gap goes back in large pieces, whatever the ta
   expect machine.space.info(worn).traffic.writes == writes + 2
   expect machine.faults_for(edit parent) == 2
 }
+
+test "of several devices with one speed, a batch moves to the first that keeps it whole" {
+  var machine = Machine.new(64, [(64, 9), (4, 1), (16, 1), (16, 1)])
+  _ = machine.swapped_table(8)
+  machine.retire(0)
+  expect machine.step(0) == 0
+  expect machine.space.info(2).pages == 8 and machine.traffic(2).writes == 1
+}

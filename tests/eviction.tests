@@ -50,6 +50,18 @@ test "an eviction that doesn't fit changes nothing" {
   expect pages.all(page => page.is_resident()) and machine.space.room() == 3
 }
 
+test "with no device, an eviction is only refused if it has a page to write" {
+  var machine = Machine.new(4, []), pages = Entry.empty_table(4)
+  expect machine.space.room() == 0
+  expect machine.evict(edit pages) == 0 and machine.regroup(edit pages) == 0
+  expect machine.relink(edit pages) == 0
+
+  pages[1] = machine.new_page(7)
+  expect machine.evict(edit pages) fails :swap_full
+  expect machine.regroup(edit pages) fails :swap_full
+  expect pages[1].is_private()
+}
+
 test "a fault with no free frame leaves the page where it is" {
   var machine = Machine.new(1, [(2, 0)])
   var first = machine.swapped_table(1, first: 7), second = machine.resident_table(1)

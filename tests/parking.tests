@@ -93,3 +93,30 @@ test "a step stays small when a new device has made every reserved frame spare" 
   while machine.step(0) > 0 {}
   expect machine.ram.free_frames() == 1000
 }
+
+test "of two retirements, the one that steps first gets the free slots, and the other the frames" {
+  var machine = Machine.new(16, [(8, 9), (8, 5), (10, 1)])
+  var pages = machine.swapped_table(16)
+  machine.retire(0)
+  expect machine.space.borrowed_frames() == 0
+  machine.retire(1)
+  expect machine.space.borrowed_frames() == 6
+  expect machine.step(1) == 0 and machine.space.info(2).pages == 8
+  expect machine.step(0) == 0 and machine.space.info(2).pages == 10
+  expect machine.relink(edit pages) == 6
+  expect numbers(0, 16).filter(at => pages[at].is_private()) == numbers(2, 8)
+}
+
+test "the last sharer of a parked page gets its frame, and frees the removed device's number" {
+  var machine = Machine.new(4, [(1, 0)])
+  var parent = machine.swapped_table(1, first: 7)
+  var child = machine.fork(parent)
+  machine.empty(0)
+  machine.space.remove_device(0)
+  machine.fault(edit parent, 0, limit: 64)
+  expect machine.ram.free_frames() == 2 and machine.space.borrowed_frames() == 1
+  machine.fault(edit child, 0, limit: 64)
+  expect machine.ram.free_frames() == 2 and machine.space.borrowed_frames() == 0
+  expect machine.load(edit parent, 0) == 7 and machine.load(edit child, 0) == 7
+  expect machine.space.add_device(1, speed: 0) == 0
+}

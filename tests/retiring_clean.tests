@@ -200,3 +200,24 @@ test "evicting clean pages that are on no device frees no frame until they're re
   machine.evict(edit pages)
   expect machine.ram.free_frames() == 8 and machine.read_all(edit pages) == numbers(0, 8)
 }
+
+test "a fault for reading doesn't reach back to a neighbor that has been parked" {
+  var machine = Machine.new(16, [(8, 0)])
+  var pages = machine.swapped_table(8)
+  machine.retire(0)
+  expect machine.step(0, budget: 3) == 5
+  expect machine.read_fault(edit pages, 5, limit: 64) == 5
+  expect pages[3..].all(page => page.is_clean()) and pages[..3].all(page => page.is_swapped())
+  expect machine.space.borrowed_frames() == 3
+}
+
+test "with no free frame, either kind of fault takes one reserved frame and brings no neighbors" {
+  var machine = Machine.new(4, [(4, 0)])
+  var pages = machine.swapped_table(4)
+  machine.retire(0)
+  expect machine.ram.free_frames() == 0
+  expect machine.fault(edit pages, 0, limit: 64) == 1
+  expect machine.read_fault(edit pages, 1, limit: 64) == 1
+  expect pages[0].is_private() and pages[1].is_clean() and pages[2..].all(page => page.is_swapped())
+  expect machine.space.borrowed_frames() == 2
+}

@@ -55,6 +55,13 @@ test "and on single pages that stay in their frames, which take no request" {
   expect machine.steps_to_empty(0, budget: 8) == [3, 0]
 }
 
+test "a step doesn't stop short for a batch that the gaps would part anyway" {
+  var machine = fragmented_machine(64)
+  fast = machine.space.add_device(64, speed: 1)
+  _ = machine.batched_table([4, 8])
+  expect machine.steps_to_empty(fast, budget: 8) == [4, 0]
+}
+
 test "a step stops short for single pages that the next can move in one request" {
   var machine =
     Machine.new(12, if each(true, false) { [(64, 9), (64, 1)][..] } else { [(64, 9)][..] })
