@@ -208,19 +208,6 @@ fn SwapSpace.is_needed_by_others(self, frame: Frame) -> Bool {
   @parked_in(slot) is not none or (device.state is :retiring and @shortfall() >= @reserved.size)
 }
 
-// Takes a free frame, or else a reserved one that no retirement needs any more.
-fn SwapSpace.frame_for_copy(edit self, edit memory: any Memory) -> Frame fails SwapError {
-  claim fails
-    == ((old memory).free_frames() == 0 and old @reserved.size <= (old self).needed_frames())
-  claim identical(self, SwapSpace { ..old self, reserved: @reserved })
-  claim if fails { identical(self, old self) }
-  claim @reserved.size <= old @reserved.size
-
-  if memory.free_frames() > 0 { return memory.allocate() }
-  if @reserved.size <= max(@shortfall(), 0) { fail SwapError.out_of_memory }
-  take_frames(edit @reserved, 1)[0]
-}
-
 // Returns the frame that holds a slot's page, whether it's parked or cached.
 fn SwapSpace.frame_of(self, slot: Slot) -> Frame? { @parked_in(slot) else @cached_in(slot) }
 

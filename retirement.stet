@@ -5,9 +5,7 @@
 // slot on the way to its page, so none of those can be freed.
 //
 // A page that no device has room for is *parked* in a frame, which is then its forwarding address.
-// Those frames are reserved at the start, and a claim on SwapSpace keeps this true:
-//
-//     uncached pages on retiring devices <= free slots on the others + reserved frames
+// Those frames are reserved at the start.
 //
 // A cached page already has a frame. It's moved if there's a slot to spare, and is otherwise parked
 // where it is.
@@ -48,10 +46,6 @@ pub fn SwapSpace.retire(edit self, edit memory: any Memory, number: u8) fails Sw
   for _ in 0..frames { @reserved.push(memory.allocate()) }
   @devices[number].start_retiring()
 }
-
-// Returns how many of the kernel's frames are reserved for retirements, or hold parked pages that
-// have no clean entries.
-pub fn SwapSpace.borrowed_frames(self) -> Size { @reserved.size + @parked }
 
 // Moves at most `budget` pages off a retiring device, and returns how many are left on it. Passing
 // over the free end of a cluster costs as much as one page. A step only stops short to leave a
@@ -486,15 +480,6 @@ fn SwapSpace.park(edit self, edit memory: any Memory, number: u8, run: Run) {
   }
 }
 
-// Takes some of the reserved frames, and frees the list with the last of them.
-fn take_frames(edit reserved: List<Frame>, count: Size) -> List<Frame> {
-  proved require count <= reserved.size
-
-  frames = reserved.split_off(reserved.size - count)
-  if reserved.is_empty() { reserved.shrink_to_fit() }
-  frames
-}
-
 // Whether a retirement has gone on as far as some pages, and has moved them.
 spec fn SwapSpace.has_moved(self, before: SwapSpace, number: u8, first: Int, pages: Int) -> Bool {
   has_passed(@devices, before.devices, number, first, pages)
@@ -596,46 +581,6 @@ fn SwapSpace.read_into_reserved(edit self, edit memory: any Memory, edit entry: 
   @devices[slot.device].release(run)
   proof device_changes(old @devices, @devices, slot.device)
   entry = Entry.resident(frame, entry.flags())
-}
-
-// Returns how many more uncached pages are on retiring devices than the others have free slots for.
-// It's negative if there are slots to spare.
-fn SwapSpace.shortfall(self) -> Int {
-  claim result == -@spare_slots()
-  claim never panics
-
-  @devices.sum(device => if device.state is :retiring {
-    device.uncached_pages()
-  } else {
-    -device.room()
-  })
-}
-
-// The frames that retirements can't finish without.
-spec fn SwapSpace.needed_frames(self) -> Int { max(-@spare_slots(), 0) }
-
-// Whether there's a page still to move for each reserved frame.
-spec fn SwapSpace.has_page_for_each_frame(self) -> Bool {
-  @reserved.size <= pages_to_move(@devices)
-}
-
-// Whether frames have only been reserved when they were needed, while some pages were let go. Each
-// of those pages can have made one spare since.
-spec fn SwapSpace.has_kept_needed_frames(self, before: SwapSpace, pages: Int) -> Bool {
-  @spare_slots() <= before.spare_slots() + pages
-    and before.reserved.size <= @reserved.size
-    and (@reserved.size == before.reserved.size or @reserved.size + @spare_slots() <= pages)
-}
-
-// Gives back up to `most` of the reserved frames that are no longer needed. A new device can make
-// millions of them spare at once, so each call only gives back as many as it handles pages.
-fn SwapSpace.return_spare_frames(edit self, edit memory: any Memory, most: Size) {
-  claim @reserved.size == max(@needed_frames(), old @reserved.size - most)
-  claim identical(@devices, old @devices)
-
-  if @reserved.is_empty() { return }
-  spare = @reserved.size - max(@shortfall(), 0)
-  for frame in take_frames(edit @reserved, min(spare, most)) { memory.release(frame) }
 }
 
 // Follows the forwarding addresses from a slot to the last one. They can't form a loop, since each

@@ -6,7 +6,7 @@
 
 pub module
 
-part caching, naming, regrouping, retirement, proofs/swapspace
+part caching, naming, regrouping, reserved_frames, retirement, proofs/swapspace
 
 import ./cache { Cache, shares_are_frames }
 import ./device {
