@@ -208,25 +208,6 @@ fn SwapSpace.is_needed_by_others(self, frame: Frame) -> Bool {
   @parked_in(slot) is not none or (device.state is :retiring and @shortfall() >= @reserved.size)
 }
 
-// Returns the frame that holds a slot's page, whether it's parked or cached.
-fn SwapSpace.frame_of(self, slot: Slot) -> Frame? { @parked_in(slot) else @cached_in(slot) }
-
-// Returns the frame of a page that's on a device and has clean entries.
-fn SwapSpace.cached_in(self, slot: Slot) -> Frame? { @devices[slot.device].cached.get(slot.offset) }
-
-// Returns the slot that a frame's clean entries lead to.
-fn SwapSpace.cached_slot(self, frame: Frame) -> Slot {
-  claim @cache.slot_for(frame) == result and result.device < @devices.size
-  claim @next_of(result) is none
-
-  slot = @cache.slot(frame)
-  if @devices[slot.device].forwarded(slot.offset) is some(:slot(_)) {
-    panic("a page was moved without its clean entries")
-  }
-
-  slot
-}
-
 // Makes a swapped entry clean, in a frame that's new for its page.
 fn SwapSpace.cache_page(edit self, edit entry: Entry, frame: Frame) {
   claim entry.is_clean() and total_room(@devices) == total_room(old @devices)
@@ -403,9 +384,4 @@ fn SwapSpace.unmap_frame(edit self, edit entry: Entry, frame: Frame) -> Bool {
   proof device_changes(old @devices, @devices, slot.device)
   entry = Entry.swapped(slot, entry.flags())
   @leave_frame(frame)
-}
-
-// Returns the slot that an entry names if it's swapped, or that its page is in if it's clean.
-fn SwapSpace.slot_of(self, entry: Entry) -> Slot? {
-  if entry.clean_frame() is some(frame) { @cache.slot(frame) } else { entry.slot() }
 }

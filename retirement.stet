@@ -1,8 +1,7 @@
 // Empties a device in small steps.
 //
 // The steps need no page tables. Each moves some pages, and leaves a forwarding address in the
-// slots that they came from. Until an entry is brought up to date, it counts as a sharer of every
-// slot on the way to its page, so none of those can be freed.
+// slots that they came from.
 //
 // A page that no device has room for is *parked* in a frame, which is then its forwarding address.
 // Those frames are reserved at the start.
@@ -512,11 +511,6 @@ spec fn has_kept_progress(devices: [Device], before: [Device]) -> Bool {
   }
 }
 
-// Returns the frame that a slot's page is parked in, if it is.
-fn SwapSpace.parked_in(self, slot: Slot) -> Frame? {
-  if @devices[slot.device].forwarded(slot.offset) is some(:frame(frame)) { frame } else { none }
-}
-
 // Takes a swapped entry from the sharers of a page that's in memory. If that was the last, the page
 // was parked. Then it returns true, and the frame is now the caller's.
 fn SwapSpace.leave_in_memory(edit self, slot: Slot) -> Bool {
@@ -581,80 +575,4 @@ fn SwapSpace.read_into_reserved(edit self, edit memory: any Memory, edit entry: 
   @devices[slot.device].release(run)
   proof device_changes(old @devices, @devices, slot.device)
   entry = Entry.resident(frame, entry.flags())
-}
-
-// Follows the forwarding addresses from a slot to the last one. They can't form a loop, since each
-// leads to a device that wasn't yet retiring when its own was.
-fn SwapSpace.home(self, slot: Slot) -> Slot {
-  claim @next_of(result) is none
-
-  var home = slot
-  while @devices[home.device].forwarded(home.offset) is some(:slot(next)) { home = next }
-  home
-}
-
-// Makes each entry name the slot where its page is now, and lets go of those on the way there.
-fn SwapSpace.follow_moves(edit self, edit entries: [Entry]) {
-  claim @are_up_to_date(entries) and pages_to_move(@devices) == pages_to_move(old @devices)
-  claim total_room(@devices) == total_room(old @devices)
-  claim every at, entry in entries { entry.is_swapped() == (old entries)[at].is_swapped() }
-  claim every named: Name {
-    @names_besides(entries, named) == (old self).names_besides(old entries, named)
-  }
-
-  if @devices.all(device => device.passed() == 0) { return }
-  for at, edit entry in entries {
-    invariant @are_up_to_date(entries[..at])
-
-    @follow(edit entry)
-  }
-}
-
-inline fn SwapSpace.follow(edit self, edit entry: Entry) {
-  claim entry.is_swapped() == (old entry).is_swapped()
-  claim pages_to_move(@devices) == pages_to_move(old @devices)
-  claim total_room(@devices) == total_room(old @devices)
-  claim every named: Name {
-    @names_but(entry, named) == (old self).names_but(old entry, named)
-  }
-
-  claim if entry.slot() is some(slot) { @next_of(slot) is none }
-  claim every slot: Slot {
-    if (old self).next_of(slot) is none { @next_of(slot) is none }
-  }
-
-  var slot = entry.slot() else return
-  while @devices[slot.device].forwarded(slot.offset) is some(:slot(next)) {
-    invariant entry.slot() == slot
-
-    invariant every other: Slot {
-      if (old self).next_of(other) is none { @next_of(other) is none }
-    }
-
-    @devices[slot.device].release(Run { first: slot.offset, size: 1 })
-    entry = Entry.swapped(next, entry.flags())
-    slot = next
-  }
-}
-
-// The slot that a slot's page was moved to, if it was.
-spec fn SwapSpace.next_of(self, slot: Slot) -> Slot? {
-  if slot.device < @devices.size
-      and @devices[slot.device].forwarded(slot.offset) is some(:slot(next)) {
-    next
-  } else {
-    none
-  }
-}
-
-// Whether none of some entries names a slot whose page was moved to another.
-spec fn SwapSpace.are_up_to_date(self, entries: [Entry]) -> Bool {
-  every entry in entries {
-    if entry.slot() is some(slot) { @next_of(slot) is none }
-  }
-}
-
-// Whether no retirement has passed a slot.
-spec fn SwapSpace.is_on_disk(self, slot: Slot) -> Bool {
-  slot.device < @devices.size and slot.offset >= @devices[slot.device].passed()
 }

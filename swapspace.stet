@@ -6,7 +6,7 @@
 
 pub module
 
-part caching, naming, regrouping, reserved_frames, retirement, proofs/swapspace
+part caching, following, lookups, naming, regrouping, reserved_frames, retirement, proofs/swapspace
 
 import ./cache { Cache, shares_are_frames }
 import ./device {
@@ -541,5 +541,3 @@ fn SwapSpace.release_run(edit self, number: u8, run: Run) {
   @devices[number].release(run)
   proof device_changes(old @devices, @devices, number)
 }
-
-fn swapped_slot(entry: Entry) -> Slot { entry.slot() else panic("the entry is swapped") }

@@ -1,0 +1,41 @@
+// Looks up the frame that holds a slot's page, and the slot that an entry or a frame leads to.
+//
+// None of these changes anything, or follows a forwarding address to another slot.
+
+part of swapspace
+
+// Returns the frame that holds a slot's page, whether it's parked or cached.
+fn SwapSpace.frame_of(self, slot: Slot) -> Frame? { @parked_in(slot) else @cached_in(slot) }
+
+// Returns the frame that a slot's page is parked in, if it is.
+fn SwapSpace.parked_in(self, slot: Slot) -> Frame? {
+  if @devices[slot.device].forwarded(slot.offset) is some(:frame(frame)) { frame } else { none }
+}
+
+// Returns the frame of a page that's on a device and has clean entries.
+fn SwapSpace.cached_in(self, slot: Slot) -> Frame? { @devices[slot.device].cached.get(slot.offset) }
+
+// Returns the slot that an entry names if it's swapped, or that its page is in if it's clean.
+fn SwapSpace.slot_of(self, entry: Entry) -> Slot? {
+  if entry.clean_frame() is some(frame) { @cache.slot(frame) } else { entry.slot() }
+}
+
+fn swapped_slot(entry: Entry) -> Slot { entry.slot() else panic("the entry is swapped") }
+
+// Returns the slot that a frame's clean entries lead to.
+fn SwapSpace.cached_slot(self, frame: Frame) -> Slot {
+  claim @cache.slot_for(frame) == result and result.device < @devices.size
+  claim @next_of(result) is none
+
+  slot = @cache.slot(frame)
+  if @devices[slot.device].forwarded(slot.offset) is some(:slot(_)) {
+    panic("a page was moved without its clean entries")
+  }
+
+  slot
+}
+
+// Whether no retirement has passed a slot.
+spec fn SwapSpace.is_on_disk(self, slot: Slot) -> Bool {
+  slot.device < @devices.size and slot.offset >= @devices[slot.device].passed()
+}
