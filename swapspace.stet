@@ -6,7 +6,8 @@
 
 pub module
 
-part caching, following, lookups, naming, regrouping, reserved_frames, retirement, proofs/swapspace
+part caching, following, lookups, naming, regrouping, relinking, reserved_frames, retirement
+part proofs/swapspace
 
 import ./cache { Cache, shares_are_frames }
 import ./device {
