@@ -6,7 +6,7 @@
 
 pub module
 
-part caching, following, lookups, naming, regrouping, relinking, reserved_frames, retirement
+part caching, following, lookups, moving, naming, regrouping, relinking, reserved_frames, retirement
 part proofs/swapspace
 
 import ./cache { Cache, shares_are_frames }
