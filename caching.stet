@@ -6,167 +6,6 @@
 
 part of swapspace
 
-// Brings back the page of `entries[at]` for reading, and returns how many entries that made
-// resident. They're left clean, so they still share their pages, which keep their slots.
-//
-// A page that's in memory comes alone, and takes no read or free frame. Otherwise neighbors come as
-// they do with `fault`, except that those in memory need no frame, and don't end the read.
-//
-// With no free frame, it may use one that's reserved. If the page's device isn't retiring, that's
-// only for an unshared page, and the entry becomes private.
-pub fn SwapSpace.read_fault(
-  edit self,
-  edit memory: any Memory,
-  edit entries: [Entry],
-  at: Size,
-  limit: Size = cluster_size,
-) -> ignorable Size fails SwapError {
-  require at < entries.size, entries[at].is_swapped(), limit > 0
-  claim if succeeds { entries[at].is_resident() } else { memory.free_frames() == 0 }
-  claim old @reserved.size - @reserved.size <= 2 * min(limit, cluster_size)
-  claim every named: Name {
-    @names_besides(entries, named) == (old self).names_besides(old entries, named)
-  }
-
-  @begin_fault(edit memory, edit entries, at, limit)
-  slot = swapped_slot(entries[at])
-  if @frame_of(slot) is some(frame) {
-    @map_frame(edit entries[at], frame)
-    return 1
-  }
-
-  if memory.free_frames() == 0 {
-    if @devices[slot.device].state is :retiring {
-      @cache_in_reserved(edit memory, edit entries[at])
-    } else {
-      @read_into_reserved(edit memory, edit entries[at])
-    }
-
-    return 1
-  }
-
-  run = @neighbors_to_read(entries, at, min(limit, cluster_size), memory.free_frames())
-  start = at - (Int(slot.offset) - run.first)
-  spec before = entries
-  pages = @read_clean(edit memory, edit entries[start..start + run.size], slot.device, run)
-  proof piece_changes(before, entries, start, start + run.size)
-  @return_spare_frames(edit memory, most: pages)
-  pages
-}
-
-// Reads a page of a retiring device into a reserved frame. The retirement can spare that, since the
-// page then needs nowhere else to go.
-fn SwapSpace.cache_in_reserved(edit self, edit memory: any Memory, edit entry: Entry)
-    fails SwapError {
-  proved require entry.slot() is some(named)
-    and named.device < @devices.size
-    and @devices[named.device].state is :retiring
-  claim if succeeds { entry.is_clean() }
-  claim @reserved.size == old @reserved.size - Int(succeeds)
-  claim pages_to_move(@devices) == pages_to_move(old @devices) - Int(succeeds)
-  claim every named: Name {
-    @names_but(entry, named) == (old self).names_but(old entry, named)
-  }
-
-  slot = swapped_slot(entry)
-  frame = @reserved.last() else fail SwapError.out_of_memory
-  memory.fill(frame, @devices[slot.device].disk.read(Run { first: slot.offset, size: 1 }))
-  @cache_page(edit entry, frame)
-  _ = take_frames(edit @reserved, 1)
-}
-
-// Returns the run to read for `entries[at]`. It has up to `limit` pages, of which up to `frames`
-// aren't in memory yet.
-fn SwapSpace.neighbors_to_read(self, entries: [Entry], at: Size, limit: Size, frames: Size) -> Run {
-  proved require at < entries.size, entries[at].slot() is some(named) and @is_on_disk(named)
-  proved require limit > 0, frames > 0
-  claim entries[at].slot() is some(named) and result.has(named.offset)
-  claim result.size <= limit
-
-  slot = swapped_slot(entries[at])
-  (earlier, later) = @possible_neighbors(entries, at, slot)
-  (after, frames_left) = @reach(entries, at, step: 1, min(later, limit - 1), frames - 1)
-  (before, _) = @reach(entries, at, step: -1, min(earlier, limit - 1 - after), frames_left)
-  Run { first: Int(slot.offset) - before, size: before + 1 + after }
-}
-
-// Goes up to `most` steps from `entries[at]`. Returns how far off the last swapped neighbor is that
-// the frames allow, and how many of them are left.
-fn SwapSpace.reach(
-  self,
-  entries: [Entry],
-  at: Size,
-  step: Int,
-  most: Size,
-  frames: Size,
-) -> (Size, Size) {
-  claim result.0 <= most
-
-  slot = swapped_slot(entries[at])
-  var reach = 0, frames_left = frames
-  for distance in 1..most + 1 {
-    entry = entries[at + step * distance]
-    next = slot.plus(step * distance)
-    if @slot_of(entry) != next { break }
-    if entry.is_clean() { continue }
-    if @cached_in(next) is none {
-      if frames_left == 0 { break }
-      frames_left -= 1
-    }
-
-    reach = distance
-  }
-
-  (reach, frames_left)
-}
-
-// Makes a run's entries clean with one read, and returns how many weren't already.
-fn SwapSpace.read_clean(
-  edit self,
-  edit memory: any Memory,
-  edit neighbors: [Entry],
-  number: u8,
-  run: Run,
-) -> Size {
-  claim result <= neighbors.size
-  claim every i, entry in old neighbors {
-    if entry.is_swapped() { neighbors[i].is_clean() }
-  }
-
-  claim pages_to_move(@devices) >= pages_to_move(old @devices) - result
-  claim identical(@reserved, old @reserved)
-  claim every named: Name {
-    @names_besides(neighbors, named) == (old self).names_besides(old neighbors, named)
-  }
-
-  var arrivals = 0, new_frames: [Frame?; cluster_size] = [none; cluster_size]
-  for i, edit entry in neighbors {
-    invariant arrivals <= i and pages_to_move(@devices) >= pages_to_move(old @devices) - arrivals
-
-    invariant every named: Name {
-      @names_besides(neighbors, named) == (old self).names_besides(old neighbors, named)
-    }
-
-    slot = entry.slot() else continue
-    if @cached_in(slot) is some(frame) {
-      @map_frame(edit entry, frame)
-    } else {
-      frame = memory.allocate()
-      @cache_page(edit entry, frame)
-      new_frames[i] = frame
-    }
-
-    arrivals += 1
-  }
-
-  edit pages = @devices[number].disk.read(run)
-  for i in 0..run.size {
-    if new_frames[i] is some(frame) { memory.fill(frame, pages.chunk(i, @page_size)) }
-  }
-
-  arrivals
-}
-
 // Takes a clean entry from its page's sharers, so that the kernel can write through it. It keeps
 // its frame if nothing else needs that. Otherwise it gets a copy, or fails and changes nothing.
 pub fn SwapSpace.make_private(edit self, edit memory: any Memory, edit entry: Entry)

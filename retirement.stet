@@ -213,49 +213,3 @@ fn SwapSpace.leave_in_memory(edit self, slot: Slot) -> Bool {
   if was_last { @parked -= 1 }
   was_last
 }
-
-// Makes a swapped entry private, if its page is in memory. The page's last sharer gets the frame
-// itself, and the others get copies.
-fn SwapSpace.take_from_memory(edit self, edit memory: any Memory, edit entry: Entry, shared: Frame)
-    fails SwapError {
-  proved require entry.slot() is some(slot)
-    and slot.device < @devices.size
-    and @frame_of(slot) == shared
-  claim pages_to_move(@devices) == pages_to_move(old @devices)
-  claim if succeeds { entry.is_private() } else { memory.free_frames() == 0 }
-  claim every named: Name {
-    @names_but(entry, named) == (old self).names_but(old entry, named)
-  }
-
-  slot = swapped_slot(entry)
-  var frame = shared
-  if @devices[slot.device].sharers(slot.offset) > 1 {
-    if memory.free_frames() == 0 { fail SwapError.out_of_memory }
-    frame = memory.allocate()
-    memory.fill(frame, copy memory.page(shared))
-  }
-
-  _ = @leave_in_memory(slot)
-  entry = Entry.resident(frame, entry.flags())
-}
-
-// Keeps a program running when a retirement has reserved the last frames. Bringing in a page that
-// isn't shared frees its slot, so the retirement then needs one frame less.
-fn SwapSpace.read_into_reserved(edit self, edit memory: any Memory, edit entry: Entry)
-    fails SwapError {
-  proved require entry.slot() is some(named) and @is_on_disk(named)
-  claim if succeeds { entry.is_private() }
-  claim every named: Name {
-    @names_but(entry, named) == (old self).names_but(old entry, named)
-  }
-
-  slot = swapped_slot(entry)
-  is_shared = @devices[slot.device].sharers(slot.offset) > 1
-  if is_shared or @reserved.is_empty() { fail SwapError.out_of_memory }
-  frame = take_frames(edit @reserved, 1)[0]
-  run = Run { first: slot.offset, size: 1 }
-  memory.fill(frame, @devices[slot.device].disk.read(run))
-  @devices[slot.device].release(run)
-  proof device_changes(old @devices, @devices, slot.device)
-  entry = Entry.resident(frame, entry.flags())
-}

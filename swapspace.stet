@@ -6,8 +6,8 @@
 
 pub module
 
-part caching, following, lookups, moving, naming, regrouping, relinking, reserved_frames, retirement
-part proofs/swapspace
+part caching, faults, following, lookups, moving, naming, regrouping, relinking, reserved_frames
+part retirement, proofs/swapspace
 
 import ./cache { Cache, shares_are_frames }
 import ./device {
@@ -303,139 +303,6 @@ inline fn SwapSpace.write_out(
   }
 
   run.size
-}
-
-// Brings back the page of `entries[at]` for writing, and returns how many pages came back. The
-// entry has to be swapped, and becomes private. A page that's in memory comes alone, with no read.
-//
-// Otherwise the same read brings its neighbors in the table that are also its neighbors on the
-// device, up to `limit` pages in all and as far as there are free frames. Later pages go first.
-pub fn SwapSpace.fault(
-  edit self,
-  edit memory: any Memory,
-  edit entries: [Entry],
-  at: Size,
-  limit: Size = cluster_size,
-) -> ignorable Size fails SwapError {
-  require at < entries.size, entries[at].is_swapped(), limit > 0
-  claim if succeeds { entries[at].is_private() } else { memory.free_frames() == 0 }
-  claim old @reserved.size - @reserved.size <= 2 * min(limit, cluster_size)
-  claim every named: Name {
-    @names_besides(entries, named) == (old self).names_besides(old entries, named)
-  }
-
-  @begin_fault(edit memory, edit entries, at, limit)
-  if @frame_of(swapped_slot(entries[at])) is some(frame) {
-    @take_from_memory(edit memory, edit entries[at], frame)
-    return 1
-  }
-
-  if memory.free_frames() == 0 {
-    @read_into_reserved(edit memory, edit entries[at])
-    return 1
-  }
-
-  pages = @read_in(edit memory, edit entries, at, min(limit, memory.free_frames()))
-  @return_spare_frames(edit memory, most: pages)
-  pages
-}
-
-// Brings the entries that a fault can reach up to date, and frees any spare frames that it could
-// use.
-inline fn SwapSpace.begin_fault(
-  edit self,
-  edit memory: any Memory,
-  edit entries: [Entry],
-  at: Size,
-  limit: Size,
-) {
-  reach = min(limit, cluster_size) - 1
-  start = max(at - reach, 0)
-  end = min(at + reach + 1, entries.size)
-  @follow_moves(edit entries[start..end])
-  proof piece_changes(old entries, entries, start, end)
-  @return_spare_frames(edit memory, most: reach + 1)
-}
-
-// Reads a page and its neighbors into new frames, and returns how many there were.
-fn SwapSpace.read_in(
-  edit self,
-  edit memory: any Memory,
-  edit entries: [Entry],
-  at: Size,
-  limit: Size,
-) -> Size {
-  proved require at < entries.size, entries[at].slot() is some(named) and @is_on_disk(named)
-  proved require limit > 0
-  claim entries[at].is_private() and result <= min(limit, cluster_size)
-  claim pages_to_move(@devices) >= pages_to_move(old @devices) - result
-  claim every named: Name {
-    @names_besides(entries, named) == (old self).names_besides(old entries, named)
-  }
-
-  slot = swapped_slot(entries[at])
-  run = @neighborhood(entries, at, slot, limit)
-  start = at - (Int(slot.offset) - run.first)
-
-  edit device = @devices[slot.device]
-  edit pages = device.disk.read(run)
-  for i, edit entry in entries[start..start + run.size] {
-    // Only the run's entries change. Saying so keeps the proof quick.
-    invariant every done in start..start + i { entries[done].is_private() }
-    invariant every other in 0..entries.size {
-      start <= other < start + i or identical(entries[other], (old entries)[other])
-    }
-
-    frame = memory.allocate()
-    memory.fill(frame, pages.chunk(i, @page_size))
-    entry = Entry.resident(frame, entry.flags())
-  }
-
-  device.release(run)
-  proof {
-    device_changes(old @devices, @devices, slot.device)
-    run_is_named_once((old entries)[start..start + run.size], slot.device, run)
-    none_are_named(entries[start..start + run.size])
-    piece_changes(old entries, entries, start, start + run.size)
-  }
-
-  run.size
-}
-
-// Returns the run around `slot` that the entries around `entries[at]` name, in the same order.
-fn SwapSpace.neighborhood(self, entries: [Entry], at: Size, slot: Slot, limit: Size) -> Run {
-  proved require at < entries.size, entries[at].slot() == slot, @is_on_disk(slot), limit > 0
-  spec start = at - (slot.offset - result.first)
-  claim result.has(slot.offset) and result.first >= @devices[slot.device].passed()
-  claim start >= 0 and start + result.size <= entries.size
-  claim result.size <= min(limit, cluster_size)
-  claim every i in 0..result.size {
-    entries[start + i].slot() is some(named)
-      and named.device == slot.device
-      and named.offset == result.first + i
-  }
-
-  (earlier, later) = @possible_neighbors(entries, at, slot)
-  var after = 0, before = 0
-  most_after = min(limit - 1, later)
-  while after < most_after and entries[at + after + 1].slot() == slot.plus(after + 1) { after += 1 }
-  most_before = min(limit - 1 - after, earlier)
-  while before < most_before and entries[at - before - 1].slot() == slot.plus(-before - 1) {
-    before += 1
-  }
-
-  Run { first: Int(slot.offset) - before, size: before + 1 + after }
-}
-
-// Returns how many entries before `entries[at]`, and how many after, could be in one request with
-// it.
-inline fn SwapSpace.possible_neighbors(self, entries: [Entry], at: Size, slot: Slot) -> (Int, Int) {
-  offset = Int(slot.offset)
-  cluster_start = offset - offset % cluster_size
-
-  // An entry may name a slot that retirement has passed, but its page isn't there.
-  lowest = max(cluster_start, @devices[slot.device].passed())
-  (min(at, offset - lowest), min(entries.size - 1 - at, cluster_start + cluster_size - 1 - offset))
 }
 
 // Returns another entry like one that's swapped or clean, as for a child process. It has the same
