@@ -183,44 +183,3 @@ spec fn has_kept_moves(devices: [Device], before: [Device]) -> Bool {
       and (device.is_forgotten() or device.has_same_forwarding(before[number]))
   }
 }
-
-// Makes the clean ones among some entries swapped.
-fn SwapSpace.evict_clean(edit self, edit memory: any Memory, edit entries: [Entry]) {
-  spec clean = (old entries).count(entry => entry.is_clean())
-  claim every at, entry in entries { entry.is_resident() == (old entries)[at].is_private() }
-  claim (old self).spare_slots() - clean <= @spare_slots() <= (old self).spare_slots()
-  claim if (old self).has_page_for_each_frame() { @has_page_for_each_frame() }
-  claim every named: Name {
-    @names_besides(entries, named) == (old self).names_besides(old entries, named)
-  }
-
-  for at, edit entry in entries {
-    invariant every done in 0..at {
-      entries[done].is_resident() == (old entries)[done].is_private()
-    }
-
-    invariant @spare_slots()
-      >= (old self).spare_slots() - (old entries)[..at].count(other => other.is_clean())
-
-    if entry.clean_frame() is some(frame) and @unmap_frame(edit entry, frame) {
-      memory.release(frame)
-    }
-  }
-}
-
-// Makes a clean entry swapped. It returns true if its frame is now the caller's.
-fn SwapSpace.unmap_frame(edit self, edit entry: Entry, frame: Frame) -> Bool {
-  proved require entry.clean_frame() == frame
-  claim entry.is_swapped()
-  claim (old self).spare_slots() - 1 <= @spare_slots() <= (old self).spare_slots()
-  claim if (old self).has_page_for_each_frame() { @has_page_for_each_frame() }
-  claim every named: Name {
-    @names_but(entry, named) == (old self).names_but(old entry, named)
-  }
-
-  slot = @cached_slot(frame)
-  @devices[slot.device].share(slot.offset)
-  proof device_changes(old @devices, @devices, slot.device)
-  entry = Entry.swapped(slot, entry.flags())
-  @leave_frame(frame)
-}
