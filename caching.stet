@@ -1,8 +1,9 @@
-// Keeps a page shared, and keeps its slot, until it's written.
+// Keeps the records of a page that has clean entries, from the first of them until the last has
+// left or is made private.
 //
-// A page with clean entries is *cached*. Its device knows its frame, and the Cache knows that
-// frame's slot, which is always the page's latest. The first clean entry passes its share of the
-// slot to the Cache, and the last one gives that up.
+// Such a page is *cached*. Its device knows its frame, and the Cache knows that frame's slot, which
+// is always the page's latest. The first clean entry passes its share of the slot to the Cache, and
+// the last one gives that up.
 
 part of swapspace
 
@@ -128,29 +129,6 @@ fn uncache_one(edit devices: [Device], slot: Slot) {
   if devices[slot.device].uncache(Run { first: slot.offset, size: 1 }).is_empty() {
     panic("a device doesn't know of a clean page")
   }
-}
-
-// Takes a sharer from the slot where a page is now.
-fn release_one(edit devices: [Device], slot: Slot) {
-  proved require slot.device < devices.size
-  proved require devices[slot.device].forwarded(slot.offset) is not some(:slot(_))
-  spec before = (old devices)[slot.device]
-  spec loses_page = before.has_page(slot.offset) and before.sharers_of(slot.offset) == 1
-  claim every named: Slot {
-    names_in(devices, named) == names_in(old devices, named) - Int(named == slot)
-  }
-
-  claim if before.cached.has(slot.offset) { not loses_page }
-  claim pages_to_move(devices)
-    == pages_to_move(old devices) - Int(loses_page and before.state is :retiring)
-  claim total_room(devices) == total_room(old devices) + Int(loses_page and before.state is :active)
-  claim has_kept_progress(devices, old devices)
-  claim every number, device in devices {
-    device.slots() == 0 or device.has_same_forwarding((old devices)[number])
-  }
-
-  devices[slot.device].release(Run { first: slot.offset, size: 1 })
-  proof device_changes(old devices, devices, slot.device)
 }
 
 // Takes the clean entries of some frames along to the slots that their pages have just been moved

@@ -193,23 +193,3 @@ spec fn has_kept_progress(devices: [Device], before: [Device]) -> Bool {
     }
   }
 }
-
-// Takes a swapped entry from the sharers of a page that's in memory. If that was the last, the page
-// was parked. Then it returns true, and the frame is now the caller's.
-fn SwapSpace.leave_in_memory(edit self, slot: Slot) -> Bool {
-  proved require slot.device < @devices.size, @frame_of(slot) is not none
-  claim pages_to_move(@devices) == pages_to_move(old @devices)
-  claim total_room(@devices) == total_room(old @devices)
-  claim every other: Slot {
-    if (old self).next_of(other) is none { @next_of(other) is none }
-  }
-
-  claim every named: Name {
-    @names(named) == (old self).names(named) - Int(named == :slot(slot))
-  }
-
-  was_last = @devices[slot.device].sharers(slot.offset) == 1
-  release_one(edit @devices, slot)
-  if was_last { @parked -= 1 }
-  was_last
-}

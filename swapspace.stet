@@ -3,11 +3,14 @@
 //
 // The kernel owns its memory and its page tables, and lends them to each call. Always pass a
 // SwapSpace the same Memory, and no swapped or clean entries but its own.
+//
+// This file declares the SwapSpace, adds its devices and reports on them. Each of its other jobs
+// has a part, whose header says what it is.
 
 pub module
 
 part caching, eviction, faults, following, lookups, moving, naming, regrouping, relinking
-part reserved_frames, retirement, proofs/swapspace
+part reserved_frames, retirement, sharing, proofs/swapspace
 
 import ./cache { Cache, shares_are_frames }
 import ./device {
@@ -156,109 +159,4 @@ spec fn SwapSpace.spare_slots(self) -> Int { total_room(@devices) - pages_to_mov
 // The free slots that can be filled, if retirements use all of their reserved frames.
 spec fn SwapSpace.usable_slots(self) -> Int {
   min(total_room(@devices), @spare_slots() + @reserved.size)
-}
-
-// Returns another entry like one that's swapped or clean, as for a child process. It has the same
-// flags.
-pub fn SwapSpace.share(edit self, entry: Entry) -> Entry {
-  require entry.is_swapped() or entry.is_clean()
-  claim if entry.slot() is some(named) { result.slot() == (old self).home(named) }
-  claim result.clean_frame() == entry.clean_frame() and result.flags() == entry.flags()
-  claim every named: Name {
-    @names(named) == (old self).names(named) + Int(has_name(result, named))
-  }
-
-  if not entry.is_swapped() {
-    frame = entry.frame() else panic("the entry is clean")
-    @cache.join(frame)
-    return Entry.clean(frame, entry.flags())
-  }
-
-  slot = @home(swapped_slot(entry))
-  @devices[slot.device].share(slot.offset)
-  Entry.swapped(slot, entry.flags())
-}
-
-// Returns how many entries share the page of one that's swapped or clean, including this one.
-pub fn SwapSpace.sharers(self, entry: Entry) -> Size {
-  require entry.is_swapped() or entry.is_clean()
-
-  slot = @home(@slot_of(entry) else panic("the entry is swapped or clean"))
-  clean = if @frame_of(slot) is some(frame) { @cache.entries(frame) } else { 0 }
-
-  // The device has counted the clean ones as one.
-  @devices[slot.device].sharers(slot.offset) + max(clean - 1, 0)
-}
-
-// Empties some entries, as when a process exits. It frees the frames and slots that nothing else
-// needs. A swapped or clean entry that's dropped in any other way keeps them for good.
-pub fn SwapSpace.discard(edit self, edit memory: any Memory, edit entries: [Entry]) {
-  claim every entry in entries { entry.bits == 0 }
-  claim @reserved.size == max(@needed_frames(), old @reserved.size - entries.size)
-  claim every named: Name {
-    @names_besides(entries, named) == (old self).names_besides(old entries, named)
-  }
-
-  @follow_moves(edit entries)
-  var at = 0
-  while at < entries.size {
-    invariant @are_up_to_date(entries[at..])
-    invariant pages_to_move(@devices) >= pages_to_move(old @devices) - at
-    invariant @has_kept_needed_frames(old self, at)
-    invariant every named: Name {
-      @names_besides(entries[at..], named) == (old self).names_besides(old entries, named)
-    }
-
-    at += @let_go(edit memory, entries[at..])
-  }
-
-  for edit entry in entries { entry = Entry.empty() }
-  @return_spare_frames(edit memory, most: entries.size)
-}
-
-// Lets go of the first entry's page, and of those that follow it on its device. Returns how many
-// entries that covered.
-fn SwapSpace.let_go(edit self, edit memory: any Memory, entries: [Entry]) -> Size {
-  proved require @are_up_to_date(entries)
-  claim 1 <= result <= entries.size and @are_up_to_date(entries)
-  claim pages_to_move(@devices) >= pages_to_move(old @devices) - result
-  claim @has_kept_needed_frames(old self, result)
-  claim every named: Name {
-    @names(named) == (old self).names(named) - naming(entries[..result], named)
-  }
-
-  if entries[0].clean_frame() is some(frame) {
-    proof one_is_clean(entries[..1], frame)
-    if @leave_frame(frame) { memory.release(frame) }
-    return 1
-  }
-
-  if entries[0].frame() is some(frame) { memory.release(frame) }
-  slot = entries[0].slot() else return 1
-  if @parked_in(slot) is some(frame) {
-    if @leave_in_memory(slot) { memory.release(frame) }
-    return 1
-  }
-
-  run = @neighborhood(entries, 0, slot, cluster_size)
-  @release_run(slot.device, run)
-  proof run_is_named_once(entries[..run.size], slot.device, run)
-  run.size
-}
-
-// Takes a sharer from each slot of a run whose pages are on their device.
-fn SwapSpace.release_run(edit self, number: u8, run: Run) {
-  proved require number < @devices.size, run.size > 0, run.first >= @devices[number].passed()
-  claim pages_to_move(@devices) >= pages_to_move(old @devices) - run.size
-  claim @spare_slots() <= (old self).spare_slots() + run.size
-  claim every named: Name {
-    @names(named) == (old self).names(named) - Int(is_in_run(named, number, run))
-  }
-
-  claim every slot: Slot {
-    if (old self).next_of(slot) is none { @next_of(slot) is none }
-  }
-
-  @devices[number].release(run)
-  proof device_changes(old @devices, @devices, number)
 }
