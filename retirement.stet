@@ -1,8 +1,7 @@
-// Takes a device through its retirement, and decides which pages each small step takes off it.
+// Takes a device through its retirement: the start, the small steps that empty it, and its removal.
 //
-// The steps need no page tables, since a page that's moved leaves a forwarding address. A page that
-// no device has room for is parked in a frame that was reserved at the start. A cached page already
-// has a frame. It's moved if there's a slot to spare, and is otherwise parked where it is.
+// The steps need no page tables, since a page that's moved leaves a forwarding address. Each step
+// asks `next_piece` which pages to take, until its budget is spent or it's told to stop.
 
 part of swapspace
 
@@ -75,7 +74,7 @@ pub fn SwapSpace.retire_step(
   claim terminates
 
   if @device(number).state is not :retiring { fail SwapError.not_retiring }
-  var left = budget, must_go_on = false
+  var left = budget, previous: Piece? = none
   while left > 0 and @devices[number].pages > 0 {
     invariant number < @devices.size and @devices[number].state is :retiring
 
@@ -92,13 +91,10 @@ pub fn SwapSpace.retire_step(
     decreases left
 
     if @devices[number].next_to_move() is some(run) {
-      if not must_go_on and @waits_for_next_step(number, run, left, budget) { break }
-      affordable = @devices[number].batches.fit(run, left)
-      pages = @move_or_park(edit memory, number, affordable)
-      left -= pages
-
-      // A clean page that has parted a batch has to be left now, or a later step might move it.
-      must_go_on = pages < affordable.size and @stays_in_frame(number, run.first + pages)
+      piece = @next_piece(number, run, left, budget, previous) else break
+      if piece.is_moved { @move(number, piece.run) } else { @park(edit memory, number, piece.run) }
+      left -= piece.run.size
+      previous = piece
     } else {
       @devices[number].pass_cluster()
       left -= 1
@@ -107,69 +103,6 @@ pub fn SwapSpace.retire_step(
 
   @return_spare_frames(edit memory, most: budget)
   @devices[number].pages
-}
-
-// Whether a run starts with a batch, or with pages that would go in one request, that fit a whole
-// budget but not what's `left` of it.
-fn SwapSpace.waits_for_next_step(self, number: u8, run: Run, left: Size, budget: Size) -> Bool {
-  proved require number < @devices.size, @devices[number].is_next(run), 0 < left <= budget
-  claim if result { left < min(run.size, budget) }
-
-  // A step that goes on can finish the run's first batch, if a whole budget and the gap hold that.
-  spec first = @devices[number].batches.first_size(run)
-  claim if not result and first <= min(budget, usable_gap(@devices)) { first <= left }
-  claim terminates
-
-  if run.size <= left { return false }
-  device = @devices[number]
-  gap = usable_gap(@devices)
-  movable = @movable(number, run, gap)
-
-  // There's no use in waiting for a batch that the gap would part before a clean page did.
-  batch = device.batches.first_size(run)
-  if left < batch <= budget and gap >= min(batch, movable) { return true }
-
-  request = if movable > 0 {
-    device.batches.fit(Run { first: run.first, size: movable }, gap).size
-  } else if gap == 0 and device.cached.leading(run) < run.size {
-    run.size
-  } else {
-    0  // Pages that stay in their frames take no request.
-  }
-
-  // A request can end inside a batch, which the next step won't begin unless it can finish it.
-  left < request <= device.batches.fit(run, budget).size
-}
-
-// Whether a page that's still on a retiring device is cached, and has no slot to spare for it.
-fn SwapSpace.stays_in_frame(self, number: u8, offset: Size) -> Bool {
-  @devices[number].cached.get(offset) is not none and @room() == 0
-}
-
-// Returns how many of a run's first pages can go to other devices, given their `usable_gap`.
-fn SwapSpace.movable(self, number: u8, run: Run, gap: Size) -> Size {
-  if gap > 0 { @devices[number].cached.longest_with(run, most: @room()) } else { 0 }
-}
-
-// Takes as many of a run's first pages off their device as can go together, and returns how many.
-fn SwapSpace.move_or_park(edit self, edit memory: any Memory, number: u8, run: Run) -> Size {
-  proved require number < @devices.size, @devices[number].is_next(run)
-  claim 1 <= result <= run.size and @has_moved(old self, number, run.first, result)
-  claim every named: Name { @names(named) == (old self).names(named) }
-
-  device = @devices[number]
-  gap = usable_gap(@devices)
-  movable = @movable(number, run, gap)
-  if movable > 0 {
-    piece = device.batches.fit(Run { first: run.first, size: movable }, gap)
-    @move(number, piece)
-    return piece.size
-  }
-
-  // While there are free slots, only cached pages stay in memory.
-  staying = if gap > 0 { device.cached.leading(run) } else { run.size }
-  @park(edit memory, number, Run { first: run.first, size: staying })
-  staying
 }
 
 // Unplugs a retiring device that has no pages left. Entries that name it still lead to their pages,

@@ -9,7 +9,7 @@
 
 pub module
 
-part caching, eviction, faults, following, lookups, moving, naming, regrouping, relinking
+part caching, eviction, faults, following, lookups, moving, naming, pieces, regrouping, relinking
 part reserved_frames, retirement, sharing, proofs/swapspace
 
 import ./cache { Cache, shares_are_frames }

@@ -94,6 +94,13 @@ test "a step that parts a batch at a clean page leaves that page in its frame" {
   expect machine.read_all(edit pages) == numbers(0, 16)
 }
 
+test "a step leaves the clean page in its frame even if the pages before it took the last slots" {
+  var machine = Machine.new(100, [(64, 9), (2, 1)])
+  var pages = machine.swapped_table(10)
+  machine.read_fault(edit pages, 2, limit: 1)
+  expect machine.steps_to_empty(0, budget: 8) == [2, 0]
+}
+
 test "if it couldn't also finish that batch, it leaves it whole" {
   var machine = Machine.new(100, [])
   var pages = retiring_table(edit machine, [4, 8], clean: 8)
