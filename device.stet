@@ -314,12 +314,13 @@ pub fn Device.pass_cluster(edit self) {
   @pass_to(min((@passed() + 1).round_up(cluster_size), @slots()), moved: 0)
 }
 
-// Passes a run whose pages have been copied. The caller then has to forward each of its slots.
+// Passes a run whose pages have been copied. Its slots then read as parked, though in no real
+// frames, so the caller has to forward each of them.
 pub fn Device.mark_moved(edit self, run: Run) {
   proved require @is_next(run), @is_uncached(run)
   claim @passed() == run.first + run.size and identical(@cached, old @cached)
   claim @pages == old @pages - run.size and @state is :retiring and @has_same_sharers(old self)
-  claim every offset in run.first..run.first + run.size { @forwarded(offset) is some(:frame(_)) }
+  claim @awaits_slots(run)
 
   @pass_to(run.end(), moved: run.size)
 
@@ -334,7 +335,7 @@ fn Device.pass_to(edit self, end: Size, moved: Size) {
   proved require every offset in end - moved..end { not @cached.has(offset) }
   claim @passed() == end and @pages == old @pages - moved and @state is :retiring
   claim @has_same_sharers(old self)
-  claim every offset in end - moved..end { @forwarded(offset) is some(:frame(_)) }
+  claim @awaits_slots(Run { first: end - moved, size: moved })
   claim never panics except [Disk.erase]
 
   proof free_from_skips(@space, @passed(), end - moved, end)
@@ -345,8 +346,9 @@ fn Device.pass_to(edit self, end: Size, moved: Size) {
   if end % cluster_size == 0 { @disk.erase(end / cluster_size - 1) }
 }
 
+// Records where a slot's page went. Once that's another slot, it's never changed.
 pub fn Device.forward(edit self, offset: Size, to: Destination) {
-  proved require fits(to), @forwarded(offset) is some(:frame(_))
+  proved require fits(to), @awaits_slots(Run { first: offset, size: 1 })
   claim identical(self, Device { ..old self, forwarding: @forwarding })
   claim @passed() == (old self).passed() and @forwarded(offset) == to
   claim every other in 0..@passed() {

@@ -59,7 +59,8 @@ pub spec fn Device.is_uncached(self, run: Run) -> Bool {
   every offset in run.first..run.first + run.size { not @cached.has(offset) }
 }
 
-// Whether a run has been passed but leads to no other slots, as when it's parked.
+// Whether a run has been passed, but isn't forwarded to other slots. It's either parked, or has
+// only just been passed. The records don't tell those apart, and forwarding.stet says why.
 pub spec fn Device.awaits_slots(self, run: Run) -> Bool {
   every offset in run.first..run.first + run.size { @forwarded(offset) is some(:frame(_)) }
 }

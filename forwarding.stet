@@ -2,6 +2,12 @@
 //
 // A device is emptied from its first slot to its last, so the table only covers the slots that have
 // been passed. What it says about a slot that's free means nothing.
+//
+// There's no record for "not forwarded yet". A slot that has just been passed reads as parked, in a
+// frame that nobody chose, until the step that passed it sets its record. That's on purpose. In
+// both states a slot sends no sharers on to another, so passing it changes no count, and the code
+// that forwards a run needn't know whether it came from a disk or from memory. It's safe because no
+// call returns before those records are set, and nothing uses that frame meanwhile.
 
 import ./entry { Frame, Slot, max_devices }
 
@@ -33,7 +39,7 @@ pub fn Forwarding.reserve(edit self, slots: Size) { @records.reserve_exact(slots
 // Returns the first slot that hasn't been passed.
 pub fn Forwarding.end(self) -> Size { @records.size / record_size }
 
-// Until they're set, the new records lead to no slot.
+// Until they're set, the new records read as parked, and their frames mean nothing.
 pub fn Forwarding.pass_to(edit self, end: Size) {
   claim @end() == max(end, (old self).end())
   claim every offset in 0..(old self).end() { @get(offset) == (old self).get(offset) }

@@ -79,9 +79,7 @@ fn SwapSpace.park(edit self, edit memory: any Memory, number: u8, run: Run) {
   device.mark_moved(run)
   for i, frame in frames {
     invariant device.has_same_sharers((old @devices)[number])
-    invariant every offset in run.first..run.first + run.size {
-      device.forwarded(offset) is some(:frame(_))
-    }
+    invariant device.awaits_slots(run)
 
     device.forward(run.first + i, :frame(frame))
   }
@@ -158,9 +156,7 @@ fn hand_over(edit source: Device, from: Run, edit target: Device, first_slot: Sl
       source.forwarded(offset) is some(:slot(_))
     }
 
-    invariant every offset in from.first + i..from.first + from.size {
-      source.forwarded(offset) is some(:frame(_))
-    }
+    invariant source.awaits_slots(Run { first: from.first + i, size: from.size - i })
 
     source.forward(from.first + i, :slot(first_slot.plus(i)))
     target.share(Int(first_slot.offset) + i, more: source.sharers(from.first + i) - 1)
