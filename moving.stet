@@ -23,7 +23,7 @@ fn SwapSpace.move(edit self, number: u8, run: Run) {
   @follow_cached(cached)
 }
 
-// Copies a run to new slots, and forwards it to them.
+// Copies a run from its disk to new slots, and forwards it to them.
 fn copy_run(edit devices: [Device], number: u8, run: Run) {
   proved require number < devices.size <= max_devices, devices[number].is_next(run)
   proved require devices[number].is_uncached(run), run.size <= usable_gap(devices)
@@ -33,23 +33,10 @@ fn copy_run(edit devices: [Device], number: u8, run: Run) {
   claim total_room(devices) == total_room(old devices) - run.size
   claim every named: Slot { names_in(devices, named) == names_in(old devices, named) }
 
-  (target_number, to) = allocate(edit devices, run.size)
-  first_slot = Slot { device: target_number, offset: u32(to.first) }
-  devices.edit_two(number, target_number, (edit source, edit target) => {
-    target.disk.write(to).copy_from(source.disk.read(run))
+  move_to_new_slots(edit devices, number, run, (edit source, edit pages) => {
+    pages.copy_from(source.disk.read(run))
     source.mark_moved(run)
-    hand_over(edit source, run, edit target, first_slot)
   })
-
-  // What the target gains is just what the source forwards to it.
-  prove every named: Slot {
-    share_of(devices[number], number, named)
-        + share_of(devices[target_number], target_number, named)
-      == share_of((old devices)[number], number, named)
-        + share_of((old devices)[target_number], target_number, named)
-  }
-
-  proof two_devices_change(old devices, devices, number, target_number)
 }
 
 // Reads a run into reserved frames, except that its cached pages stay in their own.
@@ -96,24 +83,12 @@ fn SwapSpace.write_parked(edit self, edit memory: any Memory, number: u8, run: R
   claim pages_to_move(@devices) == pages_to_move(old @devices)
   claim every named: Name { @names(named) == (old self).names(named) }
 
-  (target_number, to) = allocate(edit @devices, run.size)
-  first_slot = Slot { device: target_number, offset: u32(to.first) }
-  cached = @devices.edit_two(number, target_number, (edit source, edit target) => {
-    kept = empty_frames(edit memory, @cache, source, run, edit target.disk.write(to))
-    hand_over(edit source, run, edit target, first_slot)
-    kept
+  var cached = List<Frame>()
+  move_to_new_slots(edit @devices, number, run, (edit source, edit pages) => {
+    cached = empty_frames(edit memory, @cache, source, run, edit pages)
   })
 
-  // What the target gains is just what the source forwards to it.
-  prove every named: Slot {
-    share_of(@devices[number], number, named)
-        + share_of(@devices[target_number], target_number, named)
-      == share_of((old @devices)[number], number, named)
-        + share_of((old @devices)[target_number], target_number, named)
-  }
-
-  proof two_devices_change(old @devices, @devices, number, target_number)
-  @parked -= to.size - cached.size
+  @parked -= run.size - cached.size
   @follow_cached(cached)
 }
 
@@ -134,6 +109,32 @@ fn empty_frames(
   }
 
   kept
+}
+
+// Takes new slots for a run, writes them in one request, and forwards the run to them. `fill` gets
+// the run's device and the pages to fill in, and has to leave the run awaiting slots.
+inline fn move_to_new_slots(
+  edit devices: [Device],
+  number: u8,
+  run: Run,
+  fill: fn(edit Device, edit [u8]),
+) {
+  (target_number, to) = allocate(edit devices, run.size)
+  first_slot = Slot { device: target_number, offset: u32(to.first) }
+  devices.edit_two(number, target_number, (edit source, edit target) => {
+    fill(edit source, edit target.disk.write(to))
+    hand_over(edit source, run, edit target, first_slot)
+  })
+
+  // What the target gains is just what the source forwards to it.
+  prove every named: Slot {
+    share_of(devices[number], number, named)
+        + share_of(devices[target_number], target_number, named)
+      == share_of((old devices)[number], number, named)
+        + share_of((old devices)[target_number], target_number, named)
+  }
+
+  proof two_devices_change(old devices, devices, number, target_number)
 }
 
 // Forwards a run to the slots that its pages were copied to, which each have one sharer so far.
