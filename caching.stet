@@ -1,9 +1,9 @@
 // Keeps the records of a page that has clean entries, from the first of them until the last has
 // left or is made private.
 //
-// Such a page is *cached*. Its device knows its frame, and the Cache knows that frame's slot, which
-// is always the page's latest. The first clean entry passes its share of the slot to the Cache, and
-// the last one gives that up.
+// Such a page is *cached*. Its device's `frames_by_slot` has its frame, and `slots_by_frame` has
+// that frame's slot, which is always the page's latest. The first clean entry passes its share of
+// the slot to the frame, and the last one gives that up.
 
 part of swapspace
 
@@ -39,8 +39,8 @@ pub fn SwapSpace.make_private(edit self, edit memory: any Memory, edit entry: En
 
 // Whether a frame would still be needed if one of its clean entries stopped sharing the page.
 fn SwapSpace.is_needed_by_others(self, frame: Frame) -> Bool {
-  if @cache.entries(frame) > 1 { return true }
-  slot = @cache.slot(frame)
+  if @slots_by_frame.entries(frame) > 1 { return true }
+  slot = @slots_by_frame.slot(frame)
   device = @devices[slot.device]
   if device.sharers(slot.offset) == 1 { return false }
 
@@ -60,7 +60,7 @@ fn SwapSpace.cache_page(edit self, edit entry: Entry, frame: Frame) {
   }
 
   slot = swapped_slot(entry)
-  @cache.add(frame, slot)
+  @slots_by_frame.add(frame, slot)
   @devices[slot.device].cache(slot.offset, frame)
   entry = Entry.clean(frame, entry.flags())
 }
@@ -76,11 +76,11 @@ fn SwapSpace.map_frame(edit self, edit entry: Entry, frame: Frame) {
   }
 
   slot = swapped_slot(entry)
-  if @cache.entries(frame) > 0 {
-    @cache.join(frame)
+  if @slots_by_frame.entries(frame) > 0 {
+    @slots_by_frame.join(frame)
     release_one(edit @devices, slot)
   } else {
-    @cache.add(frame, slot)
+    @slots_by_frame.add(frame, slot)
     @parked -= 1
   }
 
@@ -98,7 +98,7 @@ fn SwapSpace.leave_frame(edit self, frame: Frame) -> Bool {
 
   claim @has_kept_needed_frames(old self, 1) and @spare_slots() >= (old self).spare_slots() - 1
   claim if (old self).has_page_for_each_frame() { @has_page_for_each_frame() }
-  claim (old self).cache.slot_for(frame) is some(slot)
+  claim (old self).slots_by_frame.slot_for(frame) is some(slot)
     and (sharers_in(old @devices, slot) == 1 or @spare_slots() <= (old self).spare_slots())
   claim pages_to_move(@devices) >= pages_to_move(old @devices)
   claim every slot: Slot {
@@ -108,7 +108,7 @@ fn SwapSpace.leave_frame(edit self, frame: Frame) -> Bool {
   slot = @cached_slot(frame)
   is_parked = @parked_in(slot) is not none
   is_needed = @is_needed_by_others(frame)
-  if not @cache.leave(frame) { return false }
+  if not @slots_by_frame.leave(frame) { return false }
   if not is_parked { uncache_one(edit @devices, slot) }
   release_one(edit @devices, slot)
   if not is_needed { return true }
@@ -143,12 +143,12 @@ fn SwapSpace.follow_cached(edit self, frames: [Frame]) {
     invariant pages_to_move(@devices) == pages_to_move(old @devices)
     invariant has_kept_moves(@devices, old @devices)
 
-    from = @cache.slot(frame)
+    from = @slots_by_frame.slot(frame)
     some(:slot(to)) = @devices[from.device].forwarded(from.offset) else panic("the page was moved")
     if @devices[to.device].state is not :active { panic("a page is moved to an active device") }
     @devices[from.device].release(Run { first: from.offset, size: 1 })
     @devices[to.device].cache(to.offset, frame)
-    @cache.move(frame, to)
+    @slots_by_frame.move(frame, to)
   }
 }
 

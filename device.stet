@@ -3,11 +3,11 @@
 part device_terms, proofs/device
 
 import ./batches { Batches }
-import ./cache { Cache }
+import ./slots_by_frame { SlotsByFrame }
 import ./disk { Disk }
 import ./entry { Frame, Slot, max_devices }
 import ./forwarding { Destination, Forwarding, fits }
-import ./frames { Frames, frames_fit }
+import ./frames_by_slot { FramesBySlot, frames_fit }
 import ./free_space { FreeSpace, all_are_free, free_from_skips }
 import ./runs { Run, cluster_size, width_is_last_bit }
 import ./sharers { Sharers }
@@ -25,7 +25,7 @@ pub type Device {
   space: FreeSpace,
   counts: Sharers,
   forwarding: Forwarding,
-  pub readonly cached: Frames,
+  pub readonly frames_by_slot: FramesBySlot,
 }
   claim @counts.size() == @space.size and @forwarding.end() <= @space.size
   claim @batches.clusters() == @space.size.ceil_div(cluster_size)
@@ -34,9 +34,9 @@ pub type Device {
   claim @pages == @space.size - @forwarding.end() - @space.free_from(@forwarding.end())
   // Only a page that's on the disk is recorded as cached.
   claim every offset: Int {
-    if @cached.has(offset) { offset >= @forwarding.end() and @counts.of(offset) > 0 }
+    if @frames_by_slot.has(offset) { offset >= @forwarding.end() and @counts.of(offset) > 0 }
   }
-  claim @cached.size() <= @pages
+  claim @frames_by_slot.size() <= @pages
   claim if @state is :active { @forwarding.end() == 0 }
   claim if @state is :removed { @pages == 0 }
   // A forgotten device keeps no records.
@@ -54,7 +54,7 @@ pub fn Device.new(slots: Size, speed: Int, page_size: Size) -> Device {
     space: FreeSpace.new(slots),
     counts: Sharers.new(slots),
     forwarding: Forwarding.new(),
-    cached: Frames.new(),
+    frames_by_slot: FramesBySlot.new(),
   }
 }
 
@@ -222,7 +222,7 @@ pub fn Device.release(edit self, run: Run) {
 
   claim @work_left() <= (old self).work_left()
   claim @state == old @state and @pages <= old @pages and @room() >= (old self).room()
-  claim @cached.size() == (old @cached).size()
+  claim @frames_by_slot.size() == (old @frames_by_slot).size()
   claim @room() - (old self).room() == if @state is :active { old @pages - @pages } else { 0 }
   claim if (old self).sharers_of(run.first) > 1 and run.size == 1 { @pages == old @pages }
   claim @pages >= old @pages - if run.first >= (old self).passed() { run.size } else { 0 }
@@ -241,10 +241,10 @@ pub fn Device.release(edit self, run: Run) {
   }
 
   if unused == 0 { return }
-  check_cached_are_kept(@cached, @counts, run)
+  check_cached_are_kept(@frames_by_slot, @counts, run)
   @space.give_back(run.cluster(), unused)
   if run.first >= @forwarding.end() { @pages -= unused.count_ones() }
-  proof cached_are_pages(@cached, @space, @forwarding.end())
+  proof cached_are_pages(@frames_by_slot, @space, @forwarding.end())
   if @state is :removed and @space.free_slots == @space.size {
     proof all_are_free(@space)
     proof no_sharers_no_flow(@counts, @forwarding)
@@ -252,7 +252,7 @@ pub fn Device.release(edit self, run: Run) {
   }
 }
 
-fn check_cached_are_kept(cached: Frames, counts: Sharers, run: Run) {
+fn check_cached_are_kept(cached: FramesBySlot, counts: Sharers, run: Run) {
   claim every offset in run.first..run.first + run.size {
     if cached.has(offset) { counts.of(offset) > 0 }
   }
@@ -265,25 +265,27 @@ fn check_cached_are_kept(cached: Frames, counts: Sharers, run: Run) {
   }
 }
 
-pub fn Device.uncached_pages(self) -> Size { @pages - @cached.size() }
+pub fn Device.uncached_pages(self) -> Size { @pages - @frames_by_slot.size() }
 
 // Records that a page on the disk now has clean entries.
 pub fn Device.cache(edit self, offset: Size, frame: Frame) {
   require offset >= @passed(), @sharers(offset) > 0
-  claim identical(self, Device { ..old self, cached: @cached }) and @has_same_sharers(old self)
+  claim identical(self, Device { ..old self, frames_by_slot: @frames_by_slot })
+    and @has_same_sharers(old self)
   claim @uncached_pages() == (old self).uncached_pages() - 1
 
-  @cached.add(offset, frame)
-  proof cached_are_pages(@cached, @space, @forwarding.end())
+  @frames_by_slot.add(offset, frame)
+  proof cached_are_pages(@frames_by_slot, @space, @forwarding.end())
 }
 
 // Forgets the frames of a run's cached pages, and returns them in order.
 pub fn Device.uncache(edit self, run: Run) -> List<Frame> {
-  claim identical(self, Device { ..old self, cached: @cached }) and @has_same_sharers(old self)
-  claim result.size == (old @cached).between(run.first, run.first + run.size)
+  claim identical(self, Device { ..old self, frames_by_slot: @frames_by_slot })
+    and @has_same_sharers(old self)
+  claim result.size == (old @frames_by_slot).between(run.first, run.first + run.size)
   claim @uncached_pages() == (old self).uncached_pages() + result.size and @is_uncached(run)
 
-  @cached.remove(run)
+  @frames_by_slot.remove(run)
 }
 
 pub fn Device.start_retiring(edit self) {
@@ -318,7 +320,7 @@ pub fn Device.pass_cluster(edit self) {
 // frames, so the caller has to forward each of them.
 pub fn Device.mark_moved(edit self, run: Run) {
   proved require @is_next(run), @is_uncached(run)
-  claim @passed() == run.first + run.size and identical(@cached, old @cached)
+  claim @passed() == run.first + run.size and identical(@frames_by_slot, old @frames_by_slot)
   claim @pages == old @pages - run.size and @state is :retiring and @has_same_sharers(old self)
   claim @awaits_slots(run)
 
@@ -332,7 +334,7 @@ pub fn Device.mark_moved(edit self, run: Run) {
 fn Device.pass_to(edit self, end: Size, moved: Size) {
   proved require @state is :retiring, @passed() < end <= @slots(), moved <= end - @passed()
   proved require every offset in @passed()..end { @has_page(offset) == (offset >= end - moved) }
-  proved require every offset in end - moved..end { not @cached.has(offset) }
+  proved require every offset in end - moved..end { not @frames_by_slot.has(offset) }
   claim @passed() == end and @pages == old @pages - moved and @state is :retiring
   claim @has_same_sharers(old self)
   claim @awaits_slots(Run { first: end - moved, size: moved })
@@ -342,7 +344,7 @@ fn Device.pass_to(edit self, end: Size, moved: Size) {
   @forwarding.pass_to(end)
   proof one_flow_changes(@counts, old @forwarding, @counts, @forwarding, end)
   @pages -= moved
-  proof cached_are_pages(@cached, @space, end)
+  proof cached_are_pages(@frames_by_slot, @space, end)
   if end % cluster_size == 0 { @disk.erase(end / cluster_size - 1) }
 }
 
@@ -367,20 +369,24 @@ pub fn Device.forward(edit self, offset: Size, to: Destination) {
 // Returns where a slot's page went, or none if it's still there.
 pub fn Device.forwarded(self, offset: Size) -> Destination? { @forwarding.get(offset) }
 
-pub inline fn Device.is_shared_and_parked(self, offset: Size, cache: Cache) -> Bool {
+pub inline fn Device.is_shared_and_parked(
+  self,
+  offset: Size,
+  slots_by_frame: SlotsByFrame,
+) -> Bool {
   some(:frame(frame)) = @forwarded(offset) else return false
 
   // One sharer may stand for several clean entries. A free slot's frame means nothing.
   sharers = @sharers(offset)
-  sharers > 1 or (sharers == 1 and cache.entries(frame) > 1)
+  sharers > 1 or (sharers == 1 and slots_by_frame.entries(frame) > 1)
 }
 
 // Returns the batch of a shared, parked page. It ends at any page that isn't shared, since that one
 // will stay in memory.
-pub fn Device.parked_batch(self, offset: Size, cache: Cache) -> Run {
+pub fn Device.parked_batch(self, offset: Size, slots_by_frame: SlotsByFrame) -> Run {
   var first = offset, end = offset + 1
-  while @joins_in_cluster(first) and @is_shared_and_parked(first - 1, cache) { first -= 1 }
-  while @joins_in_cluster(end) and @is_shared_and_parked(end, cache) { end += 1 }
+  while @joins_in_cluster(first) and @is_shared_and_parked(first - 1, slots_by_frame) { first -= 1 }
+  while @joins_in_cluster(end) and @is_shared_and_parked(end, slots_by_frame) { end += 1 }
   Run { first, size: end - first }
 }
 

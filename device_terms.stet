@@ -56,7 +56,7 @@ pub spec fn Device.has_page(self, offset: Int) -> Bool {
 
 // Whether none of a run's pages is recorded as cached.
 pub spec fn Device.is_uncached(self, run: Run) -> Bool {
-  every offset in run.first..run.first + run.size { not @cached.has(offset) }
+  every offset in run.first..run.first + run.size { not @frames_by_slot.has(offset) }
 }
 
 // Whether a run has been passed, but isn't forwarded to other slots. It's either parked, or has

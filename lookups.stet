@@ -13,21 +13,23 @@ fn SwapSpace.parked_in(self, slot: Slot) -> Frame? {
 }
 
 // Returns the frame of a page that's on a device and has clean entries.
-fn SwapSpace.cached_in(self, slot: Slot) -> Frame? { @devices[slot.device].cached.get(slot.offset) }
+fn SwapSpace.cached_in(self, slot: Slot) -> Frame? {
+  @devices[slot.device].frames_by_slot.get(slot.offset)
+}
 
 // Returns the slot that an entry names if it's swapped, or that its page is in if it's clean.
 fn SwapSpace.slot_of(self, entry: Entry) -> Slot? {
-  if entry.clean_frame() is some(frame) { @cache.slot(frame) } else { entry.slot() }
+  if entry.clean_frame() is some(frame) { @slots_by_frame.slot(frame) } else { entry.slot() }
 }
 
 fn swapped_slot(entry: Entry) -> Slot { entry.slot() else panic("the entry is swapped") }
 
 // Returns the slot that a frame's clean entries lead to.
 fn SwapSpace.cached_slot(self, frame: Frame) -> Slot {
-  claim @cache.slot_for(frame) == result and result.device < @devices.size
+  claim @slots_by_frame.slot_for(frame) == result and result.device < @devices.size
   claim @next_of(result) is none
 
-  slot = @cache.slot(frame)
+  slot = @slots_by_frame.slot(frame)
   if @devices[slot.device].forwarded(slot.offset) is some(:slot(_)) {
     panic("a page was moved without its clean entries")
   }

@@ -10,7 +10,7 @@ part of swapspace
 fn SwapSpace.move(edit self, number: u8, run: Run) {
   proved require number < @devices.size, @devices[number].is_next(run)
   proved require run.size <= usable_gap(@devices)
-  proved require @devices[number].cached.between(run.first, run.first + run.size) <= @room()
+  proved require @devices[number].frames_by_slot.between(run.first, run.first + run.size) <= @room()
   claim @has_moved(old self, number, run.first, run.size)
   claim every named: Name { @names(named) == (old self).names(named) }
 
@@ -43,7 +43,7 @@ fn copy_run(edit devices: [Device], number: u8, run: Run) {
 fn SwapSpace.park(edit self, edit memory: any Memory, number: u8, run: Run) {
   proved require number < @devices.size, @devices[number].is_next(run)
   proved require total_room(@devices) == 0
-    or @devices[number].cached.between(run.first, run.first + run.size) == run.size
+    or @devices[number].frames_by_slot.between(run.first, run.first + run.size) == run.size
   claim @has_moved(old self, number, run.first, run.size)
   claim every named: Name { @names(named) == (old self).names(named) }
 
@@ -53,13 +53,13 @@ fn SwapSpace.park(edit self, edit memory: any Memory, number: u8, run: Run) {
   var frames = take_frames(edit @reserved, run.size - cached.size)
   @parked += frames.size
   for frame in cached {
-    frames.insert(Int(@cache.slot(frame).offset) - run.first, frame)
+    frames.insert(Int(@slots_by_frame.slot(frame).offset) - run.first, frame)
   }
 
   if cached.size < run.size {
     edit pages = device.disk.read(run)
     for i, frame in frames {
-      if @cache.entries(frame) == 0 { memory.fill(frame, pages.chunk(i, @page_size)) }
+      if @slots_by_frame.entries(frame) == 0 { memory.fill(frame, pages.chunk(i, @page_size)) }
     }
   }
 
@@ -85,7 +85,7 @@ fn SwapSpace.write_parked(edit self, edit memory: any Memory, number: u8, run: R
 
   var cached = List<Frame>()
   move_to_new_slots(edit @devices, number, run, (edit source, edit pages) => {
-    cached = empty_frames(edit memory, @cache, source, run, edit pages)
+    cached = empty_frames(edit memory, @slots_by_frame, source, run, edit pages)
   })
 
   @parked -= run.size - cached.size
@@ -96,7 +96,7 @@ fn SwapSpace.write_parked(edit self, edit memory: any Memory, number: u8, run: R
 // the rest.
 fn empty_frames(
   edit memory: any Memory,
-  cache: Cache,
+  slots_by_frame: SlotsByFrame,
   device: Device,
   run: Run,
   edit pages: [u8],
@@ -105,7 +105,7 @@ fn empty_frames(
   for i in 0..run.size {
     some(:frame(frame)) = device.forwarded(run.first + i) else panic("the run is parked")
     pages.chunk(i, memory.page_size()).copy_from(memory.page(frame))
-    if cache.entries(frame) > 0 { kept.push(frame) } else { memory.release(frame) }
+    if slots_by_frame.entries(frame) > 0 { kept.push(frame) } else { memory.release(frame) }
   }
 
   kept
@@ -143,7 +143,8 @@ fn hand_over(edit source: Device, from: Run, edit target: Device, first_slot: Sl
   proved require source.awaits_slots(from), target.state is :active, first_slot.device < max_devices
   claim source.state == old source.state and source.slots() == (old source).slots()
   claim source.passed() == (old source).passed() and source.pages == old source.pages
-  claim source.room() == (old source).room() and identical(source.cached, old source.cached)
+  claim source.room() == (old source).room()
+    and identical(source.frames_by_slot, old source.frames_by_slot)
   claim every offset in from.first..from.first + from.size {
     source.forwarded(offset) is some(:slot(_))
   }

@@ -4,7 +4,8 @@
 // it. So the records imply how many entries name each slot. Every call is proved to change that
 // number by just as much as it changes the entries that it's given.
 //
-// A clean entry names a frame. The Cache counts those, and is a sharer of each such frame's slot.
+// A clean entry names a frame. `slots_by_frame` counts those, and each such frame is one sharer of
+// its slot.
 
 part of swapspace
 
@@ -21,8 +22,8 @@ internal spec fn has_name(entry: Entry, name: Name) -> Bool {
 // How many entries have a name, going by the records.
 internal spec fn SwapSpace.names(self, name: Name) -> Int {
   match name {
-    :slot(slot) => names_in(@devices, slot) - @cache.shares_of(slot)
-    :frame(frame) => @cache.entries_in(frame)
+    :slot(slot) => names_in(@devices, slot) - @slots_by_frame.shares_of(slot)
+    :frame(frame) => @slots_by_frame.entries_in(frame)
   }
 }
 
@@ -53,7 +54,7 @@ internal spec fn SwapSpace.names_but(self, entry: Entry, name: Name) -> Int {
 internal spec fn SwapSpace.caches(self, frame: Frame, slot: Slot) -> Bool {
   claim if result { @names(:frame(frame)) > 0 }
 
-  @cache.slot_for(frame) == slot
+  @slots_by_frame.slot_for(frame) == slot
 }
 
 // Whether a slot has any sharers. `allocate` never hands out one that has.
@@ -71,7 +72,7 @@ internal proof fn use_follows_names(space: SwapSpace, slot: Slot) {
   claim space.is_in_use(slot)
     == (space.names(:slot(slot)) > 0 or is_cached or any from: Slot { space.forwards(from, slot) })
 
-  shares_are_frames(space.cache, slot)
+  shares_are_frames(space.slots_by_frame, slot)
   prove every from: Slot {
     if space.forwards(from, slot) { space.is_in_use(slot) }
   } by {

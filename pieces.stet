@@ -38,7 +38,7 @@ fn SwapSpace.next_piece(
   spec source = @devices[number]
   claim if result is none { left < min(run.size, budget) }
   claim if result is some(piece) {
-    spec cached = source.cached.between(run.first, run.first + piece.run.size)
+    spec cached = source.frames_by_slot.between(run.first, run.first + piece.run.size)
     piece.run.first == run.first
       and 1 <= piece.run.size <= min(run.size, left)
       and if piece.is_moved {
@@ -108,7 +108,7 @@ fn SwapSpace.waits_for_next_step(
 // moved if there's a slot to spare.
 fn SwapSpace.route_of(self, number: u8, run: Run) -> Route {
   proved require number < @devices.size, run.size > 0
-  spec cached = @devices[number].cached
+  spec cached = @devices[number].frames_by_slot
   claim match result {
     :other_device(opening) => opening.gap == usable_gap(@devices)
       and cached.between(run.first, run.first + opening.pages) <= @room()
@@ -118,7 +118,7 @@ fn SwapSpace.route_of(self, number: u8, run: Run) -> Route {
 
   gap = usable_gap(@devices)
   if gap == 0 { return :memory }
-  pages = @devices[number].cached.longest_with(run, most: @room())
+  pages = @devices[number].frames_by_slot.longest_with(run, most: @room())
   if pages == 0 { :own_frames } else { :other_device(Opening { pages, gap }) }
 }
 
@@ -128,7 +128,7 @@ fn Route.piece_size(self, device: Device, run: Run) -> Size {
   claim result <= run.size
   claim match self {
     :other_device(opening) => 1 <= result <= min(opening.pages, opening.gap)
-    :own_frames => device.cached.between(run.first, run.first + result) == result
+    :own_frames => device.frames_by_slot.between(run.first, run.first + result) == result
     :memory => result == run.size
   }
 
@@ -139,7 +139,7 @@ fn Route.piece_size(self, device: Device, run: Run) -> Size {
       movable = Run { first: run.first, size: min(run.size, opening.pages) }
       device.batches.fit(movable, opening.gap).size
     }
-    :own_frames => device.cached.leading(run)
+    :own_frames => device.frames_by_slot.leading(run)
     :memory => run.size
   }
 }
@@ -149,7 +149,7 @@ fn Route.takes_request(self, device: Device, run: Run) -> Bool {
   match self {
     :other_device(_) => true
     :own_frames => false
-    :memory => device.cached.leading(run) < run.size
+    :memory => device.frames_by_slot.leading(run) < run.size
   }
 }
 
@@ -157,6 +157,6 @@ fn Route.leaves_first_in_frame(self, device: Device, run: Run) -> Bool {
   match self {
     :other_device(_) => false
     :own_frames => true
-    :memory => device.cached.get(run.first) is not none
+    :memory => device.frames_by_slot.get(run.first) is not none
   }
 }

@@ -24,7 +24,7 @@ pub proof fn named_slots_are_kept(kernel: Kernel, slot: Slot) {
   use_follows_names(kernel.space, slot)
 }
 
-// So a frame is known to the cache just while it has a clean entry, and then it leads to a slot.
+// So a frame has a record just while it has a clean entry, and then it leads to a slot.
 pub proof fn clean_entries_lead_to_slots(kernel: Kernel, frame: Frame) {
   claim (any entry in kernel.entries { entry.clean_frame() == frame })
     == any slot: Slot { kernel.space.caches(frame, slot) }

@@ -47,7 +47,7 @@ fn SwapSpace.slots_freed_by(self, entries: [Entry]) -> Size {
   for at, entry in entries {
     invariant slots == @freed_by_first(entries, at)
     invariant every frame: Frame {
-      if @is_only_sharer(frame) and @cache.entries_in(frame) > 1 {
+      if @is_only_sharer(frame) and @slots_by_frame.entries_in(frame) > 1 {
         (seen.get(frame) else 0) == naming(entries[..at], :frame(frame))
       }
     }
@@ -56,7 +56,7 @@ fn SwapSpace.slots_freed_by(self, entries: [Entry]) -> Size {
     if not @has_slot_to_itself(frame) { continue }
 
     // Most frames have one clean entry, and needn't be remembered.
-    all = @cache.entries(frame)
+    all = @slots_by_frame.entries(frame)
     if all > 1 { seen.increment(frame) }
     if all == 1 or seen[frame] >= all { slots += 1 }
   }
@@ -68,7 +68,7 @@ fn SwapSpace.slots_freed_by(self, entries: [Entry]) -> Size {
 fn SwapSpace.has_slot_to_itself(self, frame: Frame) -> Bool {
   claim result == @is_only_sharer(frame)
 
-  slot = @cache.slot(frame)
+  slot = @slots_by_frame.slot(frame)
   device = @devices[slot.device]
   device.state is :active and device.sharers(slot.offset) <= 1
 }
@@ -100,8 +100,8 @@ fn SwapSpace.give_up_places(edit self, edit entries: [Entry]) -> List<Frame> {
     }
 
     invariant every frame: Frame {
-      @cache.entries_in(frame)
-        == (old @cache).entries_in(frame) - naming((old entries)[..at], :frame(frame))
+      @slots_by_frame.entries_in(frame)
+        == (old @slots_by_frame).entries_in(frame) - naming((old entries)[..at], :frame(frame))
     }
 
     frame = entry.frame() else continue
@@ -114,8 +114,9 @@ fn SwapSpace.give_up_places(edit self, edit entries: [Entry]) -> List<Frame> {
 // Makes a clean entry private in its frame. It returns true if that frame is now the caller's.
 fn SwapSpace.give_up_place(edit self, edit entry: Entry, frame: Frame) -> Bool {
   proved require entry.clean_frame() == frame
-  spec frees_slot = (old self).is_only_sharer(frame) and (old @cache).entries_in(frame) == 1
-  claim entry.is_private() and @cache.has_gained(old @cache, frame, -1)
+  spec frees_slot =
+    (old self).is_only_sharer(frame) and (old @slots_by_frame).entries_in(frame) == 1
+  claim entry.is_private() and @slots_by_frame.has_gained(old @slots_by_frame, frame, -1)
   claim Int(frees_slot) <= total_room(@devices) - total_room(old @devices) <= 1
   claim @has_reserved_for_new_moves(old self) and @has_added_no_sharers(old self)
   claim every named: Name {
@@ -148,7 +149,7 @@ spec fn SwapSpace.is_last_sharer(self, entries: [Entry], at: Int) -> Bool {
 
 // Whether a frame's clean entries lead to a slot of an active device, and nothing else does.
 spec fn SwapSpace.is_only_sharer(self, frame: Frame) -> Bool {
-  @cache.slot_for(frame) is some(slot)
+  @slots_by_frame.slot_for(frame) is some(slot)
     and slot.device < @devices.size
     and @devices[slot.device].state is :active
     and sharers_in(@devices, slot) <= 1
@@ -157,7 +158,9 @@ spec fn SwapSpace.is_only_sharer(self, frame: Frame) -> Bool {
 // Whether each frame that was a slot's only sharer still is, unless it has no clean entries left.
 spec fn SwapSpace.has_added_no_sharers(self, before: SwapSpace) -> Bool {
   every frame: Frame {
-    if before.is_only_sharer(frame) and @cache.entries_in(frame) > 0 { @is_only_sharer(frame) }
+    if before.is_only_sharer(frame) and @slots_by_frame.entries_in(frame) > 0 {
+      @is_only_sharer(frame)
+    }
   }
 }
 

@@ -23,7 +23,7 @@ pub fn SwapSpace.relink(
   }
 
   @follow_moves(edit entries)
-  if @parked == 0 and @cache.is_empty() { return 0 }
+  if @parked == 0 and @slots_by_frame.is_empty() { return 0 }
 
   var resident = 0
   for at in 0..entries.size {
@@ -33,7 +33,7 @@ pub fn SwapSpace.relink(
 
     slot = @slot_of(entries[at]) else continue
     frame = @parked_in(slot) else continue
-    if not @devices[slot.device].is_shared_and_parked(slot.offset, @cache) {
+    if not @devices[slot.device].is_shared_and_parked(slot.offset, @slots_by_frame) {
       resident += Int(entries[at].is_swapped())
       @take_parked(edit entries[at], frame)
     } else if @room() > 0 {
@@ -76,13 +76,13 @@ fn SwapSpace.take_parked(edit self, edit entry: Entry, frame: Frame) {
 // name.
 fn SwapSpace.parked_neighbors(self, entries: [Entry], slot: Slot) -> Run {
   proved require @spare_slots() > 0, slot.device < @devices.size
-  proved require @devices[slot.device].is_shared_and_parked(slot.offset, @cache)
+  proved require @devices[slot.device].is_shared_and_parked(slot.offset, @slots_by_frame)
   claim result.has(slot.offset) and result.size <= min(usable_gap(@devices), @spare_slots())
   claim @devices[slot.device].awaits_slots(result)
 
   device = @devices[slot.device]
   most = min(usable_gap(@devices), @room())
-  batch = device.parked_batch(slot.offset, @cache)
+  batch = device.parked_batch(slot.offset, @slots_by_frame)
 
   // A batch that has to be parted still gives the largest piece that it can.
   if batch.size > most {
@@ -94,8 +94,8 @@ fn SwapSpace.parked_neighbors(self, entries: [Entry], slot: Slot) -> Run {
     next = slot.plus(i)
     if @slot_of(entry) != next { break }
     if next.offset < end { continue }
-    if not device.is_shared_and_parked(end, @cache) { break }
-    next_end = device.parked_batch(end, @cache).end()
+    if not device.is_shared_and_parked(end, @slots_by_frame) { break }
+    next_end = device.parked_batch(end, @slots_by_frame).end()
     if next_end - batch.first > most { break }
     end = next_end
   }

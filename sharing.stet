@@ -14,7 +14,7 @@ pub fn SwapSpace.share(edit self, entry: Entry) -> Entry {
 
   if not entry.is_swapped() {
     frame = entry.frame() else panic("the entry is clean")
-    @cache.join(frame)
+    @slots_by_frame.join(frame)
     return Entry.clean(frame, entry.flags())
   }
 
@@ -28,7 +28,7 @@ pub fn SwapSpace.sharers(self, entry: Entry) -> Size {
   require entry.is_swapped() or entry.is_clean()
 
   slot = @home(@slot_of(entry) else panic("the entry is swapped or clean"))
-  clean = if @frame_of(slot) is some(frame) { @cache.entries(frame) } else { 0 }
+  clean = if @frame_of(slot) is some(frame) { @slots_by_frame.entries(frame) } else { 0 }
 
   // The device has counted the clean ones as one.
   @devices[slot.device].sharers(slot.offset) + max(clean - 1, 0)
@@ -137,7 +137,7 @@ fn release_one(edit devices: [Device], slot: Slot) {
     names_in(devices, named) == names_in(old devices, named) - Int(named == slot)
   }
 
-  claim if before.cached.has(slot.offset) { not loses_page }
+  claim if before.frames_by_slot.has(slot.offset) { not loses_page }
   claim pages_to_move(devices)
     == pages_to_move(old devices) - Int(loses_page and before.state is :retiring)
   claim total_room(devices) == total_room(old devices) + Int(loses_page and before.state is :active)

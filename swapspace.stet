@@ -12,7 +12,7 @@ pub module
 part caching, eviction, faults, following, lookups, moving, naming, pieces, regrouping, relinking
 part reserved_frames, retirement, sharing, proofs/swapspace
 
-import ./cache { Cache, shares_are_frames }
+import ./slots_by_frame { SlotsByFrame, shares_are_frames }
 import ./device {
   Device, allocate, forwarded_to_counts_slots, pages_are_counted, pages_to_move, total_room,
   usable_gap,
@@ -38,7 +38,7 @@ pub type SlotCount = Int where 1 <= it <= max_slots
 pub unique type SwapSpace {
   pub readonly page_size: Size,
   devices: List<Device> = [],
-  cache: Cache,
+  slots_by_frame: SlotsByFrame,
   // Frames that retirements will need, and the number of parked pages that have no clean entries.
   reserved: List<Frame> = [],
   parked: Size = 0,
@@ -102,7 +102,7 @@ pub fn SwapSpace.new(page_size: Size = 4096) -> SwapSpace {
   claim every named: Name { result.names(named) == 0 }
   claim result.has_page_for_each_frame()
 
-  SwapSpace { page_size, cache: Cache.new() }
+  SwapSpace { page_size, slots_by_frame: SlotsByFrame.new() }
 }
 
 // Adds a simulated device, and returns its number. Speeds are only compared, and higher is faster.

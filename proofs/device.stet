@@ -9,7 +9,7 @@ proof fn used_or_free(device: Device, from: Int) {
     == offsets.size
 }
 
-proof fn cached_are_pages(cached: Frames, space: FreeSpace, from: Int) {
+proof fn cached_are_pages(cached: FramesBySlot, space: FreeSpace, from: Int) {
   require 0 <= from <= space.size
   require every offset: Int {
     if cached.has(offset) { from <= offset < space.size and not space.is_free(offset) }
@@ -30,7 +30,7 @@ pub proof fn pages_are_counted(devices: [Device], number: Int, run: Run) {
 
   device = devices[number]
   free_from_skips(device.space, device.passed(), run.first, run.first + run.size)
-  cached_are_pages(device.cached, device.space, run.first + run.size)
+  cached_are_pages(device.frames_by_slot, device.space, run.first + run.size)
 }
 
 proof fn one_flow_changes(

@@ -1,31 +1,32 @@
-// Records the frames of the pages that are on one device's disk and have clean entries.
+// Maps one device's slots to frames, for the pages that are on its disk and have clean entries.
+// SlotsByFrame is the map back.
 
 import sorted { SortedMap }
 import ./entry { Frame }
 import ./runs { Run }
 
 // The keys are the slots' offsets.
-pub type Frames { frames: SortedMap<u32, Frame> }
+pub type FramesBySlot { frames: SortedMap<u32, Frame> }
   claim @frames.is_valid()
 
-pub spec fn Frames.has(self, offset: Int) -> Bool {
+pub spec fn FramesBySlot.has(self, offset: Int) -> Bool {
   opaque
 
   0 <= offset <= u32.max_value() and @frames.has(u32(offset))
 }
 
 // Counts the slots from `first` up to `end` that have frames.
-pub spec fn Frames.between(self, first: Int, end: Int) -> Int {
+pub spec fn FramesBySlot.between(self, first: Int, end: Int) -> Int {
   range_list(first, end).count(offset => @has(offset))
 }
 
-pub fn Frames.new() -> Frames {
+pub fn FramesBySlot.new() -> FramesBySlot {
   claim result.size() == 0 and every offset: Int { not result.has(offset) }
 
-  Frames { frames: SortedMap.new() }
+  FramesBySlot { frames: SortedMap.new() }
 }
 
-pub fn Frames.size(self) -> Size {
+pub fn FramesBySlot.size(self) -> Size {
   claim if result == 0 {
     every offset: Int { not @has(offset) }
   }
@@ -33,14 +34,14 @@ pub fn Frames.size(self) -> Size {
   @frames.size
 }
 
-pub inline fn Frames.get(self, offset: Size) -> Frame? {
+pub inline fn FramesBySlot.get(self, offset: Size) -> Frame? {
   claim (result is not none) == @has(offset)
 
   if @size() == 0 { return none }
   @frames.get(try u32.of(offset))
 }
 
-pub fn Frames.add(edit self, offset: Size, frame: Frame) {
+pub fn FramesBySlot.add(edit self, offset: Size, frame: Frame) {
   claim @size() == (old self).size() + 1
   claim every other: Int { @has(other) == (other == offset or (old self).has(other)) }
 
@@ -48,7 +49,7 @@ pub fn Frames.add(edit self, offset: Size, frame: Frame) {
 }
 
 // Forgets a run's frames, and returns them in order.
-pub fn Frames.remove(edit self, run: Run) -> List<Frame> {
+pub fn FramesBySlot.remove(edit self, run: Run) -> List<Frame> {
   claim result.size == (old self).between(run.first, run.first + run.size)
   claim @size() == (old self).size() - result.size
   claim every offset: Int {
@@ -71,7 +72,7 @@ pub fn Frames.remove(edit self, run: Run) -> List<Frame> {
 }
 
 // Returns the size of the longest start of a run in which at most `most` slots have frames.
-pub fn Frames.longest_with(self, run: Run, most: Size) -> Size {
+pub fn FramesBySlot.longest_with(self, run: Run, most: Size) -> Size {
   claim result <= run.size and @between(run.first, run.first + result) <= most
   claim result == run.size
     or (@has(run.first + result) and @between(run.first, run.first + result) == most)
@@ -90,7 +91,7 @@ pub fn Frames.longest_with(self, run: Run, most: Size) -> Size {
 }
 
 // Returns how many of a run's first slots all have frames.
-pub fn Frames.leading(self, run: Run) -> Size {
+pub fn FramesBySlot.leading(self, run: Run) -> Size {
   claim result <= run.size and every offset in run.first..run.first + result { @has(offset) }
   claim result == run.size or not @has(run.first + result)
   claim terminates
@@ -101,7 +102,7 @@ pub fn Frames.leading(self, run: Run) -> Size {
 }
 
 // There are no more frames than there are slots that could have them.
-pub proof fn frames_fit(frames: Frames, offsets: [Int]) {
+pub proof fn frames_fit(frames: FramesBySlot, offsets: [Int]) {
   require every offset: Int {
     if frames.has(offset) { offsets.has(offset) }
   }

@@ -1,4 +1,5 @@
-// Records, for each frame that has clean entries, how many it has and which slot its page is in.
+// Maps each frame that has clean entries to its page's slot, on any device, and counts those
+// entries. Each device's FramesBySlot is the map the other way.
 //
 // A clean entry only has room for its frame, so this is how it leads to its slot. A device counts a
 // frame's clean entries as one sharer between them, so that a move can take them all along at once.
@@ -9,12 +10,12 @@ import ./entry { Frame, Slot }
 data Page { slot: Slot, entries: u32 }
 
 // Unlike a Map, a SortedMap never stops to rehash, so steps stay small. It also takes less memory.
-pub type Cache { pages: SortedMap<Frame, Page> }
+pub type SlotsByFrame { pages: SortedMap<Frame, Page> }
   claim @pages.is_valid()
   claim every page in @pages.entries() { page.value.entries > 0 }
 
 // The number of clean entries that a frame has.
-pub spec fn Cache.entries_in(self, frame: Frame) -> Int {
+pub spec fn SlotsByFrame.entries_in(self, frame: Frame) -> Int {
   opaque
 
   claim result >= 0
@@ -23,7 +24,7 @@ pub spec fn Cache.entries_in(self, frame: Frame) -> Int {
 }
 
 // The slot that a frame's clean entries lead to, if it has any.
-pub spec fn Cache.slot_for(self, frame: Frame) -> Slot? {
+pub spec fn SlotsByFrame.slot_for(self, frame: Frame) -> Slot? {
   opaque
 
   claim (result is none) == (@entries_in(frame) == 0)
@@ -32,7 +33,7 @@ pub spec fn Cache.slot_for(self, frame: Frame) -> Slot? {
 }
 
 // The number of frames whose clean entries lead to a slot. Each has one share of it.
-pub spec fn Cache.shares_of(self, slot: Slot) -> Int {
+pub spec fn SlotsByFrame.shares_of(self, slot: Slot) -> Int {
   opaque
 
   claim result >= 0
@@ -41,42 +42,42 @@ pub spec fn Cache.shares_of(self, slot: Slot) -> Int {
 }
 
 // Whether one frame has `more` clean entries than it had, and the others have as many.
-pub spec fn Cache.has_gained(self, before: Cache, frame: Frame, more: Int) -> Bool {
+pub spec fn SlotsByFrame.has_gained(self, before: SlotsByFrame, frame: Frame, more: Int) -> Bool {
   every other: Frame {
     @entries_in(other) == before.entries_in(other) + if other == frame { more } else { 0 }
   }
 }
 
-pub proof fn shares_are_frames(cache: Cache, slot: Slot) {
-  claim (cache.shares_of(slot) > 0) == any frame: Frame { cache.slot_for(frame) == slot }
+pub proof fn shares_are_frames(slots: SlotsByFrame, slot: Slot) {
+  claim (slots.shares_of(slot) > 0) == any frame: Frame { slots.slot_for(frame) == slot }
 
-  prove every page in cache.pages.entries() { cache.slot_for(page.key) == page.value.slot }
+  prove every page in slots.pages.entries() { slots.slot_for(page.key) == page.value.slot }
 }
 
-pub fn Cache.new() -> Cache {
+pub fn SlotsByFrame.new() -> SlotsByFrame {
   claim every frame: Frame { result.entries_in(frame) == 0 }
   claim every slot: Slot { result.shares_of(slot) == 0 }
 
-  Cache { pages: SortedMap.new() }
+  SlotsByFrame { pages: SortedMap.new() }
 }
 
-pub fn Cache.is_empty(self) -> Bool { @pages.is_empty() }
+pub fn SlotsByFrame.is_empty(self) -> Bool { @pages.is_empty() }
 
 // Returns how many clean entries a frame has.
-pub inline fn Cache.entries(self, frame: Frame) -> Size {
+pub inline fn SlotsByFrame.entries(self, frame: Frame) -> Size {
   claim result == @entries_in(frame)
 
   if @is_empty() { 0 } else { @pages.get(frame)?.entries else 0 }
 }
 
-pub fn Cache.slot(self, frame: Frame) -> Slot {
+pub fn SlotsByFrame.slot(self, frame: Frame) -> Slot {
   claim @slot_for(frame) == result
 
   @page(frame).slot
 }
 
 // Records a frame's first clean entry.
-pub fn Cache.add(edit self, frame: Frame, slot: Slot) {
+pub fn SlotsByFrame.add(edit self, frame: Frame, slot: Slot) {
   claim @has_gained(old self, frame, 1) and @slot_for(frame) == slot
   claim every other: Slot {
     @shares_of(other) == (old self).shares_of(other) + Int(other == slot)
@@ -88,7 +89,7 @@ pub fn Cache.add(edit self, frame: Frame, slot: Slot) {
 }
 
 // Records another.
-pub fn Cache.join(edit self, frame: Frame) {
+pub fn SlotsByFrame.join(edit self, frame: Frame) {
   claim @has_gained(old self, frame, 1)
   claim every slot: Slot { @shares_of(slot) == (old self).shares_of(slot) }
 
@@ -98,7 +99,7 @@ pub fn Cache.join(edit self, frame: Frame) {
 }
 
 // Takes a clean entry from a frame, and returns true if that was the last.
-pub fn Cache.leave(edit self, frame: Frame) -> Bool {
+pub fn SlotsByFrame.leave(edit self, frame: Frame) -> Bool {
   claim @has_gained(old self, frame, -1) and result == (@entries_in(frame) == 0)
   claim every other: Frame {
     @slot_for(other) is none or @slot_for(other) == (old self).slot_for(other)
@@ -120,7 +121,7 @@ pub fn Cache.leave(edit self, frame: Frame) -> Bool {
 }
 
 // Records that a frame's page has been moved to another slot.
-pub fn Cache.move(edit self, frame: Frame, slot: Slot) {
+pub fn SlotsByFrame.move(edit self, frame: Frame, slot: Slot) {
   claim @has_gained(old self, frame, 0) and @slot_for(frame) == slot
   claim every other: Slot {
     @shares_of(other)
@@ -130,6 +131,6 @@ pub fn Cache.move(edit self, frame: Frame, slot: Slot) {
   _ = @pages.put(frame, Page { ..@page(frame), slot })
 }
 
-fn Cache.page(self, frame: Frame) -> Page {
+fn SlotsByFrame.page(self, frame: Frame) -> Page {
   @pages.get(frame) else panic("a clean entry's frame isn't in the cache")
 }
