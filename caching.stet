@@ -45,7 +45,8 @@ fn SwapSpace.is_needed_by_others(self, frame: Frame) -> Bool {
   if device.sharers(slot.offset) == 1 { return false }
 
   // The others are swapped. The frame may be the page's only copy, or the only place for it to go.
-  @parked_in(slot) is not none or (device.state is :retiring and @shortfall() >= @reserved.size)
+  @frame_of_parked_slot(slot) is not none
+    or (device.state is :retiring and @shortfall() >= @reserved.size)
 }
 
 // Makes a swapped entry clean, in a frame that's new for its page.
@@ -69,7 +70,7 @@ fn SwapSpace.cache_page(edit self, edit entry: Entry, frame: Frame) {
 fn SwapSpace.map_frame(edit self, edit entry: Entry, frame: Frame) {
   proved require entry.slot() is some(named)
     and named.device < @devices.size
-    and @frame_of(named) is not none
+    and @frame_of_slot_in_memory(named) is not none
   claim entry.is_clean() and pages_to_move(@devices) == pages_to_move(old @devices)
   claim every named: Name {
     @names_but(entry, named) == (old self).names_but(old entry, named)
@@ -105,8 +106,8 @@ fn SwapSpace.leave_frame(edit self, frame: Frame) -> Bool {
     if (old self).next_of(slot) is none { @next_of(slot) is none }
   }
 
-  slot = @cached_slot(frame)
-  is_parked = @parked_in(slot) is not none
+  slot = @slot_of_cached_frame(frame)
+  is_parked = @frame_of_parked_slot(slot) is not none
   is_needed = @is_needed_by_others(frame)
   if not @slots_by_frame.leave(frame) { return false }
   if not is_parked { uncache_one(edit @devices, slot) }

@@ -45,6 +45,8 @@ pub fn Entry.empty() -> Entry {
   Entry { bits: 0 }
 }
 
+// Returns a private entry for a frame. Clean entries are resident too, but only a SwapSpace can
+// make those.
 pub fn Entry.resident(frame: Frame, flags: Flags = 0) -> Entry {
   claim result.frame() == frame and result.slot() is none and result.flags() == flags
   claim result.is_private()

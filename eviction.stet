@@ -125,7 +125,7 @@ inline fn SwapSpace.write_out(
       @devices,
       allocated.with_item_at(number, allocated[number].with_disk(@devices[number].disk)),
     )
-    invariant name_run(neighbors[..i], number, Run { first: run.first, size: i })
+    invariant are_swapped_to_run(neighbors[..i], number, Run { first: run.first, size: i })
 
     frame = neighbors[i].frame() else panic("the neighbors are resident")
     pages.chunk(i, @page_size).copy_from(memory.page(frame))
@@ -184,7 +184,7 @@ fn SwapSpace.unmap_frame(edit self, edit entry: Entry, frame: Frame) -> Bool {
     @names_but(entry, named) == (old self).names_but(old entry, named)
   }
 
-  slot = @cached_slot(frame)
+  slot = @slot_of_cached_frame(frame)
   @devices[slot.device].share(slot.offset)
   proof device_changes(old @devices, @devices, slot.device)
   entry = Entry.swapped(slot, entry.flags())

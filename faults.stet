@@ -25,7 +25,7 @@ pub fn SwapSpace.fault(
   }
 
   @begin_fault(edit memory, edit entries, at, limit)
-  if @frame_of(swapped_slot(entries[at])) is some(frame) {
+  if @frame_of_slot_in_memory(swapped_slot(entries[at])) is some(frame) {
     @take_from_memory(edit memory, edit entries[at], frame)
     return 1
   }
@@ -64,7 +64,7 @@ pub fn SwapSpace.read_fault(
 
   @begin_fault(edit memory, edit entries, at, limit)
   slot = swapped_slot(entries[at])
-  if @frame_of(slot) is some(frame) {
+  if @frame_of_slot_in_memory(slot) is some(frame) {
     @map_frame(edit entries[at], frame)
     return 1
   }
@@ -97,12 +97,12 @@ inline fn SwapSpace.begin_fault(
   at: Size,
   limit: Size,
 ) {
-  reach = min(limit, cluster_size) - 1
-  start = max(at - reach, 0)
-  end = min(at + reach + 1, entries.size)
+  most_pages = min(limit, cluster_size)
+  start = max(at - most_pages + 1, 0)
+  end = min(at + most_pages, entries.size)
   @follow_moves(edit entries[start..end])
   proof piece_changes(old entries, entries, start, end)
-  @return_spare_frames(edit memory, most: reach + 1)
+  @return_spare_frames(edit memory, most: most_pages)
 }
 
 // Makes a swapped entry private, if its page is in memory. The page's last sharer gets the frame
@@ -111,7 +111,7 @@ fn SwapSpace.take_from_memory(edit self, edit memory: any Memory, edit entry: En
     fails SwapError {
   proved require entry.slot() is some(slot)
     and slot.device < @devices.size
-    and @frame_of(slot) == shared
+    and @frame_of_slot_in_memory(slot) == shared
   claim pages_to_move(@devices) == pages_to_move(old @devices)
   claim if succeeds { entry.is_private() } else { memory.free_frames() == 0 }
   claim every named: Name {
@@ -245,7 +245,7 @@ fn SwapSpace.read_clean(
     }
 
     slot = entry.slot() else continue
-    if @cached_in(slot) is some(frame) {
+    if @frame_of_cached_slot(slot) is some(frame) {
       @map_frame(edit entry, frame)
     } else {
       frame = memory.allocate()
@@ -299,14 +299,15 @@ fn SwapSpace.neighbors_to_read(self, entries: [Entry], at: Size, limit: Size, fr
 
   slot = swapped_slot(entries[at])
   (earlier, later) = @possible_neighbors(entries, at, slot)
-  (after, frames_left) = @reach(entries, at, step: 1, min(later, limit - 1), frames - 1)
-  (before, _) = @reach(entries, at, step: -1, min(earlier, limit - 1 - after), frames_left)
+  (after, frames_left) = @farthest_neighbor(entries, at, step: 1, min(later, limit - 1), frames - 1)
+  (before, _) =
+    @farthest_neighbor(entries, at, step: -1, min(earlier, limit - 1 - after), frames_left)
   Run { first: Int(slot.offset) - before, size: before + 1 + after }
 }
 
 // Goes up to `most` steps from `entries[at]`. Returns how far off the last swapped neighbor is that
 // the frames allow, and how many of them are left.
-fn SwapSpace.reach(
+fn SwapSpace.farthest_neighbor(
   self,
   entries: [Entry],
   at: Size,
@@ -317,21 +318,21 @@ fn SwapSpace.reach(
   claim result.0 <= most
 
   slot = swapped_slot(entries[at])
-  var reach = 0, frames_left = frames
+  var farthest = 0, frames_left = frames
   for distance in 1..most + 1 {
     entry = entries[at + step * distance]
     next = slot.plus(step * distance)
-    if @slot_of(entry) != next { break }
+    if @slot_of_sharer(entry) != next { break }
     if entry.is_clean() { continue }
-    if @cached_in(next) is none {
+    if @frame_of_cached_slot(next) is none {
       if frames_left == 0 { break }
       frames_left -= 1
     }
 
-    reach = distance
+    farthest = distance
   }
 
-  (reach, frames_left)
+  (farthest, frames_left)
 }
 
 // Returns how many entries before `entries[at]`, and how many after, could be in one request with

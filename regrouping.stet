@@ -123,7 +123,7 @@ fn SwapSpace.give_up_place(edit self, edit entry: Entry, frame: Frame) -> Bool {
     @names_but(entry, named) == (old self).names_but(old entry, named)
   }
 
-  slot = @cached_slot(frame)
+  slot = @slot_of_cached_frame(frame)
   device = @devices[slot.device]
   has_to_move = device.state is :retiring and device.sharers(slot.offset) > 1
   entry = Entry.resident(frame, entry.flags())

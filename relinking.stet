@@ -31,8 +31,8 @@ pub fn SwapSpace.relink(
       @names_besides(entries, named) == (old self).names_besides(old entries, named)
     }
 
-    slot = @slot_of(entries[at]) else continue
-    frame = @parked_in(slot) else continue
+    slot = @slot_of_sharer(entries[at]) else continue
+    frame = @frame_of_parked_slot(slot) else continue
     if not @devices[slot.device].is_shared_and_parked(slot.offset, @slots_by_frame) {
       resident += Int(entries[at].is_swapped())
       @take_parked(edit entries[at], frame)
@@ -54,7 +54,7 @@ pub fn SwapSpace.forwarded_slots(self) -> Size {
 // Gives a parked page's frame to its only sharer, which becomes private.
 fn SwapSpace.take_parked(edit self, edit entry: Entry, frame: Frame) {
   proved require if entry.slot() is some(slot) {
-    slot.device < @devices.size and @parked_in(slot) is not none
+    slot.device < @devices.size and @frame_of_parked_slot(slot) is not none
   }
 
   claim if (old self).has_page_for_each_frame() { @has_page_for_each_frame() }
@@ -92,7 +92,7 @@ fn SwapSpace.parked_neighbors(self, entries: [Entry], slot: Slot) -> Run {
   var end = batch.end()
   for i, entry in entries.first_items(cluster_size - Int(slot.offset) % cluster_size) {
     next = slot.plus(i)
-    if @slot_of(entry) != next { break }
+    if @slot_of_sharer(entry) != next { break }
     if next.offset < end { continue }
     if not device.is_shared_and_parked(end, @slots_by_frame) { break }
     next_end = device.parked_batch(end, @slots_by_frame).end()

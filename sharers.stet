@@ -1,4 +1,7 @@
-// Counts the entries that name each slot of a device, in one byte for each slot.
+// Counts the sharers of each slot of a device, in one byte for each slot.
+//
+// A slot has a sharer for each swapped entry that names it, and one for all of the clean entries in
+// its page's frame. It also has those of any slot that's forwarded to it.
 //
 // A count stops at 255, and the rest of it goes in a table for its cluster. That table only exists
 // while one of the cluster's slots needs it.

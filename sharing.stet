@@ -27,8 +27,12 @@ pub fn SwapSpace.share(edit self, entry: Entry) -> Entry {
 pub fn SwapSpace.sharers(self, entry: Entry) -> Size {
   require entry.is_swapped() or entry.is_clean()
 
-  slot = @home(@slot_of(entry) else panic("the entry is swapped or clean"))
-  clean = if @frame_of(slot) is some(frame) { @slots_by_frame.entries(frame) } else { 0 }
+  slot = @home(@slot_of_sharer(entry) else panic("the entry is swapped or clean"))
+  clean = if @frame_of_slot_in_memory(slot) is some(frame) {
+    @slots_by_frame.entries(frame)
+  } else {
+    0
+  }
 
   // The device has counted the clean ones as one.
   @devices[slot.device].sharers(slot.offset) + max(clean - 1, 0)
@@ -79,7 +83,7 @@ fn SwapSpace.let_go(edit self, edit memory: any Memory, entries: [Entry]) -> Siz
 
   if entries[0].frame() is some(frame) { memory.release(frame) }
   slot = entries[0].slot() else return 1
-  if @parked_in(slot) is some(frame) {
+  if @frame_of_parked_slot(slot) is some(frame) {
     if @leave_in_memory(slot) { memory.release(frame) }
     return 1
   }
@@ -110,7 +114,7 @@ fn SwapSpace.release_run(edit self, number: u8, run: Run) {
 // Takes a swapped entry from the sharers of a page that's in memory. If that was the last, the page
 // was parked. Then it returns true, and the frame is now the caller's.
 fn SwapSpace.leave_in_memory(edit self, slot: Slot) -> Bool {
-  proved require slot.device < @devices.size, @frame_of(slot) is not none
+  proved require slot.device < @devices.size, @frame_of_slot_in_memory(slot) is not none
   claim pages_to_move(@devices) == pages_to_move(old @devices)
   claim total_room(@devices) == total_room(old @devices)
   claim every other: Slot {

@@ -14,14 +14,14 @@ proof fn resident_is_private_or_clean(entries: [Entry]) {
 }
 
 // Whether some entries name the slots of a run, in order.
-spec fn name_run(entries: [Entry], device: u8, run: Run) -> Bool {
+spec fn are_swapped_to_run(entries: [Entry], device: u8, run: Run) -> Bool {
   entries.size == run.size and every i, entry in entries {
     entry.slot() is some(slot) and slot.device == device and slot.offset == run.first + i
   }
 }
 
 proof fn run_is_named_once(entries: [Entry], device: u8, run: Run) {
-  require name_run(entries, device, run)
+  require are_swapped_to_run(entries, device, run)
   claim every named: Name { naming(entries, named) == Int(is_in_run(named, device, run)) } by {
     prove every end in 0..=entries.size {
       naming(entries[..end], named) == Int(is_in_run(named, device, Run { ..run, size: end }))
