@@ -3,16 +3,14 @@
 import random
 import swapspace { Entry, Memory, Ram, SwapSpace }
 import ./measure { check_bookkeeping, resident_bytes, skip_if_unmeasurable }
+import ./numbered_pages { check_page, numbered_page }
 
 const slots = 1 << 24
 const pages = 1 << 20
 const page_size = 4
 
 fn check_pages(ram: Ram, entries: [Entry]) {
-  for at, entry in entries {
-    frame = entry.frame() else panic("a page isn't resident")
-    if ram.page(frame).load_le32(0) != at { panic("a page came back with other bytes") }
-  }
+  for at, entry in entries { check_page(ram, entry, at) }
 }
 
 fn main() {
@@ -24,11 +22,7 @@ fn main() {
 
   // Frames and slots are both scattered, which takes the most memory.
   var parent = Entry.empty_table(pages)
-  for at in order {
-    frame = ram.allocate()
-    ram.fill(frame, u32(at).le_bytes())
-    parent[at] = Entry.resident(frame)
-  }
+  for at in order { parent[at] = numbered_page(edit ram, at) }
 
   fast = space.add_device(slots, speed: 2)
   space.evict(edit ram, edit parent)

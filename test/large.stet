@@ -2,6 +2,7 @@
 // memory that the bookkeeping really takes. With 4 KiB pages, that would be 64 GiB of swap.
 import swapspace { Entry, Memory, Ram, SwapSpace }
 import ./measure { check_bookkeeping, resident_bytes, skip_if_unmeasurable }
+import ./numbered_pages { check_page, numbered_page }
 
 const pages = 1 << 24
 const page_size = 4
@@ -21,9 +22,7 @@ fn main() {
 
   fast = space.add_device(pages, speed: 2)
   for at in 0..pages {
-    frame = ram.allocate()
-    ram.fill(frame, u32(at).le_bytes())
-    parent[at] = Entry.resident(frame)
+    parent[at] = numbered_page(edit ram, at)
     if (at + 1) % batch == 0 { space.evict(edit ram, edit parent[at + 1 - batch..at + 1]) }
   }
 
@@ -43,8 +42,7 @@ fn main() {
   space.discard(edit ram, edit child)
   for at in 0..pages {
     if parent[at].is_swapped() { space.fault(edit ram, edit parent, at) }
-    frame = parent[at].frame() else panic("the page didn't come back")
-    if ram.page(frame).load_le32(0) != at { panic("a page came back with other bytes") }
+    check_page(ram, parent[at], at)
     space.discard(edit ram, edit parent[at..at + 1])
   }
 

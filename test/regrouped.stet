@@ -2,6 +2,7 @@
 // checks their bytes, and counts the reads that bring them back.
 import random
 import swapspace { Entry, Memory, Ram, SwapSpace }
+import ./numbered_pages { check_page, numbered_page }
 
 const pages = 1 << 20
 const page_size = 4
@@ -11,8 +12,7 @@ fn read_back(edit space: SwapSpace, edit ram: Ram, edit entries: [Entry]) -> Int
   before = space.info(0).traffic.reads
   for at in 0..pages {
     if entries[at].is_swapped() { space.read_fault(edit ram, edit entries, at) }
-    frame = entries[at].frame() else panic("a page isn't resident")
-    if ram.page(frame).load_le32(0) != at { panic("a page came back with other bytes") }
+    check_page(ram, entries[at], at)
   }
 
   space.info(0).traffic.reads - before
@@ -32,9 +32,7 @@ fn main() {
   _ = space.add_device(pages, speed: 0)
   rng.shuffle(edit order)
   for at in order {
-    frame = ram.allocate()
-    ram.fill(frame, u32(at).le_bytes())
-    entries[at] = Entry.resident(frame)
+    entries[at] = numbered_page(edit ram, at)
     space.evict(edit ram, edit entries[at..at + 1])
   }
 

@@ -1,6 +1,7 @@
 // Moves 8 million shared pages, in batches of 16, onto devices whose gaps are all 40 slots: first
 // directly, and then through memory. Each batch still has to come back in one read.
 import swapspace { Entry, Memory, Ram, SwapSpace }
+import ./numbered_pages { check_page, numbered_page }
 
 const pages = 1 << 23
 const page_size = 4
@@ -31,12 +32,7 @@ fn empty(edit space: SwapSpace, edit ram: Ram, device: u8) {
 fn main() {
   var ram = Ram.new(2 * pages, page_size), space = SwapSpace.new(page_size)
   first = space.add_device(pages, speed: 0)
-  var parent = List.filled_by(pages, at => {
-    frame = ram.allocate()
-    ram.fill(frame, u32(at).le_bytes())
-    Entry.resident(frame)
-  })
-
+  var parent = List.filled_by(pages, at => numbered_page(edit ram, at))
   for at in 0..pages by batch { space.evict(edit ram, edit parent[at..at + batch]) }
   var child = parent.map(entry => space.share(entry))
 
@@ -51,8 +47,7 @@ fn main() {
       panic("a batch was parted")
     }
 
-    frame = child[at].frame() else panic("the page didn't come back")
-    if ram.page(frame).load_le32(0) != at { panic("a page came back with other bytes") }
+    check_page(ram, child[at], at)
   }
 
   if space.info(third).traffic.reads != pages / batch { panic("a batch didn't take one read") }
