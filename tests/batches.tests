@@ -3,14 +3,6 @@ import ./helpers { Machine, devices_of, numbers }
 
 fn Machine.add_fast(edit self) -> u8 { @space.add_device(64, speed: 9) }
 
-// Adds a slow device on which only the start of each cluster is free. No other may have room.
-fn Machine.add_worn(edit self, slots: Size = 128, gap: Size = 40) -> ignorable u8 {
-  device = @space.add_device(slots, speed: 1)
-  var others = @swapped_table(slots)
-  for first in 0..slots by 64 { @discard(edit others[first..first + gap]) }
-  device
-}
-
 // Brings back some pages that hold `first`, `first + 1` and so on, and counts the faults.
 fn Machine.faults_for(edit self, edit entries: [Entry], first: Int = 0) -> Int {
   var faults = 0
@@ -27,8 +19,7 @@ test "two batches that lie side by side each get a gap, whatever had their slots
   var machine = Machine.new(256, [])
   machine.add_worn()
   fast = machine.add_fast()
-  var earlier = machine.resident_table(each(0, 64))
-  for at in 0..earlier.size { machine.evict(edit earlier[at..at + 1]) }
+  var earlier = machine.batched_table(List.filled(each(0, 64), 1))
   machine.discard(edit earlier)
 
   var a = machine.swapped_table(32), b = machine.swapped_table(32, first: 100)
@@ -50,9 +41,7 @@ test "a step stops short of its budget to keep a batch whole" {
 
 test "two parked batches of one table each get a gap when it's relinked" {
   var machine = Machine.new(256, [(64, 9)])
-  var parent = machine.resident_table(64)
-  machine.evict(edit parent[..32])
-  machine.evict(edit parent[32..])
+  var parent = machine.batched_table([32, 32])
   _ = machine.fork(parent)
   machine.empty(0)
   machine.space.remove_device(0)
@@ -77,10 +66,9 @@ test "pages that fill a hole in a batch are one batch, and each side of the hole
 
 test "batches that lie side by side move in one request if one gap holds them" {
   var machine = Machine.new(256, [(64, 9), (128, 1)])
-  var pages = machine.resident_table(64)
-  for at in 0..64 { machine.evict(edit pages[at..at + 1]) }
+  var pages = machine.batched_table(List.filled(64, 1))
   machine.empty(0)
-  expect machine.space.info(0).traffic.reads == 1 and machine.space.info(1).traffic.writes == 1
+  expect machine.traffic(0).reads == 1 and machine.traffic(1).writes == 1
   expect machine.faults_for(edit pages) == 1
 }
 
@@ -117,8 +105,7 @@ test "a parked batch stays whole when its table is relinked a piece at a time" {
 
 test "a parked batch doesn't lose its room to one that comes later in the table" {
   var machine = Machine.new(256, [(64, 9)])
-  var parent = machine.resident_table(6)
-  for at in 0..6 by 2 { machine.evict(edit parent[at..at + 2]) }
+  var parent = machine.batched_table([2, 2, 2])
   var child = [0, 4, 2, 1, 5, 3].map(at => machine.space.share(parent[at]))
   machine.empty(0)
   _ = machine.space.add_device(5, speed: 1)
@@ -140,13 +127,12 @@ test "a batch that was parked in pieces is one batch for each" {
 
 test "parked batches that lie side by side go back in one request if one gap holds them" {
   var machine = Machine.new(256, [(64, 9)])
-  var parent = machine.resident_table(64)
-  for at in 0..64 { machine.evict(edit parent[at..at + 1]) }
+  var parent = machine.batched_table(List.filled(64, 1))
   _ = machine.fork(parent)
   machine.empty(0)
   device = machine.space.add_device(128, speed: 1)
   machine.relink(edit parent)
-  expect machine.space.info(device).traffic.writes == 1 and machine.faults_for(edit parent) == 1
+  expect machine.traffic(device).writes == 1 and machine.faults_for(edit parent) == 1
 }
 
 test "a parked batch that fits no gap goes back in large pieces, whatever the table's order" {
@@ -156,9 +142,9 @@ test "a parked batch that fits no gap goes back in large pieces, whatever the ta
   if each(false, true) { child.reverse() }
   machine.empty(0)
   worn = machine.add_worn()
-  writes = machine.space.info(worn).traffic.writes
+  writes = machine.traffic(worn).writes
   machine.relink(edit child)
-  expect machine.space.info(worn).traffic.writes == writes + 2
+  expect machine.traffic(worn).writes == writes + 2
   expect machine.faults_for(edit parent) == 2
 }
 

@@ -40,7 +40,7 @@ test "entries that aren't resident are passed over" {
 test "an eviction takes one write for each 64 neighbors" {
   var machine = Machine.new(200, [(1000, 0)])
   _ = machine.swapped_table(200)
-  expect machine.space.info(0).traffic.writes == 4
+  expect machine.traffic(0).writes == 4
 }
 
 test "an eviction that doesn't fit changes nothing" {

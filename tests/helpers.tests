@@ -35,6 +35,27 @@ pub fn Machine.swapped_table(edit self, pages: Size, first: Int = 0) -> List<Ent
   entries
 }
 
+// Returns a table whose pages were evicted in batches of these sizes.
+pub fn Machine.batched_table(edit self, batches: [Int]) -> List<Entry> {
+  var entries = List<Entry>()
+  for size in batches { entries.append(@swapped_table(size, first: entries.size)) }
+  entries
+}
+
+// Adds a slow device on which only the first `gap` of each `stride` slots are free. No other may
+// have room.
+pub fn Machine.add_worn(
+  edit self,
+  slots: Size = 128,
+  gap: Size = 40,
+  stride: Size = 64,
+) -> ignorable u8 {
+  device = @space.add_device(slots, speed: 1)
+  var others = @swapped_table(slots)
+  for first in 0..slots by stride { @discard(edit others[first..first + gap]) }
+  device
+}
+
 pub fn Machine.fault(edit self, edit entries: [Entry], at: Size, limit: Size) -> ignorable Size {
   @space.fault(edit @ram, edit entries, at, limit)
 }

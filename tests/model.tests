@@ -501,7 +501,7 @@ fn World.check_totals(self) {
 // Takes a step, after which a device may only have been written if it isn't retiring, and every
 // faster one is full or retiring.
 fn World.step(edit self) {
-  writes = Map.of(@devices, device => (device, @machine.space.info(device).traffic.writes))
+  writes = Map.of(@devices, device => (device, @machine.traffic(device).writes))
   @act()
   for device in @devices {
     info = @machine.space.info(device)

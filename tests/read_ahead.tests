@@ -6,7 +6,7 @@ test "neighbors that left together come back in one read, from any of them" {
   var pages = machine.swapped_table(64)
   expect machine.space.fault(edit machine.ram, edit pages, each(0, 30, 63)) == 64
   expect machine.load_all(edit pages) == numbers(0, 64)
-  expect machine.space.info(0).traffic.reads == 1
+  expect machine.traffic(0).reads == 1
 }
 
 test "so do neighbors that have been moved and not relinked" {
@@ -19,8 +19,7 @@ test "so do neighbors that have been moved and not relinked" {
 
 test "so do neighbors that left one after another" {
   var machine = Machine.new(16, [(256, 0)])
-  var pages = machine.resident_table(16)
-  for at in 0..16 { machine.evict(edit pages[at..at + 1]) }
+  var pages = machine.batched_table(List.filled(16, 1))
   expect machine.space.fault(edit machine.ram, edit pages, 0) == 16
 }
 

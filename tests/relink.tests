@@ -9,7 +9,7 @@ test "relinking points entries at their pages, with no reads, and keeps their fl
   expect machine.space.forwarded_slots() == 4
   expect machine.relink(edit pages) == 2 and devices_of(pages) == [1, 1, -1, -1]
   expect machine.space.forwarded_slots() == 0 and machine.space.borrowed_frames() == 0
-  expect machine.space.info(1).traffic.reads == 0
+  expect machine.traffic(1).reads == 0
   expect pages.all(page => page.flags() == 5) and machine.load_all(edit pages) == numbers(0, 4)
 }
 
@@ -180,8 +180,7 @@ test "a freed slot doesn't join a batch through the frame that it once had" {
 
 test "batches whose clean entries are consecutive go back in one request" {
   var machine = Machine.new(4, [(4, 0)])
-  var parent = machine.resident_table(4)
-  for at in 0..4 { machine.evict(edit parent[at..at + 1]) }
+  var parent = machine.batched_table(List.filled(4, 1))
   _ = machine.fork(parent)
   _ = machine.read_all(edit parent)
   machine.empty(0)

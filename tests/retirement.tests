@@ -11,9 +11,9 @@ test "a device is emptied within each step's budget, and its pages are still fou
   // One of these has been moved, and the other hasn't.
   expect machine.load(edit pages, 5) == 5 and machine.load(edit pages, 95) == 95
   while machine.step(0, budget: 30) > 0 {}
-  reads = machine.space.info(0).traffic.reads
+  reads = machine.traffic(0).reads
   expect machine.load_all(edit pages) == numbers(0, 100)
-  expect machine.space.info(0).traffic.reads == reads and machine.space.info(0).used_slots == 0
+  expect machine.traffic(0).reads == reads and machine.space.info(0).used_slots == 0
 }
 
 test "a retiring device takes no pages, and its own go to the fastest of the rest" {
@@ -52,7 +52,7 @@ test "a shared page is moved once, and keeps its sharers" {
   machine.empty(0)
   children.push(machine.fork(parent))
   expect devices_of(children[300]) == [1] and machine.space.sharers(parent[0]) == 302
-  expect machine.space.info(1).traffic.pages_written == 1
+  expect machine.traffic(1).pages_written == 1
   for edit child in children { machine.discard(edit child) }
   expect machine.space.room() == 0 and machine.load(edit parent, 0) == 7
   expect machine.space.room() == 1
@@ -66,7 +66,7 @@ test "neighbors that have been moved twice still come back in one read" {
   machine.empty(1)
   expect machine.fault(edit pages, 20, limit: 64) == 40
   expect machine.load_all(edit pages) == numbers(0, 40)
-  expect machine.space.info(2).traffic.reads == 1
+  expect machine.traffic(2).reads == 1
 }
 
 test "a step does little work even where there are no pages" {

@@ -40,5 +40,5 @@ test "discarding frees frames and slots, and doing it twice is harmless" {
   for _ in 0..2 { machine.discard(edit pages) }
   expect pages.all(page => page.bits == 0)
   expect machine.ram.free_frames() == 100 and machine.space.room() == 100
-  expect machine.space.info(0).traffic.reads == 0
+  expect machine.traffic(0).reads == 0
 }

@@ -1,21 +1,6 @@
 import swapspace { Entry }
 import ./helpers { Machine, numbers }
 
-// Returns a machine whose one device has every other slot free.
-fn fragmented_machine(slots: Size) -> Machine {
-  var machine = Machine.new(u32(slots), [(slots, 0)])
-  var others = machine.swapped_table(slots)
-  for at in 0..slots by 2 { machine.discard(edit others[at..at + 1]) }
-  machine
-}
-
-// Returns a table whose pages were evicted in batches of these sizes.
-fn Machine.batched_table(edit self, batches: [Int]) -> List<Entry> {
-  var entries = List<Entry>()
-  for size in batches { entries.append(@swapped_table(size, first: entries.size)) }
-  entries
-}
-
 // Retires a device, and returns what each step does.
 fn Machine.steps_to_empty(edit self, device: u8, budget: Size) -> List<Int> {
   @retire(device)
@@ -25,8 +10,9 @@ fn Machine.steps_to_empty(edit self, device: u8, budget: Size) -> List<Int> {
 }
 
 test "a step uses its whole budget on single pages that go to single slots" {
-  var machine = fragmented_machine(8192)
-  fast = machine.space.add_device(4096, speed: 1)
+  var machine = Machine.new(8192, [])
+  machine.add_worn(slots: 8192, gap: 1, stride: 2)
+  fast = machine.space.add_device(4096, speed: 9)
   var pages = machine.batched_table(List.filled(4096, 1))
   expect machine.steps_to_empty(fast, budget: 16) == List.filled_by(256, i => 4080 - 16 * i)
   expect machine.load_all(edit pages) == numbers(0, 4096)
@@ -34,8 +20,9 @@ test "a step uses its whole budget on single pages that go to single slots" {
 
 test "so it does on a batch that no gap holds" {
   (size, results) = each((64, [48, 32, 16, 0][..]), (17, [1, 0][..]))
-  var machine = fragmented_machine(128)
-  fast = machine.space.add_device(64, speed: 1)
+  var machine = Machine.new(128, [])
+  machine.add_worn(slots: 128, gap: 1, stride: 2)
+  fast = machine.space.add_device(64, speed: 9)
   var pages = machine.swapped_table(size)
   expect machine.steps_to_empty(fast, budget: 16) == results
   expect machine.load_all(edit pages) == numbers(0, size)
@@ -56,8 +43,9 @@ test "and on single pages that stay in their frames, which take no request" {
 }
 
 test "a step doesn't stop short for a batch that the gaps would part anyway" {
-  var machine = fragmented_machine(64)
-  fast = machine.space.add_device(64, speed: 1)
+  var machine = Machine.new(64, [])
+  machine.add_worn(slots: 64, gap: 1, stride: 2)
+  fast = machine.space.add_device(64, speed: 9)
   _ = machine.batched_table([4, 8])
   expect machine.steps_to_empty(fast, budget: 8) == [4, 0]
 }
