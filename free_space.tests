@@ -31,7 +31,7 @@ test "a device can end partway through a cluster" {
   expect space.free_slots == 0 and space.longest_gap() == 0
 }
 
-test "it agrees with a flag for each slot" (seed: u32, size: u8) {
+test "a device's free space agrees with a flag for each slot" (seed: u32, size: u8) {
   var rng = random.new(seed), space = FreeSpace.new(2 * Int(size) + 1)
   var is_free = List.filled(space.size, true)
   for _ in 0..60 {

@@ -41,7 +41,7 @@ table Place | offset: Size {
 
 data Change { place: Place, is_added: Bool, times: u8 }
 
-test "it agrees with plain numbers on both sides of 255" (changes: List<Change>) {
+test "counts of sharers agree with plain numbers on both sides of 255" (changes: List<Change>) {
   var sharers = Sharers.new(128), model = [0; 3]
   for place in Place.all {
     sharers.start(Run { first: place.offset, size: 1 })

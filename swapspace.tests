@@ -21,7 +21,7 @@ test "the list of reserved frames is freed when a fault takes the last of them" 
 
 type Call = step | fault | discard | add_device
 
-test "so it is whichever call takes the last" (calls: List<Call>) {
+test "the list of reserved frames is freed whichever call takes the last" (calls: List<Call>) {
   var machine = Machine.new(each(4, 8), [(4, 0)])
   var pages = machine.swapped_table(4)
   machine.retire(0)

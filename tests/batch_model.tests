@@ -259,11 +259,11 @@ test "a batch is only parted if it's larger than the gap, the budget or the room
   work_at_random(seed)
 }
 
-test "that holds in two rare runs, which relink a shuffled table when there's little room" {
+test "batches stay whole in two rare runs, which relink a shuffled table with little room" {
   work_at_random(each(656_167_039, 1_079_167_559))
 }
 
-test "clean pages keep their batches too, unless one is left in its frame" (seed: u32) {
+test "clean pages keep their batches, unless one is left in its frame" (seed: u32) {
   set_time_limit(120s)
   work_at_random(seed, has_reads: true)
 }

@@ -28,7 +28,7 @@ test "of two devices with one speed, the one that keeps neighbors together is ch
   expect devices_of(machine.swapped_table(2)) == [0, 0]
 }
 
-test "entries that aren't resident are passed over" {
+test "an eviction passes over entries that aren't resident" {
   var machine = Machine.new(8, [(8, 0)])
   var pages = machine.resident_table(4)
   pages.insert(2, Entry.empty())

@@ -42,13 +42,13 @@ test "a regrouping doesn't part neighbors on a device that it has just emptied" 
   expect machine.round_trip(edit pages, regroup: true) == (requests, requests)
 }
 
-test "nor does an ordinary eviction, on a device that was emptied earlier" {
+test "an ordinary eviction doesn't part neighbors on a device that was emptied earlier" {
   var machine = emptied_machine()
   var pages = machine.table_of([8, 40])
   expect machine.round_trip(edit pages) == (2, 2)
 }
 
-test "nor does a retirement" {
+test "a retirement doesn't part neighbors on a device that was emptied earlier" {
   var machine = emptied_machine()
   fast = machine.space.add_device(64, speed: 1)
   var a = machine.swapped_table(8), b = machine.swapped_table(40, first: 100)

@@ -560,35 +560,35 @@ test "random work agrees with a plain account of the pages" (seed: u32) {
   world.finish()
 }
 
-test "so does random work on a few slots and frames" (seed: u32) {
+test "random work on a few slots and frames agrees with a plain account" (seed: u32) {
   set_time_limit(120s)
   var world = World.new(seed, :cramped)
   for _ in 0..1000 { world.step() }
   world.finish()
 }
 
-test "so does a kernel that faults for reading" (seed: u32) {
+test "random work with faults for reading agrees with a plain account" (seed: u32) {
   set_time_limit(120s)
   var world = World.new(seed, :roomy, has_reads: true)
   for _ in 0..250 { world.step() }
   world.finish()
 }
 
-test "even on a few slots and frames" (seed: u32) {
+test "faults for reading on a few slots and frames agree with a plain account" (seed: u32) {
   set_time_limit(120s)
   var world = World.new(seed, :cramped, has_reads: true)
   for _ in 0..1000 { world.step() }
   world.finish()
 }
 
-test "so does a kernel that regroups" (seed: u32) {
+test "random work with regrouping agrees with a plain account" (seed: u32) {
   set_time_limit(120s)
   var world = World.new(seed, :roomy, has_reads: true, regroups: true)
   for _ in 0..250 { world.step() }
   world.finish()
 }
 
-test "and one that regroups on a few slots and frames" (seed: u32) {
+test "regrouping on a few slots and frames agrees with a plain account" (seed: u32) {
   set_time_limit(120s)
   var world = World.new(seed, :cramped, has_reads: true, regroups: true)
   for _ in 0..1000 { world.step() }

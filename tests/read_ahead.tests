@@ -9,7 +9,7 @@ test "neighbors that left together come back in one read, from any of them" {
   expect machine.traffic(0).reads == 1
 }
 
-test "so do neighbors that have been moved and not relinked" {
+test "neighbors that have been moved and not relinked come back in one read" {
   var machine = Machine.new(64, [(64, 9), (64, 1)])
   var pages = machine.swapped_table(64)
   machine.empty(0)
@@ -17,13 +17,13 @@ test "so do neighbors that have been moved and not relinked" {
   expect machine.load_all(edit pages) == numbers(0, 64)
 }
 
-test "so do neighbors that left one after another" {
+test "neighbors that left one after another come back in one read" {
   var machine = Machine.new(16, [(256, 0)])
   var pages = machine.batched_table(List.filled(16, 1))
   expect machine.space.fault(edit machine.ram, edit pages, 0) == 16
 }
 
-test "the limit goes to later pages first" {
+test "a fault's limit goes to later pages first" {
   var machine = Machine.new(6, [(8, 0)])
   var pages = machine.swapped_table(6)
   expect machine.fault(edit pages, 3, limit: 4) == 4

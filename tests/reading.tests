@@ -96,7 +96,7 @@ test "a neighbor that's in memory needs no frame, and doesn't end the read" {
   expect machine.read_fault(edit child, 0, limit: 64) == 1 and child[1].is_swapped()
 }
 
-test "nor does one whose entry is clean already, though it isn't counted" {
+test "a neighbor whose entry is clean already doesn't end the read, and isn't counted" {
   var machine = Machine.new(16, [(16, 0)])
   var pages = machine.swapped_table(16)
   machine.read_fault(edit pages, 5, limit: 2)

@@ -30,7 +30,7 @@ test "a table that was partly written is put side by side, with its latest bytes
   for at, page in pages { expect page.flags() == 1023 - at }
 }
 
-test "without the option, only the pages that were changed are written" {
+test "an eviction that doesn't regroup only writes the pages that were changed" {
   var machine = Machine.new(300, [(1024, 0)])
   var pages = clean_table(edit machine, 256)
   _ = change_some(edit machine, edit pages)
@@ -46,7 +46,7 @@ test "regrouped pages go to a faster device" {
   expect machine.traffic(fast).writes == 1 and machine.space.info(0).used_slots == 0
 }
 
-test "a swapped entry is left alone, and ends a stretch of neighbors" {
+test "a regrouping leaves a swapped entry alone, and ends a stretch of neighbors there" {
   var machine = Machine.new(100, [(1024, 0)])
   var pages = machine.swapped_table(16)
   for at in 0..16 {
@@ -60,7 +60,7 @@ test "a swapped entry is left alone, and ends a stretch of neighbors" {
   expect machine.read_all(edit pages) == numbers(0, 16)
 }
 
-test "so does an empty one" {
+test "a regrouping leaves an empty entry alone, and ends a stretch of neighbors there" {
   var machine = Machine.new(100, [(1024, 0)])
   var pages = clean_table(edit machine, 4)
   pages.insert(2, Entry.empty())
@@ -68,7 +68,7 @@ test "so does an empty one" {
   expect pages[2].bits == 0 and machine.regroup(edit pages[..0]) == 0
 }
 
-test "other sharers keep a page's slot and frame, and no frame is needed for a copy" {
+test "other sharers keep a regrouped page's slot and frame, and no frame is needed for a copy" {
   var machine = Machine.new(8, [(16, 0)])
   var parent = clean_table(edit machine, 8)
   var child = machine.fork(parent)
@@ -83,7 +83,7 @@ test "other sharers keep a page's slot and frame, and no frame is needed for a c
   expect machine.read_all(edit parent) == numbers(0, 8) and machine.traffic(0).reads == 2
 }
 
-test "the pages get their slots before a retirement has any held back for their other sharers" {
+test "regrouped pages get slots before a retirement has any held back for their other sharers" {
   spare = each(0..=4)
   var machine = Machine.new(4, [(4, 9), (4 + spare, 1)])
   var parent = machine.swapped_table(4)
@@ -97,7 +97,7 @@ test "the pages get their slots before a retirement has any held back for their 
   expect machine.read_all(edit parent) == numbers(0, 4)
 }
 
-test "a page that's only in memory is written, and stays there if it has other sharers" {
+test "a regrouping writes a page that's only in memory, which stays there for other sharers" {
   is_shared = each(true, false)
   var machine = Machine.new(4, [(4, 0)])
   var parent = machine.swapped_table(4)
@@ -149,7 +149,7 @@ test "a regrouping that doesn't fit changes nothing" {
   expect machine.ram.free_frames() == 100 - 9 and machine.read_all(edit pages) == numbers(0, 9)
 }
 
-test "with one more slot, the new page is written with its clean neighbors" {
+test "a regrouping with one free slot writes a new page along with its clean neighbors" {
   var machine = Machine.new(100, [(9, 0)])
   var pages = clean_table(edit machine, 8)
   pages.push(machine.new_page(8))
@@ -157,7 +157,7 @@ test "with one more slot, the new page is written with its clean neighbors" {
   expect machine.read_all(edit pages) == numbers(0, 9) and machine.traffic(0).reads == 1 + 1
 }
 
-test "every place is given up before any page is placed" {
+test "a regrouping gives up every place before it places any page" {
   var machine = Machine.new(128, [(128, 0)])
   var pages = machine.swapped_table(128)
 
@@ -169,7 +169,7 @@ test "every place is given up before any page is placed" {
   expect machine.read_all(edit pages) == values and machine.traffic(0).reads == before.reads + 2
 }
 
-test "a slot that another sharer keeps isn't freed" {
+test "a regrouping doesn't free a slot that another sharer keeps" {
   var machine = Machine.new(100, [(8, 0)])
   var pages = clean_table(edit machine, 8)
   var other = machine.fork(pages[3..4])
@@ -193,7 +193,7 @@ test "entries of one page each get a slot, and free their old one if they're all
   }
 }
 
-test "a slot on a retiring device makes no room" {
+test "a slot on a retiring device makes no room for a regrouping" {
   var machine = Machine.new(100, [(8, 9), (7, 1)])
   var pages = clean_table(edit machine, 8)
   machine.retire(0)

@@ -55,7 +55,7 @@ test "a page that's made private is copied if a retirement needs it for a sharer
   expect machine.load(edit parent, 0) == 8
 }
 
-test "it keeps its frame if a slot can be held back instead, or if it has no sharer" {
+test "a retiring page that's made private keeps its frame if it's unshared or a slot is spare" {
   is_shared = each(true, false)
   var machine = Machine.new(1, if is_shared { [(1, 9), (1, 1)][..] } else { [(1, 9)][..] })
   var parent = machine.swapped_table(1, first: 7)

@@ -18,7 +18,7 @@ test "a step uses its whole budget on single pages that go to single slots" {
   expect machine.load_all(edit pages) == numbers(0, 4096)
 }
 
-test "so it does on a batch that no gap holds" {
+test "a step uses its whole budget on a batch that no gap holds" {
   (size, results) = each((64, [48, 32, 16, 0][..]), (17, [1, 0][..]))
   var machine = Machine.new(128, [])
   machine.add_worn(slots: 128, gap: 1, stride: 2)
@@ -28,13 +28,13 @@ test "so it does on a batch that no gap holds" {
   expect machine.load_all(edit pages) == numbers(0, size)
 }
 
-test "and on batches that no budget holds" {
+test "a step uses its whole budget on batches that no budget holds" {
   var machine = Machine.new(128, [(128, 9), (128, 1)])
   _ = machine.swapped_table(128)
   expect machine.steps_to_empty(0, budget: 40) == [88, 48, 8, 0]
 }
 
-test "and on single pages that stay in their frames, which take no request" {
+test "a step uses its whole budget on single pages that stay in their frames and take no request" {
   var machine = Machine.new(12, [(64, 0)])
   var pages = machine.batched_table(List.filled(12, 1))
   machine.discard(edit pages[3..4])
@@ -82,14 +82,14 @@ test "a step that parts a batch at a clean page leaves that page in its frame" {
   expect machine.read_all(edit pages) == numbers(0, 16)
 }
 
-test "a step leaves the clean page in its frame even if the pages before it took the last slots" {
+test "a step that runs out of slots at a batch's clean page leaves that page in its frame" {
   var machine = Machine.new(100, [(64, 9), (2, 1)])
   var pages = machine.swapped_table(10)
   machine.read_fault(edit pages, 2, limit: 1)
   expect machine.steps_to_empty(0, budget: 8) == [2, 0]
 }
 
-test "if it couldn't also finish that batch, it leaves it whole" {
+test "a step doesn't begin a batch with a clean page that only the next step could finish" {
   var machine = Machine.new(100, [])
   var pages = retiring_table(edit machine, [4, 8], clean: 8)
   expect machine.step(0, budget: 8) == 8
@@ -100,13 +100,13 @@ test "if it couldn't also finish that batch, it leaves it whole" {
   expect machine.traffic(1).reads == 0
 }
 
-test "if it could, the pages before the clean one go in one request" {
+test "a step that can finish a batch moves the pages before its clean one in one request" {
   var machine = Machine.new(100, [])
   _ = retiring_table(edit machine, [4, 8], clean: 8)
   expect machine.step(0, budget: 12) == 0 and machine.traffic(1).writes == 2
 }
 
-test "a step doesn't wait for such a request if the next couldn't finish the batch either" {
+test "a step doesn't wait for a request that ends in a batch which the next couldn't finish" {
   var machine = Machine.new(100, [])
   var pages = retiring_table(edit machine, [4, 4, 8], clean: 12)
   machine.fault(edit pages, 3, limit: 1)

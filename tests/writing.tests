@@ -54,7 +54,7 @@ test "a fault for writing copies a page that's in memory alone, with no device r
   expect machine.load(edit child, 9) == 9 and machine.space.sharers(parent[9]) == 1
 }
 
-test "it fails if there's no frame for the copy" {
+test "a fault for writing fails if there's no frame to copy a page that's in memory" {
   var machine = Machine.new(1, [(1, 0)])
   var parent = machine.swapped_table(1)
   var child = machine.fork(parent)
@@ -63,7 +63,7 @@ test "it fails if there's no frame for the copy" {
   expect child[0].is_swapped() and machine.space.sharers(child[0]) == 2
 }
 
-test "its neighbors get private copies too, even those that are in memory" {
+test "a fault for writing gives its neighbors private copies, even those that are in memory" {
   var machine = Machine.new(5, [(4, 0)])
   var parent = machine.swapped_table(4)
   var child = machine.fork(parent)
