@@ -13,12 +13,12 @@ table Scale | table_size: Int | least_frames: Int | more_frames: Int | most_slot
 }
 
 // A page gets a new identity each time that it's written out, and its sharers have the same one.
-type Page = unmapped | resident(Int) | away(Int) | clean(Int)
+type Page = unmapped | private(Int) | away(Int) | clean(Int)
 
 fn Page.identity(self) -> Int? {
   match self {
     :away(identity) | :clean(identity) => identity
-    :unmapped | :resident(_) => none
+    :unmapped | :private(_) => none
   }
 }
 
@@ -85,7 +85,7 @@ fn World.act(edit self) {
     10 => @discard(start, end)
     11 => if @devices.size - @retiring.size < 3 { @add_device() }
     12 => if @rng.choice(@devices) is some(device) { @retire(device) }
-    13..=14 => if @rng.choice(@retiring.keys()) is some(device) { @advance(device, end - start) }
+    13..=14 => if @rng.choice(@retiring.keys()) is some(device) { @step(device, end - start) }
     15 => @relink(start, end)
     16..=19 => @read(start)
     else => @write(start)
@@ -98,17 +98,17 @@ fn World.map(edit self, start: Int, end: Int) {
     value = @rng.below(1 << 32)
     @entries[at] = @machine.new_page(value)
     @entries[at].set_flags(u16(value % 1024))
-    @pages[at] = :resident(value)
+    @pages[at] = :private(value)
   }
 }
 
 fn World.evict(edit self, start: Int, end: Int) {
-  if @pages[start..end].count(page => page is :resident(_)) > @room() {
+  if @pages[start..end].count(page => page is :private(_)) > @room() {
     expect @machine.evict(edit @entries[start..end]) fails :swap_full
     return
   }
 
-  private = @pages[start..end].count(page => page is :resident(_))
+  private = @pages[start..end].count(page => page is :private(_))
   clean = @pages[start..end].count(page => page is :clean(_))
   written = @pages_written()
   reserved = @reserved()
@@ -122,7 +122,7 @@ fn World.regroup(edit self, start: Int, end: Int) {
   // These are the pages as they'd be if the clean entries had given up their places.
   var pages = copy @pages
   for edit page in pages[start..end] {
-    if page is :clean(identity) { page = :resident(@values[identity]) }
+    if page is :clean(identity) { page = :private(@values[identity]) }
   }
 
   kept = Set.of(pages.filter_map(page => page.identity()))
@@ -130,7 +130,7 @@ fn World.regroup(edit self, start: Int, end: Int) {
     not kept.has(identity) and @homes[identity] is :on_disk(_) and not @is_waiting(identity)
   })
 
-  resident = pages[start..end].count(page => page is :resident(_))
+  resident = pages[start..end].count(page => page is :private(_))
   if resident > @room() + freed {
     before = @appearance()
     expect @machine.regroup(edit @entries[start..end]) fails :swap_full
@@ -160,7 +160,7 @@ fn World.check_placement(self, start: Int, end: Int) -> Int {
   var used = Set.of(@sharers().keys().map(identity => @homes[identity]))
   var pieces = 0, at = start
   while at < end {
-    neighbors = @pages[at..end].find_where(page => page is not :resident(_)) else end - at
+    neighbors = @pages[at..end].find_where(page => page is not :private(_)) else end - at
     if neighbors == 0 {
       at += 1
       continue
@@ -193,7 +193,7 @@ fn World.check_placement(self, start: Int, end: Int) -> Int {
 fn World.note_departures(edit self, start: Int, end: Int) {
   for at in start..end {
     if @pages[at] is :clean(identity) { @pages[at] = :away(identity) }
-    :resident(value) = @pages[at] else continue
+    :private(value) = @pages[at] else continue
     @pages[at] = :away(@values.size)
     @values.push(value)
     @homes.push(:on_disk(@entries[at].slot() else panic("the page was evicted")))
@@ -232,11 +232,11 @@ fn World.read(edit self, from: Int) {
   }
 
   reads = @reads()
-  private = @resident()
+  private = @private()
   reported = @machine.read_fault(edit @entries, at, limit)
   expect @entries[at].is_resident() and @entries[at].is_clean() == comes_clean
   expect reported == @note_arrivals() and reported <= if is_in_memory { 1 } else { limit }
-  expect @reads() == reads + Int(not is_in_memory) and @resident() == private + Int(not comes_clean)
+  expect @reads() == reads + Int(not is_in_memory) and @private() == private + Int(not comes_clean)
 }
 
 // Writes a new value through the next entry that's resident.
@@ -253,14 +253,14 @@ fn World.write(edit self, from: Int) {
     frame = @entries[at].frame()
     @machine.make_private(edit @entries[at])
     expect (@entries[at].frame() != frame) == needs_copy
-    @pages[at] = :resident(@values[identity])
+    @pages[at] = :private(@values[identity])
     @check_entries()
   }
 
   value = @rng.below(1 << 32)
   @machine.write(edit @entries, at, value)
   @entries[at].set_flags(u16(value % 1024))
-  @pages[at] = :resident(value)
+  @pages[at] = :private(value)
 }
 
 fn World.retirement_needs_frame(self, identity: Int) -> Bool {
@@ -277,7 +277,7 @@ fn World.relink(edit self, start: Int, end: Int) {
     if frame is not none { expect @entries[at].frame() == frame }
     :clean(identity) = @pages[at] else continue
     if start <= at < end and sharers[identity] == 1 and @homes[identity] is :parked {
-      @pages[at] = :resident(@values[identity])
+      @pages[at] = :private(@values[identity])
     }
   }
 
@@ -301,13 +301,13 @@ fn World.find_home(edit self, identity: Int) {
   @homes[identity] = if is_active { :on_disk(slot) } else { :parked }
 }
 
-// Marks the pages that have come back as resident or clean, and counts them.
+// Marks the pages that have come back as private or clean, and counts them.
 fn World.note_arrivals(edit self) -> Int {
   var arrivals = 0
   for at, entry in @entries {
     if entry.is_resident() and @pages[at] is :away(identity) {
       is_clean = @has_reads and entry.is_clean()
-      @pages[at] = if is_clean { :clean(identity) } else { :resident(@values[identity]) }
+      @pages[at] = if is_clean { :clean(identity) } else { :private(@values[identity]) }
       arrivals += 1
     }
   }
@@ -342,7 +342,7 @@ fn World.retire(edit self, device: u8) {
     @homes[identity] is :on_disk(slot) and slot.device != device and not @is_waiting(identity)
   })
 
-  if @resident() + @sharers().size + doubled > remaining {
+  if @private() + @sharers().size + doubled > remaining {
     expect @machine.retire(device) fails :pages_wont_fit
   } else {
     @machine.retire(device)
@@ -351,7 +351,7 @@ fn World.retire(edit self, device: u8) {
 }
 
 // Takes a step of a retirement, and removes the device if that empties it.
-fn World.advance(edit self, device: u8, budget: Int) {
+fn World.step(edit self, device: u8, budget: Int) {
   before = @machine.space.info(device).pages
   borrowed = @machine.space.borrowed_frames()
   spare = @spare_frames()
@@ -423,7 +423,7 @@ fn World.active_slots(self) -> Int {
   @devices.sum(device => if @retiring.has(device) { 0 } else { @machine.space.info(device).slots })
 }
 
-fn World.resident(self) -> Int { @pages.count(page => page is :resident(_)) }
+fn World.private(self) -> Int { @pages.count(page => page is :private(_)) }
 
 // A page that's on no device and has no clean entry has to be in a borrowed frame. The other frames
 // are reserved.
@@ -454,7 +454,7 @@ fn World.check_entries(self) {
   for at, entry in @entries {
     match @pages[at] {
       :unmapped => expect entry.bits == 0
-      :resident(value) => {
+      :private(value) => {
         expect entry.frame() is some(frame) and @machine.ram.page(frame).load_le32(0) == value
         expect entry.flags() == value % 1024 and entry.is_private()
         in_use.add(entry.frame() else 0)
@@ -474,7 +474,7 @@ fn World.check_entries(self) {
     }
   }
 
-  expect in_use.size == @resident() + frames.size
+  expect in_use.size == @private() + frames.size
   if not @has_reads { return }
 
   // The slots that are in use on an active device are just those that entries lead to.
@@ -487,7 +487,7 @@ fn World.check_entries(self) {
 }
 
 fn World.check_totals(self) {
-  mapped = @resident() + @cached().size
+  mapped = @private() + @cached().size
   expect @machine.ram.free_frames() == @frames - mapped - @machine.space.borrowed_frames()
   expect @machine.space.room() == @room()
 
@@ -498,9 +498,9 @@ fn World.check_totals(self) {
   expect @reserved() <= @infos().sum(info => if info.is_retiring { info.pages } else { 0 })
 }
 
-// Takes a step, after which a device may only have been written if it isn't retiring, and every
-// faster one is full or retiring.
-fn World.step(edit self) {
+// Makes a random call, after which a device may only have been written if it isn't retiring, and
+// every faster one is full or retiring.
+fn World.act_and_check(edit self) {
   writes = Map.of(@devices, device => (device, @machine.traffic(device).writes))
   @act()
   for device in @devices {
@@ -537,7 +537,7 @@ fn World.finish(edit self) {
     // If parked pages fill the memory, there's no frame for a copy, so only the last sharer reads.
     if @machine.ram.free_frames() == 0 { @discard_others(at) }
     expect @machine.load(edit @entries, at) == @values[identity]
-    @pages[at] = :resident(@values[identity])
+    @pages[at] = :private(@values[identity])
     @discard(at, at + 1)
   }
 
@@ -556,41 +556,41 @@ fn World.discard_others(edit self, at: Int) {
 test "random work agrees with a plain account of the pages" (seed: u32) {
   set_time_limit(120s)
   var world = World.new(seed, :roomy)
-  for _ in 0..250 { world.step() }
+  for _ in 0..250 { world.act_and_check() }
   world.finish()
 }
 
 test "random work on a few slots and frames agrees with a plain account" (seed: u32) {
   set_time_limit(120s)
   var world = World.new(seed, :cramped)
-  for _ in 0..1000 { world.step() }
+  for _ in 0..1000 { world.act_and_check() }
   world.finish()
 }
 
 test "random work with faults for reading agrees with a plain account" (seed: u32) {
   set_time_limit(120s)
   var world = World.new(seed, :roomy, has_reads: true)
-  for _ in 0..250 { world.step() }
+  for _ in 0..250 { world.act_and_check() }
   world.finish()
 }
 
 test "faults for reading on a few slots and frames agree with a plain account" (seed: u32) {
   set_time_limit(120s)
   var world = World.new(seed, :cramped, has_reads: true)
-  for _ in 0..1000 { world.step() }
+  for _ in 0..1000 { world.act_and_check() }
   world.finish()
 }
 
 test "random work with regrouping agrees with a plain account" (seed: u32) {
   set_time_limit(120s)
   var world = World.new(seed, :roomy, has_reads: true, regroups: true)
-  for _ in 0..250 { world.step() }
+  for _ in 0..250 { world.act_and_check() }
   world.finish()
 }
 
 test "regrouping on a few slots and frames agrees with a plain account" (seed: u32) {
   set_time_limit(120s)
   var world = World.new(seed, :cramped, has_reads: true, regroups: true)
-  for _ in 0..1000 { world.step() }
+  for _ in 0..1000 { world.act_and_check() }
   world.finish()
 }
