@@ -33,10 +33,12 @@ fn copy_run(edit devices: [Device], number: u8, run: Run) {
   claim total_room(devices) == total_room(old devices) - run.size
   claim every named: Slot { names_in(devices, named) == names_in(old devices, named) }
 
-  move_to_new_slots(edit devices, number, run, (edit source, edit pages) => {
+  target = move_to_new_slots(edit devices, number, run, (edit source, edit pages) => {
     pages.copy_from(source.disk.read(run))
     source.mark_moved(run)
   })
+
+  proof hand_over_keeps_names(old devices, devices, number, target)
 }
 
 // Reads a run into reserved frames, except that its cached pages stay in their own.
@@ -84,10 +86,11 @@ fn SwapSpace.write_parked(edit self, edit memory: any Memory, number: u8, run: R
   claim every named: Name { @names(named) == (old self).names(named) }
 
   var cached = List<Frame>()
-  move_to_new_slots(edit @devices, number, run, (edit source, edit pages) => {
+  target = move_to_new_slots(edit @devices, number, run, (edit source, edit pages) => {
     cached = empty_frames(edit memory, @slots_by_frame, source, run, edit pages)
   })
 
+  proof hand_over_keeps_names(old @devices, @devices, number, target)
   @parked -= run.size - cached.size
   @follow_cached(cached)
 }
@@ -111,14 +114,17 @@ fn empty_frames(
   kept
 }
 
-// Takes new slots for a run, writes them in one request, and forwards the run to them. `fill` gets
-// the run's device and the pages to fill in, and has to leave the run awaiting slots.
+// Takes new slots for a run, writes them in one request, and forwards the run to them. Returns
+// their device's number. `fill` gets the run's own device and the pages to fill in, and has to
+// leave the run awaiting slots.
+//
+// This has no claims or proof steps, since those would have to hold for any `fill`.
 inline fn move_to_new_slots(
   edit devices: [Device],
   number: u8,
   run: Run,
   fill: fn(edit Device, edit [u8]),
-) {
+) -> u8 {
   (target_number, to) = allocate(edit devices, run.size)
   first_slot = Slot { device: target_number, offset: u32(to.first) }
   devices.edit_two(number, target_number, (edit source, edit target) => {
@@ -126,15 +132,7 @@ inline fn move_to_new_slots(
     hand_over(edit source, run, edit target, first_slot)
   })
 
-  // What the target gains is just what the source forwards to it.
-  prove every named: Slot {
-    share_of(devices[number], number, named)
-        + share_of(devices[target_number], target_number, named)
-      == share_of((old devices)[number], number, named)
-        + share_of((old devices)[target_number], target_number, named)
-  }
-
-  proof two_devices_change(old devices, devices, number, target_number)
+  target_number
 }
 
 // Forwards a run to the slots that its pages were copied to, which each have one sharer so far.

@@ -74,26 +74,23 @@ proof fn device_changes(before: [Device], after: [Device], number: Int) {
   prove identical(after, before.with_item_at(number, after[number]))
 }
 
-proof fn two_devices_change(before: [Device], after: [Device], first: Int, second: Int) {
-  require 0 <= first < before.size,
-    0 <= second < before.size,
-    first != second,
-    before.size == after.size
+proof fn hand_over_keeps_names(before: [Device], after: [Device], source: Int, target: Int) {
+  require 0 <= source < before.size, 0 <= target < before.size, source != target
+  require before.size == after.size
   require every other in 0..before.size {
-    other == first or other == second or identical(after[other], before[other])
+    other == source or other == target or identical(after[other], before[other])
   }
 
-  claim every slot: Slot {
-    names_in(after, slot)
-        - share_of(after[first], first, slot)
-        - share_of(after[second], second, slot)
-      == names_in(before, slot)
-        - share_of(before[first], first, slot)
-        - share_of(before[second], second, slot)
+  // What the target gains is just what the source forwards to it.
+  require every slot: Slot {
+    share_of(after[source], source, slot) + share_of(after[target], target, slot)
+      == share_of(before[source], source, slot) + share_of(before[target], target, slot)
   }
+
+  claim every slot: Slot { names_in(after, slot) == names_in(before, slot) }
 
   // Change one device, and then the other.
-  between = before.with_item_at(first, after[first])
-  device_changes(before, between, first)
-  device_changes(between, after, second)
+  between = before.with_item_at(source, after[source])
+  device_changes(before, between, source)
+  device_changes(between, after, target)
 }
