@@ -2,6 +2,7 @@
 //
 // `route_of` says where a run's first pages can go, and `Route.piece_size` how many of them can go
 // together. Whether the step waits, and what it takes if it doesn't, both follow from those two.
+// They and `next_piece` are inline, since a piece can be a single page.
 
 part of swapspace
 
@@ -25,14 +26,14 @@ data Piece {
 }
 
 // Returns the start of a run that a step should take with what's `left` of its budget, or none if
-// it should stop. `previous` is the last piece that this step took.
-fn SwapSpace.next_piece(
+// it should stop. `was_cut_short` is about the last piece that this step took.
+inline fn SwapSpace.next_piece(
   self,
   number: u8,
   run: Run,
   left: Size,
   budget: Size,
-  previous: Piece?,
+  was_cut_short: Bool,
 ) -> Piece? {
   proved require number < @devices.size, @devices[number].is_next(run), 0 < left <= budget
   spec source = @devices[number]
@@ -60,7 +61,7 @@ fn SwapSpace.next_piece(
   route = @route_of(number, run)
 
   // A clean page that has parted a batch has to be left now, or a later step might move it.
-  must_go_on = previous?.is_cut_short == true and route.leaves_first_in_frame(device, run)
+  must_go_on = was_cut_short and route.leaves_first_in_frame(device, run)
   if not must_go_on and @waits_for_next_step(number, run, route, left, budget) { return none }
 
   affordable = device.batches.fit(run, left)
@@ -106,7 +107,7 @@ fn SwapSpace.waits_for_next_step(
 
 // A page that isn't cached has had a slot held back for it, or else a frame. A cached one is only
 // moved if there's a slot to spare.
-fn SwapSpace.route_of(self, number: u8, run: Run) -> Route {
+inline fn SwapSpace.route_of(self, number: u8, run: Run) -> Route {
   proved require number < @devices.size, run.size > 0
   spec cached = @devices[number].frames_by_slot
   claim match result {
@@ -123,7 +124,7 @@ fn SwapSpace.route_of(self, number: u8, run: Run) -> Route {
 }
 
 // Returns how many first pages can go together, of the run that the route is for or a start of it.
-fn Route.piece_size(self, device: Device, run: Run) -> Size {
+inline fn Route.piece_size(self, device: Device, run: Run) -> Size {
   proved require run.size > 0, run.first + run.size <= device.slots()
   claim result <= run.size
   claim match self {

@@ -74,7 +74,7 @@ pub fn SwapSpace.retire_step(
   claim terminates
 
   if @device(number).state is not :retiring { fail SwapError.not_retiring }
-  var left = budget, previous: Piece? = none
+  var left = budget, was_cut_short = false
   while left > 0 and @devices[number].pages > 0 {
     invariant number < @devices.size and @devices[number].state is :retiring
 
@@ -91,10 +91,10 @@ pub fn SwapSpace.retire_step(
     decreases left
 
     if @devices[number].next_to_move() is some(run) {
-      piece = @next_piece(number, run, left, budget, previous) else break
+      piece = @next_piece(number, run, left, budget, was_cut_short) else break
       if piece.is_moved { @move(number, piece.run) } else { @park(edit memory, number, piece.run) }
       left -= piece.run.size
-      previous = piece
+      was_cut_short = piece.is_cut_short
     } else {
       @devices[number].pass_cluster()
       left -= 1
